@@ -1,0 +1,24 @@
+// What the two input formats share: lines of words, comments, and mistakes that name their line.
+
+// What's wrong with a line, in words for whoever wrote it.
+pub data Problem { message: Text }
+
+// A problem in a file. It has no line if it's about something that the file lacks.
+pub data Mistake { line: Int?, message: Text }
+
+// Calls `handle` with the words of each line that has any. A comment begins with a word that starts
+// with #, so that F#4 is a note.
+pub fn each_line(text: Str, handle: fn([Str]) fails Problem) fails Mistake {
+  for index, line in text.trim_prefix("\u{feff}").lines() {
+    words = line.words().list()
+    end = words.find_where(word => word.starts_with("#")) else words.size
+    if end == 0 { continue }
+    handle(words[..end]) catch problem {
+      fail Mistake { line: index + 1, message: problem.message }
+    }
+  }
+}
+
+pub fn expected(what: Str, found: Str) -> Problem {
+  Problem { message: "expected {what}, but found \"{found}\"" }
+}
