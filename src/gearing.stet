@@ -20,6 +20,9 @@ pub data Stock { rpm: Rpm, gears: Sizes, wheels: Sizes }
 // The driver gear is on the shaft. It turns the driven gear, which is fixed to the tone wheel.
 pub data Gearing { driver: Teeth, driven: Teeth, wheel: Teeth }
 
+// How many of the wheel's teeth pass its pickup in a second.
+pub fn Gearing.hertz(self, rpm: Rpm) -> F64 { F64(rpm * @driver * @wheel) / F64(60 * @driven) }
+
 type Positive = Int where it > 0
 data Fraction { over: Positive, under: Positive }
 
@@ -40,10 +43,7 @@ fn Gearing.ratio_to(self, target: Microhertz, rpm: Rpm) -> Fraction {
 // Returns the gearing whose pitch is the smallest interval from the target. A tie goes to the
 // smallest wheel, and then to the smallest gears.
 pub fn Stock.closest(self, target: Microhertz) -> Gearing {
-  claim @has(result)
-  claim every other: Gearing {
-    if @has(other) { is_as_close(result, other, target, @rpm) }
-  }
+  claim @is_closest(result, target)
 
   var best = Gearing { driver: @gears[0], driven: @gears[0], wheel: @wheels[0] }
   for at, wheel in @wheels {
@@ -114,6 +114,12 @@ fn is_as_close(first: Gearing, second: Gearing, target: Microhertz, rpm: Rpm) ->
       <= second.higher(target, rpm) * first.lower(target, rpm))
 
   first.ratio_to(target, rpm).interval().is_at_most(second.ratio_to(target, rpm).interval())
+}
+
+pub spec fn Stock.is_closest(self, chosen: Gearing, target: Microhertz) -> Bool {
+  @has(chosen) and every other: Gearing {
+    if @has(other) { is_as_close(chosen, other, target, @rpm) }
+  }
 }
 
 spec fn Stock.has(self, gearing: Gearing) -> Bool {
