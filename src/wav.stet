@@ -1,0 +1,52 @@
+// Writes sound as a WAV file of 16-bit stereo. The header comes first, so it can be streamed.
+import ./frames { Block, block_size }
+
+pub const bytes_per_frame = 4
+
+// The bytes of the header that the file's 32-bit size counts.
+const counted_header_size = 36
+pub const max_frames = (0xffff_ffff - counted_header_size) / bytes_per_frame
+
+pub type FrameCount = Int where 0 <= it <= max_frames
+
+pub fn header(frame_count: FrameCount) -> List<u8> {
+  data_size = frame_count * bytes_per_frame
+  var out = List<u8>()
+  out.extend("RIFF")
+  out.put_le32(u32(counted_header_size + data_size))
+  out.extend("WAVEfmt ")
+  out.put_le32(16)  // the size of this chunk
+  out.put_le16(1)   // integer samples
+  out.put_le16(2)   // channels
+  out.put_le32(frames.per_second)
+  out.put_le32(frames.per_second * bytes_per_frame)
+  out.put_le16(bytes_per_frame)
+  out.put_le16(16)  // bits in a sample
+  out.extend("data")
+  out.put_le32(u32(data_size))
+  out
+}
+
+pub simd fn encode(left: Block, right: Block) -> [u8; block_size * bytes_per_frame] {
+  var out = [u8(0); block_size * bytes_per_frame]
+  for at in 0..block_size {
+    out.store_le32(
+      at * bytes_per_frame,
+      u32(to_sample(left[at])) | (u32(to_sample(right[at])) << 16),
+    )
+  }
+
+  out
+}
+
+// Levels up to 0.75 are kept as they are. Above that, a parabola bends them over to reach full
+// scale at 1.25, so that a huge chord growls and doesn't crackle.
+inline fn limit(level: F32) -> F32 {
+  size = level.abs().clamp(0.0, 1.25)
+  excess = (size - 0.75).clamp(0.0, 0.5)
+  (size - excess * excess).copysign(level)
+}
+
+// Adding 1.5 * 2^23 rounds a float to a whole number, which is left in its low bits in two's
+// complement.
+inline fn to_sample(level: F32) -> u16 { u16.wrap((limit(level) * 32767.0 + 12_582_912.0).bits()) }
