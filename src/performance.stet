@@ -1,0 +1,131 @@
+// Reads a performance, and puts its events in order. README.md has the format.
+import ./frames
+import ./keyboard { Key, Stagger, contact_count }
+import ./lines { Mistake, Problem, expected }
+import ./sliders { Sliders }
+import ./wav { FrameCount }
+
+pub type Action = sliders(Sliders) | touch(Stagger) | release(Key) | press(Key)
+
+pub data Event { frame: Size, action: Action }
+
+// The events are in order, and each release follows a press of its own.
+pub type Performance { pub readonly events: List<Event>, pub readonly frame_count: FrameCount }
+
+// The stagger of a key that takes one millisecond from its first contact to its last.
+const stagger_per_ms = frames.per_second / 1000 / (contact_count - 1)
+pub const default_stagger = 6 * stagger_per_ms
+
+// How long the recording runs on once the keys have come up.
+const tail_frames = frames.per_second / 4
+
+const too_long = "the sound would be too long for a WAV file, which holds about 6 hours 12 minutes"
+
+type Beats = Decimal(6)
+
+// Beats are counted in millionths, so a note that's written to end where another starts does
+// exactly that.
+type Reader { beats_per_minute: Int? = none, events: List<Event> = [] }
+
+pub fn parse(text: Str) -> Performance {
+  var reader = Reader {}
+  lines.each_line(text, words => reader.read_line(words))
+  var events = take reader.events
+  events.sort_by_int(event => event.frame * 3 + event.action.rank())
+  Performance { frame_count: length_of(events), events }
+}
+
+// The order of the actions in one frame, whatever the order of their lines.
+fn Action.rank(self) -> Int {
+  match self {
+    :sliders(_) | :touch(_) => 0
+    :release(_) => 1
+    :press(_) => 2
+  }
+}
+
+fn length_of(events: [Event]) -> FrameCount {
+  var end = 0, stagger = default_stagger
+  for event in events {
+    if event.action is :touch(changed) { stagger = changed }
+    travel = if event.action is :release(_) { stagger * (contact_count - 1) } else { 0 }
+    end = max(end, event.frame + travel)
+  }
+
+  FrameCount.of(end + tail_frames) else fail Mistake { line: none, message: too_long }
+}
+
+fn Reader.read_line(edit self, words: [Str]) {
+  match words {
+    ["tempo", word] => @set_tempo(word)
+    [beat, "play", length, _, ..] => @add_notes(beat, length, words[3..])
+    [beat, "sliders", word] => @add(beat, :sliders(parse_sliders(word)))
+    [beat, "touch", word] => @add(beat, :touch(parse_touch(word)))
+    else =>
+      fail expected("tempo BPM, BEAT play LENGTH NOTE... or BEAT SETTING VALUE", words.join(" "))
+  }
+}
+
+fn Reader.set_tempo(edit self, word: Str) {
+  if @beats_per_minute is not none or not @events.is_empty() {
+    fail Problem { message: "the tempo can only be given once, before anything else" }
+  }
+
+  beats = parse_beats(word)
+  if beats == 0 { fail expected("a tempo above 0", word) }
+  @beats_per_minute = beats
+}
+
+fn Reader.add(edit self, beat: Str, action: Action) {
+  @events.push(Event { frame: @frame_at(parse_beats(beat)), action })
+}
+
+fn Reader.add_notes(edit self, beat: Str, length: Str, notes: [Str]) {
+  start = i128(parse_beats(beat))
+  (down, up) = (@frame_at(start), @frame_at(start + parse_beats(length)))
+  if up == down { fail expected("a length of at least one sample", length) }
+  for note in notes {
+    key = parse_key(note) else fail expected("a note from C2 to C7, such as F#4 or Bb3", note)
+    @events.push(Event { frame: down, action: :press(key) })
+    @events.push(Event { frame: up, action: :release(key) })
+  }
+}
+
+// The frame in which a time falls.
+fn Reader.frame_at(self, beats: i128) -> FrameCount {
+  frame = beats * 60 * frames.per_second / (@beats_per_minute else 60_000_000)
+  if frame > wav.max_frames { fail Problem { message: too_long } }
+  Int(frame)
+}
+
+fn parse_beats(word: Str) -> Int {
+  if Beats.read(word) is some(beats) and beats.units >= 0 { return beats.units }
+  fail expected("a number of beats, such as 2 or 0.75, with at most six decimals", word)
+}
+
+fn parse_key(word: Str) -> Key? {
+  natural = try "C D EF G A B".find(try word.get(0))
+  (accidental, octave) = match word.bytes {
+    [_, digit] => (0, digit)
+    [_, '#', digit] => (1, digit)
+    [_, 'b', digit] => (-1, digit)
+    else => return none
+  }
+
+  Key.of(12 * ((try octave.to_digit(10)) - 2) + natural + accidental)
+}
+
+fn parse_sliders(word: Str) -> Sliders {
+  if word.size != contact_count or not word.bytes.all(digit => digit is '0'..='8') {
+    fail expected("nine digits from 0 to 8", word)
+  }
+
+  var positions: Sliders = [0; contact_count]
+  for contact, digit in word.bytes { positions[contact] = digit - '0' }
+  positions
+}
+
+fn parse_touch(word: Str) -> Stagger {
+  if word.parse_digits_max(10, wav.max_frames) is some(ms) and ms > 0 { return ms * stagger_per_ms }
+  fail expected("a whole number of milliseconds above 0", word)
+}

@@ -1,0 +1,61 @@
+fn timeline(text: Str) -> List<(Int, Action)> {
+  parse(text).events.map(event => (Int(event.frame), event.action))
+}
+
+test "a beat is a second, unless there's a tempo" {
+  expect timeline("1 play 0.5 A4") == [(48_000, :press(33)), (72_000, :release(33))]
+  expect timeline("tempo 120\n1 play 0.5 A4  # la")
+    == [(24_000, :press(33)), (36_000, :release(33))]
+}
+
+test "at one instant, settings come first, then releases, and then presses" {
+  expect timeline("0.3 play 1 D2\n0.1 play 0.2 C2\n0.3 touch 2") == [
+    (4800, :press(0)),
+    (14_400, :touch(12)),
+    (14_400, :release(0)),
+    (14_400, :press(2)),
+    (62_400, :release(2)),
+  ]
+}
+
+test "note names" {
+  expect parse_key("C2") == 0 and parse_key("C7") == 60 and parse_key("B#1") == 0
+  expect parse_key("F#4") == 30 and parse_key("Gb4") == 30 and parse_key("Cb4") == 23
+  expect parse_key(each("", "C", "B1", "Cb2", "C#7", "H4", "c4", "C44", "Cx4", "é4", "C#")) is none
+}
+
+test "the sound runs for a quarter of a second after the last contact opens" {
+  expect parse("").frame_count == 12_000
+  expect parse("0 play 1 C4").frame_count == 48_000 + 288 + 12_000
+  expect parse("0 touch 3000\n0 play 1 C4\n2 touch 1").frame_count == 4 * 48_000 + 12_000
+}
+
+test "a bad line is refused by its number" {
+  line = each(
+    "play 1 C4",
+    "0 play 1",
+    "0 play C4 1",
+    "-1 play 1 C4",
+    "0 play 0 C4",
+    "0 play 0.00001 C4",
+    "0.1234567 play 1 C4",
+    "0 play 1 C8",
+    "0 sliders 88800000",
+    "0 sliders 888000009",
+    "0 touch 0",
+    "0 wobble 3",
+    "tempo 90",
+    "30000 play 1 C4",
+    "9000000000000 play 9000000000000 C4",
+  )
+  expect parse("0 play 1 C4\n{line}") fails Mistake { line: some(2), .. }
+}
+
+test "a bad tempo is refused" {
+  expect parse(each("tempo 0", "tempo -3", "tempo x", "tempo 9\ntempo 9")) fails Mistake { .. }
+}
+
+test "the tail has to fit in the file too" {
+  expect parse("22369 play 0.3 C4").frame_count == 1_073_738_688
+  expect parse("22369 play 0.5 C4") fails Mistake { line: none, .. }
+}
