@@ -10,7 +10,8 @@ pub const block_size = row_size * rows_per_block
 // A frame's place in its block.
 pub type Offset = Int where 0 <= it < block_size
 
-pub type Row = [F32; row_size]
+pub fn offset(frame: Size) -> Offset { frame % block_size }
+
 pub type Block = [F32; block_size]
 
 pub const silence: Block = [0.0; block_size]

@@ -3,7 +3,7 @@
 // Every block starts afresh from the shaft's exact position. A frame's angle is then the sum of
 // three: the block's, its row's in the block, and its own in the row. The last two never change, so
 // with sin(a + b) = sin a cos b + cos a sin b, a sample costs two multiply-adds.
-import ./frames { Block, Offset, Row, block_size, row_size, rows_per_block }
+import ./frames { Block, Offset, block_size, row_size, rows_per_block }
 import ./gearing { Gearing, Rpm }
 import ./scale { Pitch }
 import ./shaft { Shaft }
@@ -66,4 +66,10 @@ pub simd fn Wheels.add(self, pitch: Pitch, gain: F32, from: Offset, edit block: 
       block[at] = row_sin[row].mul_add(lanes.cos[k], row_cos[row].mul_add(lanes.sin[k], block[at]))
     }
   }
+}
+
+pub spec fn Wheels.have_turned(self, before: Wheels, frame_count: Int) -> Bool {
+  identical(@wheels, before.wheels)
+    and @shaft.rpm == before.shaft.rpm
+    and @shaft.ticks == before.shaft.ticks + frame_count * @shaft.rpm
 }

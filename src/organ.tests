@@ -1,0 +1,143 @@
+// Compares the organ with a plain one, which works out every contact of every key in every frame.
+import math { tau }
+import ./design
+import ./keyboard { Key }
+import ./performance { Action }
+import ./sliders { Sliders }
+
+const parlor: Str = embed "../examples/parlor.design"
+const parlor_tuning: Tuning = Tuning(design.parse(parlor))
+
+type PlainKey { fingers: Int = 0, closed: Int = 0, moved_at: Int = 0, stagger: Int = 1 }
+
+type PlainOrgan {
+  keys: Map<Int, PlainKey> = Map(),
+  positions: Sliders = [8, 8, 8, 0, 0, 0, 0, 0, 0],
+  stagger: Int = 36,
+}
+
+fn PlainOrgan.apply(edit self, action: Action, frame: Int) {
+  match action {
+    :sliders(positions) => @positions = positions
+    :touch(stagger) => @stagger = stagger
+    :release(key) => @add_fingers(key, -1, frame)
+    :press(key) => @add_fingers(key, 1, frame)
+  }
+}
+
+fn PlainOrgan.add_fingers(edit self, key: Int, change: Int, frame: Int) {
+  edit state = @keys.get_or_insert(key, PlainKey {})
+  if state.fingers == 0 or state.fingers + change == 0 {
+    state.moved_at = frame
+    state.stagger = @stagger
+  }
+
+  state.fingers += change
+}
+
+const harmonics = [0.5, 1.5, 1.0, 2.0, 3.0, 4.0, 5.0, 6.0, 8.0]
+
+fn PlainOrgan.play_frame(edit self, frame: Int) -> F64 {
+  var sum = 0.0
+  for key, edit state in @keys {
+    if (frame - state.moved_at) % state.stagger == 0 {
+      state.closed = if state.fingers > 0 {
+        min(state.closed + 1, 9)
+      } else {
+        max(state.closed - 1, 0)
+      }
+    }
+
+    for contact in 0..state.closed {
+      position = @positions[contact]
+      if position == 0 { continue }
+      sum += (F64(position - 8) / 2.0).exp2() * plain_wheel(key, harmonics[contact], frame)
+    }
+  }
+
+  sum / 32.0
+}
+
+fn plain_wheel(key: Int, harmonic: F64, frame: Int) -> F64 {
+  var pitch = key + 12 + ((12.0 * harmonic.log2()).round().to_int() else panic("it's finite"))
+  while pitch > 95 { pitch -= 12 }
+  gearing = parlor_tuning.gearings[pitch]
+  hertz = 20.0 * F64(gearing.driver) / F64(gearing.driven) * F64(gearing.wheel)
+  (tau * hertz * F64(frame) / 48_000.0).sin()
+}
+
+// These keys share some wheels, and include both ends of the keyboard.
+table SomeKey | key: Key {
+  c2          | 0
+  c4          | 24
+  g4          | 31
+  c7          | 60
+}
+
+type Small = Int where 1 <= it <= 200
+type Step = toggle(SomeKey) | press(SomeKey) | sliders(Sliders) | touch(Small)
+
+// Each step comes after a wait of its own, or with none, at the same instant as the last.
+fn events_of(steps: [(u8?, Step)]) -> List<Event> {
+  var events = List<Event>(), fingers = [0; 61], frame = 0
+  for (wait, step) in steps {
+    frame += Int(wait else 0)
+    action: Action = match step {
+      :toggle(chosen) if fingers[chosen.key] > 0 => :release(chosen.key)
+      :toggle(chosen) | :press(chosen) => :press(chosen.key)
+      :sliders(positions) => :sliders(positions)
+      :touch(stagger) => :touch(stagger)
+    }
+
+    if action is :press(key) { fingers[key] += 1 }
+    if action is :release(key) { fingers[key] -= 1 }
+    events.push(Event { frame, action })
+  }
+
+  events
+}
+
+fn play(events: [Event], block_count: Int) -> List<F32> {
+  var organ = Organ(parlor_tuning), sound = List<F32>()
+  for block in 0..block_count {
+    sound.extend(organ.play_block(events.filter(event => event.frame / block_size == block)))
+  }
+
+  sound
+}
+
+fn largest_error(events: [Event], block_count: Int) -> F64 {
+  var plain = PlainOrgan {}, largest = 0.0
+  for frame, sample in play(events, block_count) {
+    for event in events {
+      if event.frame == frame { plain.apply(event.action, frame) }
+    }
+
+    largest = max(largest, (F64(sample) - plain.play_frame(frame)).abs())
+  }
+
+  largest
+}
+
+// A sixteenth of the smallest step in a 16-bit sample.
+const tolerance = 2e-6
+
+test "any playing sounds the same as on the plain organ" (steps: List<(u8?, Step)>) {
+  expect largest_error(events_of(steps), 3) < tolerance
+}
+
+test "so does every key at once, with every slider out" {
+  events = [Event { frame: 0, action: :sliders([8; 9]) }]
+    + List.filled_by(61, key => Event { frame: 900, action: :press(key) })
+    + List.filled_by(61, key => Event { frame: 1500, action: :release(key) })
+
+  // The sum is some ten times louder, and so is its rounding.
+  expect largest_error(events, 2) < 10.0 * tolerance
+  expect play(events, 3)[2 * block_size..].all(sample => sample == 0.0)
+}
+
+test "once a key is down, it sounds the same whenever it was pressed" (frame: u8) {
+  early = play([Event { frame: 0, action: :press(33) }], 2)
+  late = play([Event { frame, action: :press(33) }], 2)
+  expect early[block_size..] == late[block_size..] and late.any(sample => sample > 0.03)
+}
