@@ -5,6 +5,9 @@ import io
 import system
 import ./design
 import ./lines { Mistake }
+import ./performance
+import ./recording
+import ./scale
 import ./tuning { Tuning }
 
 // Builds and plays an electric organ whose tone wheels are geared to one shaft.
@@ -12,11 +15,17 @@ data Options { command: Command }
 
 type Command =
   | tune(design: cli.File)  // choose the gears, and print the tuning errors
+  | play(design: cli.File, performance: cli.File, Play)  // do that, and record a performance
+
+data Play {
+  out: cli.FileOrDash,  // the WAV file to write
+}
 
 Options is cli.Cli { command as "COMMAND" }
+Play is cli.Cli { out as "-o --out FILE" }
 
-// The ways that a run can fail. Each one holds the message for the user.
-type Failure = bad_input(Text) | read_failed(Text) | write_failed(Text)
+// Why the inputs can't be used. Each case holds the message for the user.
+type Failure = bad_input(Text) | read_failed(Text)
 
 fn load<T: Owned>(file: cli.File, parse: fn(Str) -> T fails Mistake) -> T {
   text = io.read_text(file.path()) catch e { fail Failure.read_failed("{e}") }
@@ -26,13 +35,32 @@ fn load<T: Owned>(file: cli.File, parse: fn(Str) -> T fails Mistake) -> T {
   }
 }
 
-fn print_report(tuning: Tuning) {
-  io.write_stdout(tuning.report()) catch e { fail Failure.write_failed("{e}") }
+fn play(design_file: cli.File, performance_file: cli.File, out: Path?) {
+  tuning = Tuning(load(design_file, design.parse))
+  piece = load(performance_file, performance.parse)
+  if recording.too_high(tuning) is some(pitch) {
+    wheel = "{scale.name(pitch)} would sound at {tuning.hertz(pitch).to_fixed(0)} Hz"
+    fail Failure.bad_input("{design_file.text()}: {wheel}, which is too high to record")
+  }
+
+  if out is some(path) {
+    if io.is_same_file(path, design_file.path()) or io.is_same_file(path, performance_file.path()) {
+      fail Failure.bad_input("the output would overwrite an input")
+    }
+
+    io.save_with(path, write => recording.record(tuning, piece, write))
+    io.write_stdout(tuning.report())
+  } else {
+    io.print_error(tuning.report().trim_end())
+    io.with_stdout(write => recording.record(tuning, piece, write))
+  }
 }
 
 fn run(command: Command) {
   match command {
-    :tune(design_file) => print_report(Tuning(load(design_file, design.parse)))
+    :tune(design_file) => io.write_stdout(Tuning(load(design_file, design.parse)).report())
+    :play(design_file, performance_file, options) =>
+      play(design_file, performance_file, options.out.path())
   }
 }
 
@@ -44,9 +72,9 @@ fn main() -> u8 {
   options = cli.read<Options>("organ") catch e { return cli.report(e) }
   run(options.command) catch failure {
     return match failure {
-      :bad_input(message) => report_error(1, message)
-      :read_failed(message) => report_error(2, message)
-      :write_failed(message) => report_error(3, message)
+      Failure(:bad_input(message)) => report_error(1, message)
+      Failure(:read_failed(message)) => report_error(2, message)
+      io.Error(e) => report_error(3, "can't write the output: {e}")
     }
   }
 

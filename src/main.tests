@@ -1,10 +1,18 @@
 // These tests run the real main on a simulated machine.
-import server/scenarios { CommandResult, run_command, write_file }
+import server/scenarios {
+  CommandResult, check_all_or_nothing, check_concurrent, read_file, read_file_bytes, run_command,
+  write_file,
+}
 
 const parlor: Str = embed "../examples/parlor.design"
 
 fn with_tool(scene: fn()) {
-  scenarios.run(main, autostart: false, files: [("parlor", parlor)], scene)
+  scenarios.run(
+    main,
+    autostart: false,
+    files: [("parlor", parlor), ("note", "0 play 0.1 A4"), ("rest", "")],
+    scene,
+  )
 }
 
 fn refusal(exit_code: u8, message: Str) -> CommandResult {
@@ -32,4 +40,43 @@ test "a design that can't be used" with scenarios {
     expect run_command("tune bad") == refusal(1, "bad: no wheels are listed")
     expect run_command("tune x") == refusal(2, "\"x\": no such file or folder")
   })
+}
+
+test "play writes the sound, and prints the tuning errors" with scenarios {
+  with_tool(() => {
+    expect run_command("play parlor note -o a.wav") == run_command("tune parlor")
+    sound = read_file_bytes("a.wav") else panic("it wasn't written")
+    expect sound.size == 44 + 4 * (4800 + 288 + 12_000) and sound.le32(40) == u32(sound.size - 44)
+    expect sound[44..].any(byte => byte != 0)
+  })
+}
+
+test "play refuses before it writes anything" with scenarios {
+  with_tool(() => {
+    write_file("bad", "0 play 1 H4")
+    expect run_command("play parlor bad -o a.wav")
+      == refusal(1, "bad:1: expected a note from C2 to C7, such as F#4 or Bb3, but found \"H4\"")
+    write_file("siren", "gears 1\nwheels 1200")
+    expect run_command("play siren note -o a.wav")
+      == refusal(1, "siren: C1 would sound at 24000 Hz, which is too high to record")
+    expect read_file_bytes("a.wav") is none
+    for input in ["parlor", "note"] {
+      expect run_command("play parlor note -o {input}")
+        == refusal(1, "the output would overwrite an input")
+    }
+
+    expect read_file("note") == "0 play 0.1 A4"
+    expect run_command("play parlor note -o nowhere/a.wav").exit_code == 3
+  })
+}
+
+test "whatever fails, the file is the old one or the whole new one" with scenarios {
+  with_tool(() => {
+    write_file("a.wav", "old")
+    check_all_or_nothing("play parlor note -o a.wav")
+  })
+}
+
+test "two runs that write one file act as if one came after the other" with scenarios {
+  with_tool(() => check_concurrent("play parlor note -o a.wav", "play parlor rest -o a.wav"))
 }
