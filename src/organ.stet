@@ -1,15 +1,28 @@
 // The instrument: it puts the parts together, and turns events into blocks of sound.
 import ./frames { Block, block_size }
-import ./keyboard { Keyboard, Stagger }
+import ./keyboard { Key, Keyboard, Stagger }
 import ./mixer { Mixer }
+import ./percussion { Percussion }
 import ./performance { Event, default_stagger }
 import ./tuning { Tuning }
 import ./wheels { Wheels }
 
-pub type Organ { wheels: Wheels, keyboard: Keyboard, mixer: Mixer, stagger: Stagger }
+pub type Organ {
+  wheels: Wheels,
+  keyboard: Keyboard,
+  mixer: Mixer,
+  percussion: Percussion,
+  stagger: Stagger,
+}
 
 pub fn Organ.new(tuning: Tuning) -> Organ {
-  Organ { wheels: Wheels(tuning), keyboard: Keyboard(), mixer: Mixer(), stagger: default_stagger }
+  Organ {
+    wheels: Wheels(tuning),
+    keyboard: Keyboard(),
+    mixer: Mixer(),
+    percussion: Percussion(),
+    stagger: default_stagger,
+  }
 }
 
 // Plays the next block. The events are those that fall in it, in order.
@@ -17,12 +30,19 @@ pub fn Organ.play_block(edit self, events: [Event]) -> Block {
   // Whatever is played, the shaft turns by exactly one block, and nothing else happens to a wheel.
   claim @wheels.have_turned(old @wheels, block_size)
 
+  // The attack sounds only for a key that the keyboard has just granted it to.
+  claim before Percussion.strike(key: struck) { last Keyboard.press(key: struck) returned true }
+
   end = @keyboard.now + block_size
   @mixer.start_block(@wheels)
+  @percussion.start_block(@wheels, @keyboard.now)
   for event in events { @apply(event) }
   @move_contacts(end)
   @wheels.next_block()
-  @mixer.block
+
+  var sound = @mixer.block
+  @percussion.add_to(edit sound)
+  sound
 }
 
 fn Organ.apply(edit self, event: Event) {
@@ -30,9 +50,19 @@ fn Organ.apply(edit self, event: Event) {
   match event.action {
     :sliders(positions) => @mixer.move_sliders(@wheels, positions, frames.offset(event.frame))
     :touch(stagger) => @stagger = stagger
-    :release(key) => @keyboard.release(key, @stagger)
-    :press(key) => _ = @keyboard.press(key, @stagger)
+    :percussion(harmonic) => @percussion.harmonic = harmonic
+    :release(key) => @release(key)
+    :press(key) => @press(key)
   }
+}
+
+fn Organ.press(edit self, key: Key) {
+  if @keyboard.press(key, @stagger) { @percussion.strike(@wheels, key, @keyboard.now) }
+}
+
+fn Organ.release(edit self, key: Key) {
+  @keyboard.release(key, @stagger)
+  if not @keyboard.is_held(key) { @percussion.damp(@wheels, key, @keyboard.now) }
 }
 
 fn Organ.move_contacts(edit self, until: Size) {

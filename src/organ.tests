@@ -2,34 +2,47 @@
 import math { tau }
 import ./design
 import ./keyboard { Key }
+import ./percussion { Harmonic }
 import ./performance { Action }
 import ./sliders { Sliders }
 
 const parlor: Str = embed "../examples/parlor.design"
 const parlor_tuning: Tuning = Tuning(design.parse(parlor))
 
-type PlainKey { fingers: Int = 0, closed: Int = 0, moved_at: Int = 0, stagger: Int = 1 }
+type PlainKey {
+  fingers: Int = 0,
+  closed: Int = 0,
+  moved_at: Int = 0,
+  stagger: Int = 1,
+  attack: F64? = none,
+}
 
 type PlainOrgan {
   keys: Map<Int, PlainKey> = Map(),
   positions: Sliders = [8, 8, 8, 0, 0, 0, 0, 0, 0],
   stagger: Int = 36,
+  attack: F64? = none,  // which harmonic
 }
 
 fn PlainOrgan.apply(edit self, action: Action, frame: Int) {
   match action {
     :sliders(positions) => @positions = positions
     :touch(stagger) => @stagger = stagger
+    :percussion(:off) => @attack = none
+    :percussion(:second) => @attack = 2.0
+    :percussion(:third) => @attack = 3.0
     :release(key) => @add_fingers(key, -1, frame)
     :press(key) => @add_fingers(key, 1, frame)
   }
 }
 
 fn PlainOrgan.add_fingers(edit self, key: Int, change: Int, frame: Int) {
+  earlier_keys = @keys.count((_, other) => other.fingers > 0 and other.moved_at < frame)
   edit state = @keys.get_or_insert(key, PlainKey {})
   if state.fingers == 0 or state.fingers + change == 0 {
     state.moved_at = frame
     state.stagger = @stagger
+    state.attack = if change > 0 and earlier_keys == 0 { @attack } else { none }
   }
 
   state.fingers += change
@@ -46,6 +59,11 @@ fn PlainOrgan.play_frame(edit self, frame: Int) -> F64 {
       } else {
         max(state.closed - 1, 0)
       }
+    }
+
+    if state.attack is some(harmonic) {
+      seconds = F64(frame - state.moved_at) / 48_000.0
+      sum += 3.0 * (-seconds / 0.2).exp() * plain_wheel(key, harmonic, frame)
     }
 
     for contact in 0..state.closed {
@@ -75,7 +93,13 @@ table SomeKey | key: Key {
 }
 
 type Small = Int where 1 <= it <= 200
-type Step = toggle(SomeKey) | press(SomeKey) | sliders(Sliders) | touch(Small)
+
+type Step =
+  | toggle(SomeKey)
+  | press(SomeKey)
+  | sliders(Sliders)
+  | touch(Small)
+  | percussion(Harmonic)
 
 // Each step comes after a wait of its own, or with none, at the same instant as the last.
 fn events_of(steps: [(u8?, Step)]) -> List<Event> {
@@ -87,6 +111,7 @@ fn events_of(steps: [(u8?, Step)]) -> List<Event> {
       :toggle(chosen) | :press(chosen) => :press(chosen.key)
       :sliders(positions) => :sliders(positions)
       :touch(stagger) => :touch(stagger)
+      :percussion(harmonic) => :percussion(harmonic)
     }
 
     if action is :press(key) { fingers[key] += 1 }
@@ -122,8 +147,19 @@ fn largest_error(events: [Event], block_count: Int) -> F64 {
 // A sixteenth of the smallest step in a 16-bit sample.
 const tolerance = 2e-6
 
-test "any playing sounds the same as on the plain organ" (steps: List<(u8?, Step)>) {
-  expect largest_error(events_of(steps), 3) < tolerance
+test "any playing sounds the same as on the plain organ" (
+  harmonic: Harmonic,
+  steps: List<(u8?, Step)>,
+) {
+  events = [Event { frame: 0, action: :percussion(harmonic) }] + events_of(steps)
+  expect largest_error(events, 3) < tolerance
+}
+
+test "so does an attack that's held until it has died away" {
+  events = performance.parse(
+    "0 sliders 000000000\n0 percussion third\n0 play 3.2 C4\n3.2 play 1 C4"
+  ).events
+  expect largest_error(events, 155) < tolerance
 }
 
 test "so does every key at once, with every slider out" {
@@ -140,4 +176,17 @@ test "once a key is down, it sounds the same whenever it was pressed" (frame: u8
   early = play([Event { frame: 0, action: :press(33) }], 2)
   late = play([Event { frame, action: :press(33) }], 2)
   expect early[block_size..] == late[block_size..] and late.any(sample => sample > 0.03)
+}
+
+// With the sliders in, only the attack is heard.
+fn attacks(notes: Str) -> List<F32> {
+  play(performance.parse("0 sliders 000000000\n0 percussion second\n{notes}").events, 10)
+}
+
+test "a key that overlaps an earlier one adds nothing of an attack" {
+  alone = attacks("0 play 0.1 C4")
+  expect alone.any(sample => sample > 0.09)
+  expect attacks("0 play 0.1 C4\n0.0001 play 1 E4") == alone
+  expect attacks("0 play 0.1 C4\n0.0999 play 1 E4\n0.15 play 1 C4") == alone
+  expect attacks("0 play 0.1 C4\n0.1 play 1 E4")[4800..].any(sample => sample > 0.09)
 }

@@ -2,10 +2,16 @@
 import ./frames
 import ./keyboard { Key, Stagger, contact_count }
 import ./lines { Mistake, Problem, expected }
+import ./percussion { Harmonic }
 import ./sliders { Sliders }
 import ./wav { FrameCount }
 
-pub type Action = sliders(Sliders) | touch(Stagger) | release(Key) | press(Key)
+pub type Action =
+  | sliders(Sliders)
+  | touch(Stagger)
+  | percussion(Harmonic)
+  | release(Key)
+  | press(Key)
 
 pub data Event { frame: Size, action: Action }
 
@@ -38,7 +44,7 @@ pub fn parse(text: Str) -> Performance {
 // The order of the actions in one frame, whatever the order of their lines.
 fn Action.rank(self) -> Int {
   match self {
-    :sliders(_) | :touch(_) => 0
+    :sliders(_) | :touch(_) | :percussion(_) => 0
     :release(_) => 1
     :press(_) => 2
   }
@@ -61,6 +67,7 @@ fn Reader.read_line(edit self, words: [Str]) {
     [beat, "play", length, _, ..] => @add_notes(beat, length, words[3..])
     [beat, "sliders", word] => @add(beat, :sliders(parse_sliders(word)))
     [beat, "touch", word] => @add(beat, :touch(parse_touch(word)))
+    [beat, "percussion", word] => @add(beat, :percussion(parse_harmonic(word)))
     else =>
       fail expected("tempo BPM, BEAT play LENGTH NOTE... or BEAT SETTING VALUE", words.join(" "))
   }
@@ -123,6 +130,10 @@ fn parse_sliders(word: Str) -> Sliders {
   var positions: Sliders = [0; contact_count]
   for contact, digit in word.bytes { positions[contact] = digit - '0' }
   positions
+}
+
+fn parse_harmonic(word: Str) -> Harmonic {
+  Harmonic.from_name(word) else fail expected("off, second or third", word)
 }
 
 fn parse_touch(word: Str) -> Stagger {
