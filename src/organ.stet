@@ -4,6 +4,7 @@ import ./keyboard { Key, Keyboard, Stagger }
 import ./mixer { Mixer }
 import ./percussion { Percussion }
 import ./performance { Event, default_stagger }
+import ./speaker { Speaker, Stereo }
 import ./tuning { Tuning }
 import ./wheels { Wheels }
 
@@ -12,6 +13,7 @@ pub type Organ {
   keyboard: Keyboard,
   mixer: Mixer,
   percussion: Percussion,
+  speaker: Speaker,
   stagger: Stagger,
 }
 
@@ -21,18 +23,25 @@ pub fn Organ.new(tuning: Tuning) -> Organ {
     keyboard: Keyboard(),
     mixer: Mixer(),
     percussion: Percussion(),
+    speaker: Speaker(:slow),
     stagger: default_stagger,
   }
 }
 
 // Plays the next block. The events are those that fall in it, in order.
-pub fn Organ.play_block(edit self, events: [Event]) -> Block {
+pub fn Organ.play_block(edit self, events: [Event]) -> Stereo {
   // Whatever is played, the shaft turns by exactly one block, and nothing else happens to a wheel.
   claim @wheels.have_turned(old @wheels, block_size)
 
   // The attack sounds only for a key that the keyboard has just granted it to.
   claim before Percussion.strike(key: struck) { last Keyboard.press(key: struck) returned true }
 
+  sound = @generate_block(events)
+  @speaker.play(sound)
+}
+
+// The sound that goes into the speaker.
+fn Organ.generate_block(edit self, events: [Event]) -> Block {
   end = @keyboard.now + block_size
   @mixer.start_block(@wheels)
   @percussion.start_block(@wheels, @keyboard.now)
@@ -51,6 +60,7 @@ fn Organ.apply(edit self, event: Event) {
     :sliders(positions) => @mixer.move_sliders(@wheels, positions, frames.offset(event.frame))
     :touch(stagger) => @stagger = stagger
     :percussion(harmonic) => @percussion.harmonic = harmonic
+    :speaker(switch) => @speaker.move_switch(switch, event.frame)
     :release(key) => @release(key)
     :press(key) => @press(key)
   }

@@ -1,4 +1,5 @@
 // Compares the organ with a plain one, which works out every contact of every key in every frame.
+// The sound is taken before the speaker, which has a plain version of its own.
 import math { tau }
 import ./design
 import ./keyboard { Key }
@@ -31,6 +32,7 @@ fn PlainOrgan.apply(edit self, action: Action, frame: Int) {
     :percussion(:off) => @attack = none
     :percussion(:second) => @attack = 2.0
     :percussion(:third) => @attack = 3.0
+    :speaker(_) => {}
     :release(key) => @add_fingers(key, -1, frame)
     :press(key) => @add_fingers(key, 1, frame)
   }
@@ -122,11 +124,13 @@ fn events_of(steps: [(u8?, Step)]) -> List<Event> {
   events
 }
 
+fn in_block(events: [Event], block: Int) -> List<Event> {
+  events.filter(event => event.frame / block_size == block)
+}
+
 fn play(events: [Event], block_count: Int) -> List<F32> {
   var organ = Organ(parlor_tuning), sound = List<F32>()
-  for block in 0..block_count {
-    sound.extend(organ.play_block(events.filter(event => event.frame / block_size == block)))
-  }
+  for block in 0..block_count { sound.extend(organ.generate_block(in_block(events, block))) }
 
   sound
 }
@@ -189,4 +193,25 @@ test "a key that overlaps an earlier one adds nothing of an attack" {
   expect attacks("0 play 0.1 C4\n0.0001 play 1 E4") == alone
   expect attacks("0 play 0.1 C4\n0.0999 play 1 E4\n0.15 play 1 C4") == alone
   expect attacks("0 play 0.1 C4\n0.1 play 1 E4")[4800..].any(sample => sample > 0.09)
+}
+
+fn left_channel(text: Str) -> List<F32> {
+  events = performance.parse("0 play 9 C6\n{text}").events
+  var organ = Organ(parlor_tuning), sound = List<F32>()
+  for block in 0..20 { sound.extend(organ.play_block(in_block(events, block)).left) }
+  sound
+}
+
+test "the speaker's switch acts from its own beat on" {
+  slow = left_channel("")
+  expect left_channel("0 speaker slow") == slow
+  switched = left_channel("0.1 speaker fast")
+  expect switched[..4800] == slow[..4800] and switched != slow
+}
+
+test "a speaker that's stopped at beat 0 faces the front, between the microphones" {
+  events = performance.parse("0 speaker stop\n0 play 9 C6").events
+  var organ = Organ(parlor_tuning)
+  sound = organ.play_block(in_block(events, 0))
+  expect sound.left == sound.right and sound.left.any(sample => sample > 0.03)
 }

@@ -3,6 +3,7 @@ import ./frames
 import ./keyboard { Key, Stagger, contact_count }
 import ./lines { Mistake, Problem, expected }
 import ./percussion { Harmonic }
+import ./rotor { Switch }
 import ./sliders { Sliders }
 import ./wav { FrameCount }
 
@@ -10,6 +11,7 @@ pub type Action =
   | sliders(Sliders)
   | touch(Stagger)
   | percussion(Harmonic)
+  | speaker(Switch)
   | release(Key)
   | press(Key)
 
@@ -44,7 +46,7 @@ pub fn parse(text: Str) -> Performance {
 // The order of the actions in one frame, whatever the order of their lines.
 fn Action.rank(self) -> Int {
   match self {
-    :sliders(_) | :touch(_) | :percussion(_) => 0
+    :sliders(_) | :touch(_) | :percussion(_) | :speaker(_) => 0
     :release(_) => 1
     :press(_) => 2
   }
@@ -68,6 +70,7 @@ fn Reader.read_line(edit self, words: [Str]) {
     [beat, "sliders", word] => @add(beat, :sliders(parse_sliders(word)))
     [beat, "touch", word] => @add(beat, :touch(parse_touch(word)))
     [beat, "percussion", word] => @add(beat, :percussion(parse_harmonic(word)))
+    [beat, "speaker", word] => @add(beat, :speaker(parse_switch(word)))
     else =>
       fail expected("tempo BPM, BEAT play LENGTH NOTE... or BEAT SETTING VALUE", words.join(" "))
   }
@@ -134,6 +137,10 @@ fn parse_sliders(word: Str) -> Sliders {
 
 fn parse_harmonic(word: Str) -> Harmonic {
   Harmonic.from_name(word) else fail expected("off, second or third", word)
+}
+
+fn parse_switch(word: Str) -> Switch {
+  Switch.from_name(word) else fail expected("stop, slow or fast", word)
 }
 
 fn parse_touch(word: Str) -> Stagger {

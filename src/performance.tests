@@ -43,6 +43,7 @@ test "a bad line is refused by its number" {
     "0 sliders 88800000",
     "0 sliders 888000009",
     "0 touch 0",
+    "0 speaker off",
     "0 percussion fourth",
     "0 wobble 3",
     "tempo 90",

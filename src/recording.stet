@@ -24,6 +24,6 @@ pub fn record<E>(tuning: Tuning, performance: Performance, write: fn([u8]) fails
     due = performance.events.partition_point(event => event.frame < end)
     sound = organ.play_block(performance.events[played..due])
     played = due
-    write(wav.encode(sound, sound)[..(end - start) * wav.bytes_per_frame])
+    write(wav.encode(sound.left, sound.right)[..(end - start) * wav.bytes_per_frame])
   }
 }

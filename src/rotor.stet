@@ -43,8 +43,10 @@ pub fn Rotor.step(edit self, switch: Switch) {
     or (@speed == old @speed and @speed == @kind.speed_for(switch))
 
   most = @kind.rpm_gained_per_second
-  @speed += (@kind.speed_for(switch) - @speed).clamp(-most, most)
-  @ticks = (@ticks + @speed) % ticks_per_turn
+  change = (@kind.speed_for(switch) - @speed).clamp(-most, most)
+  mean_speed = @speed + change / 2
+  @ticks = (@ticks + mean_speed) % ticks_per_turn
+  @speed += change
 }
 
 // Radians from the front.
