@@ -5,3 +5,11 @@ examples=$(dirname "$0")/../examples
 
 "$PROGRAM" tune "$examples/parlor.design" > tuning
 grep -q '^A4  *88  *64  *16  *440.000  *440.000  *0.000$' tuning
+
+"$PROGRAM" play "$examples/parlor.design" "$examples/grace.performance" -o saved.wav > report
+cmp tuning report
+
+# When the sound goes to standard output, the report stays out of it.
+"$PROGRAM" play "$examples/parlor.design" "$examples/grace.performance" -o - > piped.wav 2> report
+cmp saved.wav piped.wav
+cmp tuning report
