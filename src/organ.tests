@@ -71,7 +71,7 @@ fn PlainOrgan.play_frame(edit self, frame: Int) -> F64 {
     for contact in 0..state.closed {
       position = @positions[contact]
       if position == 0 { continue }
-      sum += (F64(position - 8) / 2.0).exp2() * plain_wheel(key, harmonics[contact], frame)
+      sum += ((F64(position) - 8.0) / 2.0).exp2() * plain_wheel(key, harmonics[contact], frame)
     }
   }
 

@@ -2,7 +2,7 @@
 import ./keyboard { Contact, Key, contact_count }
 import ./scale { Pitch, pitch_count }
 
-pub type Position = Int where 0 <= it <= 8
+pub type Position = u8 where it <= 8
 pub type Sliders = [Position; contact_count]
 
 // Semitones above the key's own pitch. They stand for the harmonics 1/2, 3/2, 1, 2, 3, 4, 5, 6
