@@ -78,6 +78,7 @@ pub fn Keyboard.press(edit self, key: Key, stagger: Stagger) -> Bool {
     })
 
   claim @held_since(key) == ((old self).held_since(key) else @now)
+  claim @keys[key].fingers == old @keys[key].fingers + 1
   claim every other in 0..key_count {
     if other != key { @keys[other] == old @keys[other] }
   }
@@ -95,6 +96,8 @@ pub fn Keyboard.press(edit self, key: Key, stagger: Stagger) -> Bool {
 // Takes a finger off the key, which comes up if that was the last.
 pub fn Keyboard.release(edit self, key: Key, stagger: Stagger) {
   require @is_held(key)
+  claim @keys[key].fingers == old @keys[key].fingers - 1
+  claim @keys[key].pressed_at == old @keys[key].pressed_at
   claim every other in 0..key_count {
     if other != key { @keys[other] == old @keys[other] }
   }

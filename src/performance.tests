@@ -61,3 +61,12 @@ test "the tail has to fit in the file too" {
   expect parse("22369 play 0.3 C4").frame_count == 1_073_738_688
   expect parse("22369 play 0.5 C4") fails Mistake { line: none, .. }
 }
+
+test "a damaged performance is refused, or is still in order" (position: u8, byte: u8) {
+  var text =
+    copy "tempo 90\n2 play 1.5 F#4 Bb3 # a\n0 touch 5\n1 sliders 888000000\n3 speaker fast".bytes
+  text[Int(position) % text.size] = byte
+  piece = parse(text.utf8_lossy()) catch Mistake(_) { return }
+  expect piece.events.map(event => event.frame).is_sorted()
+  expect piece.events.all(event => event.frame < piece.frame_count)
+}
