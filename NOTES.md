@@ -14,3 +14,19 @@
 5. A key's contacts close one after another, and all open again once I let go.
 6. The speaker never jumps to a new speed.
 7. Holding many keys costs barely more than holding one.
+
+## Other rules
+- A tie between gearings goes to the smallest wheel, and then to the smallest gears.
+- `play` refuses a design in which any wheel would sound at 24 kHz or more. `tune` still reports it.
+- The limits on teeth and rpm are what keeps the exact arithmetic within 64 bits.
+- Beats have up to six decimals, and are rounded down to a sample. A note that ends in the sample where it starts is refused.
+- At one instant, settings come first (the last line wins), then releases, and then presses.
+- Notes that overlap on one key hold it down until the last ends. If one starts just as another ends, no contact opens, though it may get a new attack.
+- Contacts open in the opposite order to how they closed. A key that's released early never closes its last contacts.
+- A contact that would need a wheel above B8 uses the same note in the top octave.
+- A slider's step is 3 dB, and 0 is silent. Sliders act at once, even on held keys.
+- The attack starts with a key's first contact, doesn't depend on the sliders, falls by a factor of e every 0.2 s, and stops when its key is released. A key that joins in later gets none of it. A change of `percussion` applies to later strikes.
+- The horn turns at 48 or 400 rpm, and takes about a second to change. The drum turns at 40 or 340 rpm, and takes about four. A `speaker` line at beat 0 has them already at that speed.
+- Sound above three quarters of full scale is limited softly, so a huge chord distorts.
+- The recording ends a quarter of a second after the last event or contact. One that wouldn't fit in a WAV file (about 6 hours 12 minutes) is refused.
+- The output can't be one of the inputs. To write to a pipe, use `-o -`.
