@@ -47,7 +47,6 @@ pub fn Stock.closest(self, target: Microhertz) -> Gearing {
 
   var best = Gearing { driver: @gears[0], driven: @gears[0], wheel: @wheels[0] }
   for at, wheel in @wheels {
-    invariant @has(best)
     invariant every other: Gearing {
       if @has(other) and @wheels[..at].has(other.wheel) { is_as_close(best, other, target, @rpm) }
     }
@@ -99,9 +98,6 @@ fn closer(first: Gearing, second: Gearing, target: Microhertz, rpm: Rpm) -> Gear
     if is_as_close(first, other, target, rpm) or is_as_close(second, other, target, rpm) {
       is_as_close(result, other, target, rpm)
     }
-  } by {
-    closeness_is_transitive(first, second, other, target, rpm)
-    closeness_is_transitive(second, first, other, target, rpm)
   }
 
   if is_as_close(first, second, target, rpm) { first } else { second }

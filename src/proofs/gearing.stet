@@ -21,19 +21,3 @@ spec fn is_beyond(other: Gearing, tried: Gearing, target: Microhertz, rpm: Rpm) 
 proof fn beyond_is_no_closer(other: Gearing, tried: Gearing, target: Microhertz, rpm: Rpm) {
   claim if is_beyond(other, tried, target, rpm) { is_as_close(tried, other, target, rpm) }
 }
-
-proof fn closeness_is_transitive(a: Gearing, b: Gearing, c: Gearing, target: Microhertz, rpm: Rpm) {
-  claim if is_as_close(a, b, target, rpm) and is_as_close(b, c, target, rpm) {
-    is_as_close(a, c, target, rpm)
-  }
-
-  order_is_transitive(
-    a.ratio_to(target, rpm).interval(),
-    b.ratio_to(target, rpm).interval(),
-    c.ratio_to(target, rpm).interval(),
-  )
-}
-
-proof fn order_is_transitive(a: Fraction, b: Fraction, c: Fraction) {
-  claim if a.is_at_most(b) and b.is_at_most(c) { a.is_at_most(c) }
-}
