@@ -1,12 +1,10 @@
-import arrays
-
 // About 1,500 Hz.
 fn wave(time: F64) -> F64 { (0.2 * time).sin() }
 
 fn line_with_wave() -> Line {
   var line = Line()
-  line.push(arrays.filled_by(at => F32(wave(F64(at - block_size)))))
-  line.push(arrays.filled_by(at => F32(wave(F64(at)))))
+  line.push(frames.block_of(at => F32(wave(F64(at - block_size)))))
+  line.push(frames.block_of(at => F32(wave(F64(at)))))
   line
 }
 

@@ -15,3 +15,9 @@ pub fn offset(frame: Size) -> Offset { frame % block_size }
 pub type Block = [F32; block_size]
 
 pub const silence: Block = [0.0; block_size]
+
+pub fn block_of(sample_at: fn(Int) -> F32) -> Block {
+  var block = silence
+  for at in 0..block_size { block[at] = sample_at(at) }
+  block
+}

@@ -1,6 +1,5 @@
 // The percussive attack: a harmonic that starts loud and dies away. Only the keys that were struck
 // carry it, so a key that joins in later doesn't get what's left of theirs.
-import arrays
 import ./frames { Block, block_size, silence }
 import ./keyboard { Contact, Key }
 import ./scale { Pitch }
@@ -23,7 +22,7 @@ const audible_frames = 3 * frames.per_second
 
 fn decay(age: Int) -> F32 { F32((-F64(age) / F64(decay_frames)).exp()) }
 
-const decay_curve: Block = arrays.filled_by(age => decay(age))
+const decay_curve: Block = frames.block_of(age => decay(age))
 
 data Ringing { key: Key, pitch: Pitch }
 

@@ -1,6 +1,5 @@
 // The rotating speaker. The treble leaves by a spinning horn, and the bass by a spinning drum. As
 // each swings toward a microphone, its sound arrives sooner and louder, which bends the pitch.
-import arrays
 import math { pi }
 import ./delay { Line, Tap }
 import ./frames { Block, row_size, rows_per_block, silence }
@@ -12,10 +11,12 @@ pub data Stereo { left: Block, right: Block }
 // softens the click of the keys. Both filters are centered on the same frame, so they add up
 // smoothly.
 const filter_center = 31
-type Filter = [F32; 2 * filter_center + 1]
+const filter_size = 2 * filter_center + 1
 
-const bass: Filter = arrays.filled_by(delay => hann(delay - filter_center, 32))
-const treble: Filter = arrays.filled_by(delay => hann(delay - filter_center, 3) - bass[delay])
+const bass: List<F32> = List.filled_by(filter_size, delay => hann(delay - filter_center, 32))
+
+const treble: List<F32> =
+  List.filled_by(filter_size, delay => hann(delay - filter_center, 3) - bass[delay])
 
 // A Hann window, whose weights add up to 1.
 fn hann(distance: Int, radius: Int) -> F32 {

@@ -50,9 +50,7 @@ test "a sine wave sounds as it does on a plain speaker, while the rotors speed u
   var speaker = Speaker(:slow), largest = 0.0
   for start in 0..left.size by block_size {
     if start <= fast_from < start + block_size { speaker.move_switch(:fast, fast_from) }
-    out = speaker.play(
-      arrays.filled_by(at => F32((tau * hertz * F64(start + at) / 48_000.0).sin()))
-    )
+    out = speaker.play(frames.block_of(at => F32((tau * hertz * F64(start + at) / 48_000.0).sin())))
 
     // The plain speaker's wave has no beginning.
     if start == 0 { continue }
