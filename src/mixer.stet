@@ -7,35 +7,42 @@ import ./frames { Block, Offset, silence }
 import ./keyboard { Key, Move, contact_count }
 import ./scale { Pitch, pitch_count }
 import ./sliders { Sliders }
-import ./wheels { Wheels }
+import ./wheels { Tone, Wheels }
 
 pub type Mixer {
   positions: Sliders = [8, 8, 8, 0, 0, 0, 0, 0, 0],
-  // How many closed contacts join each wheel to each slider.
-  closed: [[u8; contact_count]; pitch_count] = [[0; contact_count]; pitch_count],
+  // How many closed contacts join each slider to each wheel.
+  closed: [[u8; pitch_count]; contact_count] = [[0; pitch_count]; contact_count],
   pub readonly block: Block = silence,
 }
 
 pub fn Mixer.new() -> Mixer { Mixer {} }
 
-fn Mixer.level(self, pitch: Pitch, positions: Sliders) -> F32 {
-  var level = F32(0)
-  for contact, count in @closed[pitch] { level += F32(count) * sliders.level(positions[contact]) }
-  level
+simd fn Mixer.levels(self, positions: Sliders) -> [F32; pitch_count] {
+  var levels = [F32(0); pitch_count]
+  for contact, position in positions {
+    level = sliders.level(position)
+    for pitch in 0..pitch_count { levels[pitch] += F32(@closed[contact][pitch]) * level }
+  }
+
+  levels
 }
 
 pub fn Mixer.start_block(edit self, wheels: Wheels) {
+  var tones = [Tone { pitch: 0, gain: 0.0 }; pitch_count]
+  for pitch, gain in @levels(@positions) { tones[pitch] = Tone { pitch, gain } }
   @block = silence
-  for pitch in 0..pitch_count { wheels.add(pitch, @level(pitch, @positions), 0, edit @block) }
+  wheels.add_all(tones, edit @block)
 }
 
 pub fn Mixer.move_contact(edit self, wheels: Wheels, key: Key, move: Move) {
   pitch = sliders.wheel_for(key, move.contact)
-  edit count = @closed[pitch][move.contact]
+  edit count = @closed[move.contact][pitch]
   if move.closes { count += 1 } else { count -= 1 }
 
   // The wheel is switched wherever it is in its cycle, which makes the click of the keys.
   level = sliders.level(@positions[move.contact])
+  if level == 0.0 { return }
   wheels.add(
     pitch,
     if move.closes { level } else { -level },
@@ -45,8 +52,9 @@ pub fn Mixer.move_contact(edit self, wheels: Wheels, key: Key, move: Move) {
 }
 
 pub fn Mixer.move_sliders(edit self, wheels: Wheels, positions: Sliders, from: Offset) {
+  (before, after) = (@levels(@positions), @levels(positions))
   for pitch in 0..pitch_count {
-    change = @level(pitch, positions) - @level(pitch, @positions)
+    change = after[pitch] - before[pitch]
     if change != 0.0 { wheels.add(pitch, change, from, edit @block) }
   }
 

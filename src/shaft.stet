@@ -1,8 +1,10 @@
 // The one shaft that turns every wheel. A wheel has no position of its own: it's worked out from
 // the shaft's, in whole numbers, so it can't drift.
 import math { tau }
-import ./frames
+import ./frames { block_size }
 import ./gearing { Gearing, Rpm }
+import ./scale { Pitch, pitch_count }
+import ./tuning { Tuning }
 
 // A turn has as many ticks as a minute has frames, so the shaft moves by `rpm` ticks in each frame.
 const ticks_per_turn = 60 * frames.per_second
@@ -36,4 +38,47 @@ fn Shaft.phase(self, gearing: Gearing) -> Int {
 // The wheel's phase in radians.
 pub fn Shaft.angle(self, gearing: Gearing) -> F64 {
   tau * F64(@phase(gearing)) / F64(ticks_per_turn * gearing.driven)
+}
+
+// The shaft at the start of a block, and each wheel's phase there. From one block to the next they
+// are carried on by whole numbers, which is as exact as `Shaft.phase` and needs no division.
+pub type Phases {
+  shaft: Shaft,
+  gearings: [Gearing; pitch_count],
+  phases: [Phase; pitch_count],
+  steps: [Phase; pitch_count],
+  periods: [Phase; pitch_count],
+}
+
+type Phase = Int where 0 <= it <= ticks_per_turn * gearing.max_teeth
+
+pub fn Phases.at(frame: Size, tuning: Tuning) -> Phases {
+  shaft = Shaft.at(frame, tuning.rpm)
+  var phases: [Phase; pitch_count] = [0; pitch_count]
+  var steps = phases, periods = phases
+  for pitch, gearing in tuning.gearings {
+    phases[pitch] = shaft.phase(gearing)
+    steps[pitch] = Shaft.at(block_size, tuning.rpm).phase(gearing)
+    periods[pitch] = ticks_per_turn * gearing.driven
+  }
+
+  Phases { shaft, gearings: tuning.gearings, phases, steps, periods }
+}
+
+pub simd fn Phases.next_block(edit self) {
+  @shaft.turn(block_size)
+  for pitch in 0..pitch_count {
+    sum = @phases[pitch] + @steps[pitch]
+    @phases[pitch] = if sum < @periods[pitch] { sum } else { sum - @periods[pitch] }
+  }
+}
+
+pub inline fn Phases.angle(self, pitch: Pitch) -> F64 {
+  tau * F64(@phases[pitch]) / F64(@periods[pitch])
+}
+
+pub spec fn Phases.have_turned(self, before: Phases, frame_count: Int) -> Bool {
+  @gearings == before.gearings
+    and @shaft.rpm == before.shaft.rpm
+    and @shaft.ticks == before.shaft.ticks + frame_count * @shaft.rpm
 }

@@ -1,38 +1,40 @@
 // The tone wheels, each of which gives a sine wave.
 //
-// Every block starts afresh from the shaft's exact position. A frame's angle is then the sum of
+// Every block starts afresh from the wheels' exact phases. A frame's angle is then the sum of
 // three: the block's, its row's in the block, and its own in the row. The last two never change, so
 // with sin(a + b) = sin a cos b + cos a sin b, a sample costs two multiply-adds.
-import ./frames { Block, Offset, block_size, row_size, rows_per_block }
+import ./frames { Block, Offset, row_size, rows_per_block }
 import ./gearing { Gearing, Rpm }
-import ./scale { Pitch }
-import ./shaft { Shaft }
+import ./scale { Pitch, pitch_count }
+import ./shaft { Phases }
 import ./tuning { Tuning }
 
 data Angles<n> { sin: [F32; n], cos: [F32; n] }
 
-type Wheel { gearing: Gearing, within_row: Angles<row_size>, within_block: Angles<rows_per_block> }
+type Wheel { within_row: Angles<row_size>, within_block: Angles<rows_per_block> }
 
 pub type Wheels {
-  pub readonly shaft: Shaft,  // at the start of the current block
   wheels: List<Wheel>,
+  // These are for the start of the current block.
+  pub readonly phases: Phases,
+  angles: Angles<pitch_count>,
 }
 
 pub fn Wheels.new(tuning: Tuning) -> Wheels {
   wheels = tuning.gearings.map(gearing => Wheel {
-    gearing,
     within_row: angles<row_size>(gearing, tuning.rpm, 1),
     within_block: angles<rows_per_block>(gearing, tuning.rpm, row_size),
   })
 
-  Wheels { shaft: Shaft.at(0, tuning.rpm), wheels }
+  phases = Phases.at(0, tuning)
+  Wheels { wheels, angles: angles_of(phases), phases }
 }
 
 // The wheel's angles at n frames that are `stride` apart.
 fn angles<n>(gearing: Gearing, rpm: Rpm, stride: Size) -> Angles<n> {
   var found = Angles<n> { sin: [0.0; n], cos: [0.0; n] }
   for i in 0..n {
-    angle = Shaft.at(i * stride, rpm).angle(gearing)
+    angle = shaft.Shaft.at(i * stride, rpm).angle(gearing)
     found.sin[i] = F32(angle.sin())
     found.cos[i] = F32(angle.cos())
   }
@@ -40,36 +42,109 @@ fn angles<n>(gearing: Gearing, rpm: Rpm, stride: Size) -> Angles<n> {
   found
 }
 
-pub fn Wheels.next_block(edit self) { @shaft.turn(block_size) }
+simd fn angles_of(phases: Phases) -> Angles<pitch_count> {
+  var found = Angles<pitch_count> { sin: [0.0; pitch_count], cos: [0.0; pitch_count] }
+  for first in 0..pitch_count by 16 {
+    var radians = [F32(0); 16]
+    for k in 0..16 { radians[k] = F32(phases.angle(first + k)) }
+    for k in 0..16 { found.sin[first + k] = radians[k].sin() }
+    for k in 0..16 { found.cos[first + k] = radians[k].cos() }
+  }
+
+  found
+}
+
+pub fn Wheels.next_block(edit self) {
+  @phases.next_block()
+  @angles = angles_of(@phases)
+}
+
+// Finds the wheel's sine and cosine at the start of each row, times the gain.
+inline fn Wheels.find_rows(self, pitch: Pitch, gain: F32, edit rows: Angles<rows_per_block>) {
+  (sin, cos) = (gain * @angles.sin[pitch], gain * @angles.cos[pitch])
+  turn = @wheels[pitch].within_block
+  for row in 0..rows_per_block {
+    rows.sin[row] = sin * turn.cos[row] + cos * turn.sin[row]
+    rows.cos[row] = cos * turn.cos[row] - sin * turn.sin[row]
+  }
+}
+
+const no_rows = Angles<rows_per_block> { sin: [0.0; rows_per_block], cos: [0.0; rows_per_block] }
 
 // Adds one wheel's sound to the current block, from a frame to the block's end.
 pub simd fn Wheels.add(self, pitch: Pitch, gain: F32, from: Offset, edit block: Block) {
-  wheel = @wheels[pitch]
-  angle = F32(@shaft.angle(wheel.gearing))
-  (sin, cos) = (gain * angle.sin(), gain * angle.cos())
-  var row_sin = [F32(0); rows_per_block], row_cos = [F32(0); rows_per_block]
-  for row in 0..rows_per_block {
-    row_sin[row] = sin * wheel.within_block.cos[row] + cos * wheel.within_block.sin[row]
-    row_cos[row] = cos * wheel.within_block.cos[row] - sin * wheel.within_block.sin[row]
+  var starts = no_rows
+  @find_rows(pitch, gain, edit starts)
+  lanes = copy @wheels[pitch].within_row
+  (first_row, first_lane) = (from / row_size, u32(from % row_size))
+  if first_lane > 0 {
+    (sin, cos) = (starts.sin[first_row], starts.cos[first_row])
+    edit row = block[first_row * row_size..][..row_size]
+    for k in 0..row_size {
+      sum = row[k] + (sin * lanes.cos[k] + cos * lanes.sin[k])
+      row[k] = if u32(k) >= first_lane { sum } else { row[k] }
+    }
   }
 
-  lanes = copy wheel.within_row
-  first_whole_row = from.ceil_div(row_size)
-  for at in from..first_whole_row * row_size {
-    (row, k) = (at / row_size, at % row_size)
-    block[at] += row_sin[row] * lanes.cos[k] + row_cos[row] * lanes.sin[k]
-  }
-
-  for row in first_whole_row..rows_per_block {
+  for row in from.ceil_div(row_size)..rows_per_block {
+    (sin, cos) = (starts.sin[row], starts.cos[row])
     for k in 0..row_size {
       at = row * row_size + k
-      block[at] = row_sin[row].mul_add(lanes.cos[k], row_cos[row].mul_add(lanes.sin[k], block[at]))
+      block[at] = sin.mul_add(lanes.cos[k], cos.mul_add(lanes.sin[k], block[at]))
     }
   }
 }
 
+pub data Tone { pitch: Pitch, gain: F32 }
+
+const batch_size = 32
+const rows_per_tile = 8
+
+// Adds the tones to the whole block, as `add` would in turn. It takes them in batches that fit in
+// the processor's first cache.
+pub simd fn Wheels.add_all(self, tones: [Tone], edit block: Block) {
+  var starts = [no_rows; batch_size]
+  for batch in tones.chunks(batch_size) { @add_batch(batch, edit starts[..batch.size], edit block) }
+}
+
+// A tile of the block stays in registers while every tone is added to it.
+simd fn Wheels.add_batch(
+  self,
+  tones: [Tone],
+  edit starts: [Angles<rows_per_block>],
+  edit block: [F32],
+) {
+  require starts.size == tones.size
+
+  for i, tone in tones { @find_rows(tone.pitch, tone.gain, edit starts[i]) }
+  var top = 0
+  while top < rows_per_block {
+    edit tile = block[top * row_size..][..rows_per_tile * row_size]
+    var sums = [[F32(0); row_size]; rows_per_tile]
+    for row in 0..rows_per_tile {
+      for k in 0..row_size { sums[row][k] = tile[row * row_size + k] }
+    }
+
+    for i, tone in tones {
+      lanes = copy @wheels[tone.pitch].within_row
+      sines = starts[i].sin[top..][..rows_per_tile]
+      cosines = starts[i].cos[top..][..rows_per_tile]
+      for row in 0..rows_per_tile {
+        (sin, cos) = (sines[row], cosines[row])
+        for k in 0..row_size {
+          sums[row][k] = sin.mul_add(lanes.cos[k], cos.mul_add(lanes.sin[k], sums[row][k]))
+        }
+      }
+    }
+
+    for row in 0..rows_per_tile {
+      for k in 0..row_size { tile[row * row_size + k] = sums[row][k] }
+    }
+
+    top += rows_per_tile
+  }
+}
+
 pub spec fn Wheels.have_turned(self, before: Wheels, frame_count: Int) -> Bool {
-  identical(@wheels, before.wheels)
-    and @shaft.rpm == before.shaft.rpm
-    and @shaft.ticks == before.shaft.ticks + frame_count * @shaft.rpm
+  identical(@wheels, before.wheels) and @phases.have_turned(before.phases, frame_count)
 }

@@ -1,6 +1,5 @@
 import math { tau }
 import ./frames { silence }
-import ./scale { pitch_count }
 
 // A wheel's sound, straight from its gear ratio.
 fn plain_sample(gearing: Gearing, rpm: Rpm, frame: Int) -> F64 {
@@ -15,8 +14,9 @@ test "any wheel matches a plain sine, at any point in a day's playing" (
   start: u32,
   from: Offset,
 ) {
-  var wheels = Wheels(Tuning { rpm, concert_pitch: 440_000_000, gearings: [gearing; pitch_count] })
-  wheels.shaft.turn(start)
+  tuning = Tuning { rpm, concert_pitch: 440_000_000, gearings: [gearing; pitch_count] }
+  var wheels = Wheels(tuning)
+  wheels.phases = Phases.at(start, tuning)
   wheels.next_block()
 
   var block = silence
