@@ -1,35 +1,21 @@
 // A delay line, which holds the current block and a little of what came before it.
 import ./frames { Block, block_size, row_size, rows_per_block }
 
-const history = 192
+pub const history = 192
 
 // It isn't a ring, so any row can be read from it in one piece.
-pub type Line { samples: [F32; history + block_size] }
+pub data Line { samples: [F32; history + block_size] }
 
 pub fn Line.new() -> Line { Line { samples: [0.0; history + block_size] } }
 
-pub fn Line.push(edit self, block: Block) {
-  @samples[..history].copy_from(@samples[block_size..])
-  @samples[history..].copy_from(block)
+// Makes the end of the current block the history of the next.
+pub inline fn Line.next_block(edit self) {
+  for at in 0..history { @samples[at] = @samples[block_size + at] }
 }
 
-// Filters the current block. `weights[n]` is the share of the sound from n frames earlier.
-pub simd fn Line.filter(self, weights: [F32]) -> Block {
-  require weights.size <= history
-
-  // Two rows at a time keep the processor from waiting on each sum.
-  var out = frames.silence
-  for start in 0..block_size by 2 * row_size {
-    var sums = [F32(0); 2 * row_size]
-    for delay, weight in weights {
-      first = history + start - delay
-      for k in 0..2 * row_size { sums[k] = weight.mul_add(@samples[first + k], sums[k]) }
-    }
-
-    out[start..start + 2 * row_size].copy_from(sums)
-  }
-
-  out
+pub inline fn Line.push(edit self, block: Block) {
+  @next_block()
+  for at in 0..block_size { @samples[history + at] = block[at] }
 }
 
 // A place to listen to the line. The delay is in frames.

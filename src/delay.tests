@@ -8,12 +8,6 @@ fn line_with_wave() -> Line {
   line
 }
 
-test "a filter reaches back into the block before" {
-  for at, sample in line_with_wave().filter([0.5, 0.0, -2.0]) {
-    expect F64(sample).is_near(0.5 * wave(F64(at)) - 2.0 * wave(F64(at - 2)), 1e-6)
-  }
-}
-
 test "a gliding tap hears the wave as it was between samples" {
   row = each(0, 31)
   delay = each(2.0, 20.3, 20.9, 190.0)

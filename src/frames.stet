@@ -12,6 +12,7 @@ pub type Offset = Int where 0 <= it < block_size
 
 pub fn offset(frame: Size) -> Offset { frame % block_size }
 
+pub type Row = [F32; row_size]
 pub type Block = [F32; block_size]
 
 pub const silence: Block = [0.0; block_size]

@@ -1,28 +1,12 @@
 // The rotating speaker. The treble leaves by a spinning horn, and the bass by a spinning drum. As
 // each swings toward a microphone, its sound arrives sooner and louder, which bends the pitch.
 import math { pi }
+import ./crossover
 import ./delay { Line, Tap }
 import ./frames { Block, row_size, rows_per_block, silence }
 import ./rotor { Kind, Rotor, Switch }
 
 pub data Stereo { left: Block, right: Block }
-
-// The drum takes what's below about 750 Hz. The horn takes the rest, up to about 8 kHz, which
-// softens the click of the keys. Both filters are centered on the same frame, so they add up
-// smoothly.
-const filter_center = 31
-const filter_size = 2 * filter_center + 1
-
-const bass: List<F32> = List.filled_by(filter_size, delay => hann(delay - filter_center, 32))
-
-const treble: List<F32> =
-  List.filled_by(filter_size, delay => hann(delay - filter_center, 3) - bass[delay])
-
-// A Hann window, whose weights add up to 1.
-fn hann(distance: Int, radius: Int) -> F32 {
-  if distance.abs() >= radius { return 0.0 }
-  F32((1.0 + (pi * F64(distance) / F64(radius)).cos()) / F64(2 * radius))
-}
 
 // The ways that sound reaches a microphone. The swings are what's added when the rotor points
 // straight at it. Sound travels 16 cm, the length of the horn, in 22 frames.
@@ -54,8 +38,7 @@ fn Outlet.new(kind: Kind, switch: Switch) -> Outlet {
   Outlet { rotor: Rotor(kind, switch), line: Line() }
 }
 
-fn Outlet.play(edit self, sound: Block, routes: [Route], switches: [Switch], edit out: Stereo) {
-  @line.push(sound)
+fn Outlet.play(edit self, routes: [Route], switches: [Switch], edit out: Stereo) {
   var from = facing(@rotor)
   for row, switch in switches {
     @rotor.step(switch)
@@ -98,8 +81,11 @@ pub fn Speaker.move_switch(edit self, switch: Switch, frame: Size) {
 pub fn Speaker.play(edit self, sound: Block) -> Stereo {
   var out = Stereo { left: silence, right: silence }
   @input.push(sound)
-  @horn.play(@input.filter(treble), [:from_horn, :off_back_wall], @switches, edit out)
-  @drum.play(@input.filter(bass), [:from_drum], @switches, edit out)
+  @horn.line.next_block()
+  @drum.line.next_block()
+  crossover.split(@input, edit @drum.line, edit @horn.line)
+  @horn.play([:from_horn, :off_back_wall], @switches, edit out)
+  @drum.play([:from_drum], @switches, edit out)
   @switches.fill(@switches[rows_per_block - 1])
   out
 }
