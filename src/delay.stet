@@ -1,5 +1,5 @@
 // A delay line, which holds the current block and a little of what came before it.
-import ./frames { Block, block_size, row_size, rows_per_block }
+import ./frames { Block, Row, block_size, row_size, rows_per_block }
 
 pub const history = 192
 
@@ -21,29 +21,67 @@ pub inline fn Line.push(edit self, block: Block) {
 // A place to listen to the line. The delay is in frames.
 pub data Tap { delay: F32, gain: F32 }
 
-// Adds one row to `out`, as it's heard by a tap that glides between two places.
-//
-// The delay has to change by less than a frame. Then the whole row can interpolate between samples
-// at the same four distances, which are plain vector loads.
-pub simd fn Line.add_row(self, row: Size, from: Tap, to: Tap, edit out: Block) {
-  require row < rows_per_block, (to.delay - from.delay).abs() < 1.0
+// These leave a sample to each side for the cubic.
+pub const min_delay = 2
+pub const max_delay = history - 1
 
-  whole = (0.5 * (from.delay + to.delay)).ceil().to_int(2, history - 1)
-    else panic("the tap is off the line")
-  start = row * row_size
-  near = @samples[history + start - whole - 1..][..row_size + 3]
-  for k in 0..row_size {
-    progress = F32(k) / F32(row_size)
-    x = F32(whole) - from.delay - progress * (to.delay - from.delay)
-    gain = from.gain + progress * (to.gain - from.gain)
-    out[start + k] += gain * cubic(near[k], near[k + 1], near[k + 2], near[k + 3], x)
+type WholeDelay = u32 where min_delay <= it <= max_delay
+
+// A tap that glides from one place to another in each row of a block.
+//
+// Its delay has to change by less than a frame in a row. Then the whole row can interpolate between
+// samples at the same four distances, which are plain vector loads.
+pub type Glide {
+  whole_delays: [WholeDelay; rows_per_block] = [min_delay; rows_per_block],
+  fractions: PerRow = zeros,  // how much less than the whole delay each row starts with
+  delay_changes: PerRow = zeros,
+  gains: PerRow = zeros,
+  gain_changes: PerRow = zeros,
+}
+
+type PerRow = [F32; rows_per_block]
+
+const zeros: PerRow = [0.0; rows_per_block]
+
+// `tap_at` gives the tap at the start of each row, and at the end of the last.
+pub inline fn Glide.new(tap_at: fn(Int) -> Tap) -> Glide {
+  var glide = Glide {}
+  for row in 0..rows_per_block {
+    (from, to) = (tap_at(row), tap_at(row + 1))
+    whole = (0.5 * (from.delay + to.delay)).ceil()
+    glide.whole_delays[row] = u32(whole.to_int_clamped(min_delay, max_delay))
+    glide.fractions[row] = whole - from.delay
+    glide.delay_changes[row] = to.delay - from.delay
+    glide.gains[row] = from.gain
+    glide.gain_changes[row] = to.gain - from.gain
   }
+
+  glide
+}
+
+const progress: Row = frames.row_of(k => F32(k) / F32(row_size))
+
+// One row of the current block, as the tap hears it.
+pub inline fn Line.heard(self, glide: Glide, row: Size) -> Row {
+  require row < rows_per_block
+
+  near = @samples[history + row * row_size - Int(glide.whole_delays[row]) - 1..][..row_size + 3]
+  (fraction, delay_change) = (glide.fractions[row], glide.delay_changes[row])
+  (gain, gain_change) = (glide.gains[row], glide.gain_changes[row])
+  var heard: Row = [0.0; row_size]
+  for k in 0..row_size {
+    x = fraction - progress[k] * delay_change
+    heard[k] =
+      (gain + progress[k] * gain_change) * cubic(near[k], near[k + 1], near[k + 2], near[k + 3], x)
+  }
+
+  heard
 }
 
 // The value at x of the cubic that passes through a, b, c and d at -1, 0, 1 and 2.
 inline fn cubic(a: F32, b: F32, c: F32, d: F32, x: F32) -> F32 {
-  squared = 0.5 * (a + c) - b
-  cubed = (d - a) * (1.0 / 6.0) + 0.5 * (b - c)
+  squared = (a + c).mul_add(0.5, -b)
+  cubed = (b - c).mul_add(0.5, (d - a) * (1.0 / 6.0))
   linear = c - b - squared - cubed
   cubed.mul_add(x, squared).mul_add(x, linear).mul_add(x, b)
 }

@@ -12,12 +12,10 @@ test "a gliding tap hears the wave as it was between samples" {
   row = each(0, 31)
   delay = each(2.0, 20.3, 20.9, 190.0)
   glide = each(-0.7, 0.0, 0.7)
-  var out = frames.silence
-  from = Tap { delay: F32(delay), gain: 1.0 }
-  line_with_wave().add_row(row, from, Tap { delay: F32(delay + glide), gain: 0.5 }, edit out)
-  for at, sample in out {
-    progress = F64(at % 32) / 32.0
-    heard = (1.0 - 0.5 * progress) * wave(F64(at) - delay - glide * progress)
-    expect F64(sample).is_near(if at / 32 == row { heard } else { 0.0 }, 1e-4)
+  (from, to) = (Tap { delay: F32(delay), gain: 1.0 }, Tap { delay: F32(delay + glide), gain: 0.5 })
+  for k, sample in line_with_wave().heard(Glide(at => if at <= row { from } else { to }), row) {
+    progress = F64(k) / 32.0
+    heard = (1.0 - 0.5 * progress) * wave(F64(32 * row + k) - delay - glide * progress)
+    expect F64(sample).is_near(heard, 1e-4)
   }
 }

@@ -22,3 +22,9 @@ pub fn block_of(sample_at: fn(Int) -> F32) -> Block {
   for at in 0..block_size { block[at] = sample_at(at) }
   block
 }
+
+pub fn row_of(sample_at: fn(Int) -> F32) -> Row {
+  var row: Row = [0.0; row_size]
+  for k in 0..row_size { row[k] = sample_at(k) }
+  row
+}

@@ -29,7 +29,7 @@ pub fn Organ.new(tuning: Tuning) -> Organ {
 }
 
 // Plays the next block. The events are those that fall in it, in order.
-pub fn Organ.play_block(edit self, events: [Event]) -> Stereo {
+pub fn Organ.play_block(edit self, events: [Event], edit out: Stereo) {
   // Whatever is played, the shaft turns by exactly one block, and nothing else happens to a wheel.
   claim @wheels.have_turned(old @wheels, block_size)
 
@@ -37,7 +37,7 @@ pub fn Organ.play_block(edit self, events: [Event]) -> Stereo {
   claim before Percussion.strike(key: struck) { last Keyboard.press(key: struck) returned true }
 
   sound = @generate_block(events)
-  @speaker.play(sound)
+  @speaker.play(sound, edit out)
 }
 
 // The sound that goes into the speaker.

@@ -198,7 +198,12 @@ test "a key that overlaps an earlier one adds nothing of an attack" {
 fn left_channel(text: Str) -> List<F32> {
   events = performance.parse("0 play 9 C6\n{text}").events
   var organ = Organ(parlor_tuning), sound = List<F32>()
-  for block in 0..20 { sound.extend(organ.play_block(in_block(events, block)).left) }
+  var out = Stereo {}
+  for block in 0..20 {
+    organ.play_block(in_block(events, block), edit out)
+    sound.extend(out.left)
+  }
+
   sound
 }
 
@@ -212,6 +217,7 @@ test "the speaker's switch acts from its own beat on" {
 test "a speaker that's stopped at beat 0 faces the front, between the microphones" {
   events = performance.parse("0 speaker stop\n0 play 9 C6").events
   var organ = Organ(parlor_tuning)
-  sound = organ.play_block(in_block(events, 0))
+  var sound = Stereo {}
+  organ.play_block(in_block(events, 0), edit sound)
   expect sound.left == sound.right and sound.left.any(sample => sample > 0.03)
 }

@@ -3,6 +3,7 @@ import ./frames { block_size }
 import ./organ { Organ }
 import ./performance { Performance }
 import ./scale { Pitch, pitch_count }
+import ./speaker
 import ./tuning { Tuning }
 import ./wav
 
@@ -19,11 +20,14 @@ pub fn too_high(tuning: Tuning) -> Pitch? {
 pub fn record<E>(tuning: Tuning, performance: Performance, write: fn([u8]) fails E) {
   write(wav.header(performance.frame_count))
   var organ = Organ(tuning), played = 0
+  var sound = speaker.Stereo {}
+  var bytes = [u8(0); wav.bytes_per_block]
   for start in 0..performance.frame_count by block_size {
     end = min(start + block_size, performance.frame_count)
     due = performance.events.partition_point(event => event.frame < end)
-    sound = organ.play_block(performance.events[played..due])
+    organ.play_block(performance.events[played..due], edit sound)
     played = due
-    write(wav.encode(sound.left, sound.right)[..(end - start) * wav.bytes_per_frame])
+    wav.encode(sound.left, sound.right, edit bytes)
+    write(bytes[..(end - start) * wav.bytes_per_frame])
   }
 }

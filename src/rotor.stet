@@ -1,6 +1,6 @@
 // The speaker's two spinning parts, which are too heavy to change speed at once.
 import math { tau }
-import ./frames
+import ./frames { rows_per_block }
 
 // The positions of the player's switch.
 pub type Switch = stop | slow | fast
@@ -26,7 +26,12 @@ fn Kind.speed_for(self, switch: Switch) -> Size {
   }
 }
 
-pub type Rotor { kind: Kind, speed: Size, ticks: Size }
+const top_speed = Kind.horn.speed_for(:fast)
+
+type Speed = Int where 0 <= it <= top_speed
+type Ticks = Int where 0 <= it < ticks_per_turn
+
+pub type Rotor { kind: Kind, speed: Speed, ticks: Ticks }
 
 // A rotor that faces the front, and has already settled at the switch's speed.
 pub fn Rotor.new(kind: Kind, switch: Switch) -> Rotor {
@@ -49,5 +54,38 @@ pub fn Rotor.step(edit self, switch: Switch) {
   @speed += change
 }
 
-// Radians from the front.
-pub fn Rotor.angle(self) -> F32 { F32(F64(@ticks) * (tau / F64(ticks_per_turn))) }
+// Where the switch is for each row of a block.
+pub type Switches = [Switch; rows_per_block]
+
+// A value at the start of each row of a block, and at the end of the last.
+pub type Edges = [F32; rows_per_block + 1]
+
+// Whether no step of the block would change the speed.
+fn Rotor.is_steady(self, switches: Switches) -> Bool {
+  @speed == @kind.speed_for(switches[0]) and switches == [switches[0]; rows_per_block]
+}
+
+// Takes a block's steps, and returns the rotor's angles, in radians from the front.
+pub inline fn Rotor.turn(edit self, switches: Switches) -> Edges {
+  var angles = [angle_at(u32(@ticks)); rows_per_block + 1]
+  var ticks = [u32(0); rows_per_block]
+  if @is_steady(switches) {
+    (start, speed) = (u32(@ticks), u32(@speed))
+    for row in 0..rows_per_block {
+      moved = start + speed * u32(row + 1)
+      ticks[row] = if moved < ticks_per_turn { moved } else { moved - ticks_per_turn }
+    }
+
+    @ticks = (@ticks + rows_per_block * @speed) % ticks_per_turn
+  } else {
+    for row, switch in switches {
+      @step(switch)
+      ticks[row] = u32(@ticks)
+    }
+  }
+
+  for row in 0..rows_per_block { angles[row + 1] = angle_at(ticks[row]) }
+  angles
+}
+
+inline fn angle_at(ticks: u32) -> F32 { F32(F64(ticks) * (tau / F64(ticks_per_turn))) }

@@ -2,11 +2,11 @@
 // each swings toward a microphone, its sound arrives sooner and louder, which bends the pitch.
 import math { pi }
 import ./crossover
-import ./delay { Line, Tap }
-import ./frames { Block, row_size, rows_per_block, silence }
-import ./rotor { Kind, Rotor, Switch }
+import ./delay { Glide, Line, Tap }
+import ./frames { Block, row_size, rows_per_block }
+import ./rotor { Edges, Rotor, Switch, Switches }
 
-pub data Stereo { left: Block, right: Block }
+pub data Stereo { left: Block = frames.silence, right: Block = frames.silence }
 
 // The ways that sound reaches a microphone. The swings are what's added when the rotor points
 // straight at it. Sound travels 16 cm, the length of the horn, in 22 frames.
@@ -16,54 +16,49 @@ table Route     | delay: F32 | delay_swing: F32 | gain: F32 | gain_swing: F32 {
   from_drum     | 32.0       | -10.0            | 0.8       | 0.2
 }
 
+expect Route.all.all(route => {
+  swing = route.delay_swing.abs()
+  F32(delay.min_delay) <= route.delay - swing and route.delay + swing <= F32(delay.max_delay)
+})
+
 // `facing` is 1 when the rotor points at the microphone, and -1 when it points away.
-fn Route.tap(self, facing: F32) -> Tap {
-  Tap { delay: @delay + facing * @delay_swing, gain: @gain + facing * @gain_swing }
+inline fn Route.glide(self, facing: Edges) -> Glide {
+  Glide(at => Tap {
+    delay: @delay + facing[at] * @delay_swing,
+    gain: @gain + facing[at] * @gain_swing,
+  })
 }
 
-data Facing { left: F32, right: F32 }
+// How each rotor faces one microphone.
+data Facing { horn: Edges, drum: Edges }
+
+// All of the angles are in radians from the front.
+inline fn Facing.new(horn: Edges, drum: Edges, microphone: F32) -> Facing {
+  var facing = Facing { horn, drum }
+  for at in 0..horn.size { facing.horn[at] = (horn[at] - microphone).cos() }
+  for at in 0..drum.size { facing.drum[at] = (drum[at] - microphone).cos() }
+  facing
+}
 
 // The microphones stand 45 degrees to each side of the front.
-fn facing(rotor: Rotor) -> Facing {
-  Facing {
-    left: (rotor.angle() - F32(pi / 4.0)).cos(),
-    right: (rotor.angle() + F32(pi / 4.0)).cos(),
-  }
-}
-
-// A rotor, and the sound that's on its way from it.
-type Outlet { rotor: Rotor, line: Line }
-
-fn Outlet.new(kind: Kind, switch: Switch) -> Outlet {
-  Outlet { rotor: Rotor(kind, switch), line: Line() }
-}
-
-fn Outlet.play(edit self, routes: [Route], switches: [Switch], edit out: Stereo) {
-  var from = facing(@rotor)
-  for row, switch in switches {
-    @rotor.step(switch)
-    to = facing(@rotor)
-    for route in routes {
-      @line.add_row(row, route.tap(from.left), route.tap(to.left), edit out.left)
-      @line.add_row(row, route.tap(from.right), route.tap(to.right), edit out.right)
-    }
-
-    from = to
-  }
-}
+const microphone_angle = F32(pi / 4.0)
 
 pub type Speaker {
   input: Line,
-  horn: Outlet,
-  drum: Outlet,
-  switches: [Switch; rows_per_block],  // where the switch is for each row of the next block
+  treble: Line,  // on its way from the horn
+  bass: Line,    // on its way from the drum
+  horn: Rotor,
+  drum: Rotor,
+  switches: Switches,  // for the next block
 }
 
 pub fn Speaker.new(switch: Switch) -> Speaker {
   Speaker {
     input: Line(),
-    horn: Outlet(:horn, switch),
-    drum: Outlet(:drum, switch),
+    treble: Line(),
+    bass: Line(),
+    horn: Rotor(:horn, switch),
+    drum: Rotor(:drum, switch),
     switches: [switch; rows_per_block],
   }
 }
@@ -78,14 +73,28 @@ pub fn Speaker.move_switch(edit self, switch: Switch, frame: Size) {
   }
 }
 
-pub fn Speaker.play(edit self, sound: Block) -> Stereo {
-  var out = Stereo { left: silence, right: silence }
-  @input.push(sound)
-  @horn.line.next_block()
-  @drum.line.next_block()
-  crossover.split(@input, edit @drum.line, edit @horn.line)
-  @horn.play([:from_horn, :off_back_wall], @switches, edit out)
-  @drum.play([:from_drum], @switches, edit out)
+pub simd fn Speaker.play(edit self, sound: Block, edit out: Stereo) {
+  (horn, drum) = (@horn.turn(@switches), @drum.turn(@switches))
   @switches.fill(@switches[rows_per_block - 1])
-  out
+  @input.push(sound)
+  (left, right) = (Facing(horn, drum, microphone_angle), Facing(horn, drum, -microphone_angle))
+  @treble.next_block()
+  @bass.next_block()
+  crossover.split(@input, edit @bass, edit @treble)
+  @listen(left, edit out.left)
+  @listen(right, edit out.right)
+}
+
+simd fn Speaker.listen(self, facing: Facing, edit out: Block) {
+  from_horn = Route.from_horn.glide(facing.horn)
+  off_back_wall = Route.off_back_wall.glide(facing.horn)
+  from_drum = Route.from_drum.glide(facing.drum)
+  var row = 0
+  while row < rows_per_block {
+    direct = @treble.heard(from_horn, row)
+    echo = @treble.heard(off_back_wall, row)
+    deep = @bass.heard(from_drum, row)
+    for k in 0..row_size { out[row * row_size + k] = direct[k] + echo[k] + deep[k] }
+    row += 1
+  }
 }

@@ -47,10 +47,11 @@ test "a sine wave sounds as it does on a plain speaker, while the rotors speed u
   left = plain_sound(hertz, 0.125, fast_from, 60 * block_size)
   right = plain_sound(hertz, -0.125, fast_from, 60 * block_size)
 
-  var speaker = Speaker(:slow), largest = 0.0
+  var speaker = Speaker(:slow), largest = 0.0, out = Stereo {}
   for start in 0..left.size by block_size {
     if start <= fast_from < start + block_size { speaker.move_switch(:fast, fast_from) }
-    out = speaker.play(frames.block_of(at => F32((tau * hertz * F64(start + at) / 48_000.0).sin())))
+    wave = frames.block_of(at => F32((tau * hertz * F64(start + at) / 48_000.0).sin()))
+    speaker.play(wave, edit out)
 
     // The plain speaker's wave has no beginning.
     if start == 0 { continue }
@@ -61,4 +62,10 @@ test "a sine wave sounds as it does on a plain speaker, while the rotors speed u
   }
 
   expect largest < 0.005
+}
+
+test "no tap's delay changes by as much as a frame in one row, even at full speed" {
+  var fast = Rotor(each(rotor.Kind.all), :fast)
+  angles = fast.turn([:fast; rows_per_block])
+  expect each(Route.all).delay_swing.abs() * (angles[1] - angles[0]) < 1.0
 }

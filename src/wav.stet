@@ -1,5 +1,5 @@
 // Writes sound as a WAV file of 16-bit stereo. The header comes first, so it can be streamed.
-import ./frames { Block, block_size }
+import ./frames { Block, block_size, row_size }
 
 pub const bytes_per_frame = 4
 
@@ -27,24 +27,27 @@ pub fn header(frame_count: FrameCount) -> List<u8> {
   out
 }
 
-pub simd fn encode(left: Block, right: Block) -> [u8; block_size * bytes_per_frame] {
-  var out = [u8(0); block_size * bytes_per_frame]
-  for at in 0..block_size {
-    out.store_le32(
-      at * bytes_per_frame,
-      u32(to_sample(left[at])) | (u32(to_sample(right[at])) << 16),
-    )
-  }
+pub const bytes_per_block = block_size * bytes_per_frame
 
-  out
+pub simd fn encode(left: Block, right: Block, edit out: [u8]) {
+  require out.size == bytes_per_block
+
+  for start in 0..block_size by row_size {
+    var row = [u32(0); row_size]
+    for k in 0..row_size {
+      row[k] = u32(to_sample(left[start + k])) | (u32(to_sample(right[start + k])) << 16)
+    }
+
+    for k in 0..row_size { out.store_le32((start + k) * bytes_per_frame, row[k]) }
+  }
 }
 
 // Levels up to 0.75 are kept as they are. Above that, a parabola bends them over to reach full
 // scale at 1.25, so that a huge chord growls and doesn't crackle.
 inline fn limit(level: F32) -> F32 {
-  size = level.abs().clamp(0.0, 1.25)
-  excess = (size - 0.75).clamp(0.0, 0.5)
-  (size - excess * excess).copysign(level)
+  capped = level.clamp(-1.25, 1.25)
+  excess = capped - capped.clamp(-0.75, 0.75)
+  capped - excess * excess.abs()
 }
 
 // Adding 1.5 * 2^23 rounds a float to a whole number, which is left in its low bits in two's
