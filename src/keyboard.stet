@@ -27,6 +27,10 @@ type KeyState {
 
 fn KeyState.is_held(self) -> Bool { @fingers > 0 }
 
+fn KeyState.is_at_rest(self) -> Bool {
+  @closed == if @is_held() { contact_count } else { 0 }
+}
+
 fn KeyState.start_moving(edit self, now: Size, stagger: Stagger) {
   @next_move = now
   @stagger = stagger
@@ -55,8 +59,7 @@ fn KeyState.step(edit self, until: Size) -> Move? {
   }
 
   closes = @is_held()
-  rest = if closes { contact_count } else { 0 }
-  if @closed == rest or @next_move >= until { return none }
+  if @is_at_rest() or @next_move >= until { return none }
 
   move = Move { frame: @next_move, contact: if closes { @closed } else { @closed - 1 }, closes }
   @closed += if closes { 1 } else { -1 }
@@ -64,8 +67,11 @@ fn KeyState.step(edit self, until: Size) -> Move? {
   move
 }
 
+// A bit for each key.
+type KeySet = u64
+
 // It has its own clock, which only runs forward. Keys are pressed and released at the frame `now`.
-pub type Keyboard { keys: [KeyState; key_count], pub readonly now: Size = 0 }
+pub type Keyboard { keys: [KeyState; key_count], moving: KeySet = 0, pub readonly now: Size = 0 }
   claim every state in @keys { state.pressed_at <= @now }
 
 pub fn Keyboard.new() -> Keyboard { Keyboard { keys: [KeyState {}; key_count] } }
@@ -90,6 +96,7 @@ pub fn Keyboard.press(edit self, key: Key, stagger: Stagger) -> Bool {
 
   state.pressed_at = @now
   state.start_moving(@now, stagger)
+  @moving |= u64(1) << key
   not is_legato
 }
 
@@ -104,7 +111,9 @@ pub fn Keyboard.release(edit self, key: Key, stagger: Stagger) {
 
   edit state = @keys[key]
   state.fingers -= 1
-  if not state.is_held() { state.start_moving(@now, stagger) }
+  if state.is_held() { return }
+  state.start_moving(@now, stagger)
+  @moving |= u64(1) << key
 }
 
 pub fn Keyboard.is_held(self, key: Key) -> Bool { @keys[key].is_held() }
@@ -117,8 +126,12 @@ pub fn Keyboard.advance_to(edit self, frame: Size, on_move: fn(Key, Move)) {
   claim every key in 0..key_count { @held_since(key) == (old self).held_since(key) }
 
   @now = frame
-  for key in 0..key_count {
+  var left = @moving
+  while left != 0 {
+    key = left.trailing_zeros()
+    left &= left - 1
     while @keys[key].step(frame) is some(move) { on_move(key, move) }
+    if @keys[key].is_at_rest() { @moving ^= u64(1) << key }
   }
 }
 

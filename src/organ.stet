@@ -1,80 +1,92 @@
 // The instrument: it puts the parts together, and turns events into blocks of sound.
-import ./frames { Block, block_size }
+//
+// An `Organ` has only the moving parts, and no sound. It's small, and can run through a block in
+// silence very quickly, so a copy of it can be handed to another core at any point of a
+// performance.
+import ./frames { Offset, block_size }
 import ./keyboard { Key, Keyboard, Stagger }
 import ./mixer { Mixer }
 import ./percussion { Percussion }
 import ./performance { Event, default_stagger }
-import ./speaker { Speaker, Stereo }
-import ./tuning { Tuning }
-import ./wheels { Wheels }
+import ./rotor { Rotors }
+import ./sound { Change, Sound }
+import ./wheels { Tone, Wheels }
 
 pub type Organ {
-  wheels: Wheels,
   keyboard: Keyboard,
   mixer: Mixer,
   percussion: Percussion,
-  speaker: Speaker,
+  pub rotors: Rotors,
   stagger: Stagger,
 }
 
-pub fn Organ.new(tuning: Tuning) -> Organ {
+pub fn Organ.new() -> Organ {
   Organ {
-    wheels: Wheels(tuning),
     keyboard: Keyboard(),
     mixer: Mixer(),
     percussion: Percussion(),
-    speaker: Speaker(:slow),
+    rotors: Rotors(:slow),
     stagger: default_stagger,
   }
 }
 
-// Plays the next block. The events are those that fall in it, in order.
-pub fn Organ.play_block(edit self, events: [Event], edit out: Stereo) {
-  // Whatever is played, the shaft turns by exactly one block, and nothing else happens to a wheel.
-  claim @wheels.have_turned(old @wheels, block_size)
+// The frame at which the next block starts.
+pub fn Organ.now(self) -> Size { @keyboard.now }
 
+// Plays the next block, as far as the speaker. The events are those that fall in it, in order.
+pub fn Organ.play_block(edit self, events: [Event], edit wheels: Wheels, edit sound: Sound) {
+  // Whatever is played, the shaft turns by exactly one block, and nothing else happens to a wheel.
+  claim wheels.have_turned(old wheels, block_size)
+
+  sound.start(wheels, @mixer, @percussion, @now())
+  @run_block(events, (change, from) => sound.apply(wheels, change, from))
+  sound.finish()
+  wheels.next_block()
+}
+
+pub fn Organ.skip_block(edit self, events: [Event]) {
+  @run_block(events, (_, _) => {})
+  @rotors.skip_block()
+}
+
+fn Organ.run_block(edit self, events: [Event], on_change: fn(Change, Offset)) {
   // The attack sounds only for a key that the keyboard has just granted it to.
   claim before Percussion.strike(key: struck) { last Keyboard.press(key: struck) returned true }
 
-  sound = @generate_block(events)
-  @speaker.play(sound, edit out)
+  end = @now() + block_size
+  for event in events {
+    @move_contacts(event.frame, on_change)
+    @apply(event, change => on_change(change, frames.offset(event.frame)))
+  }
+
+  @move_contacts(end, on_change)
+  @percussion.forget_inaudible(end)
 }
 
-// The sound that goes into the speaker.
-fn Organ.generate_block(edit self, events: [Event]) -> Block {
-  end = @keyboard.now + block_size
-  @mixer.start_block(@wheels)
-  @percussion.start_block(@wheels, @keyboard.now)
-  for event in events { @apply(event) }
-  @move_contacts(end)
-  @wheels.next_block()
-
-  var sound = @mixer.block
-  @percussion.add_to(edit sound)
-  sound
-}
-
-fn Organ.apply(edit self, event: Event) {
-  @move_contacts(event.frame)
+fn Organ.apply(edit self, event: Event, on_change: fn(Change)) {
   match event.action {
-    :sliders(positions) => @mixer.move_sliders(@wheels, positions, frames.offset(event.frame))
+    :sliders(positions) => @mixer.move_sliders(positions, tone => on_change(:level(tone)))
     :touch(stagger) => @stagger = stagger
     :percussion(harmonic) => @percussion.harmonic = harmonic
-    :speaker(switch) => @speaker.move_switch(switch, event.frame)
-    :release(key) => @release(key)
-    :press(key) => @press(key)
+    :speaker(switch) => @rotors.move_switch(switch, event.frame)
+    :release(key) => if @release(key) is some(tone) { on_change(:damp(tone)) }
+    :press(key) => if @press(key) is some(tone) { on_change(:strike(tone)) }
   }
 }
 
-fn Organ.press(edit self, key: Key) {
-  if @keyboard.press(key, @stagger) { @percussion.strike(@wheels, key, @keyboard.now) }
+// Returns the attack that starts.
+fn Organ.press(edit self, key: Key) -> Tone? {
+  if @keyboard.press(key, @stagger) { @percussion.strike(key, @now()) } else { none }
 }
 
-fn Organ.release(edit self, key: Key) {
+// Returns what cancels the key's attack.
+fn Organ.release(edit self, key: Key) -> Tone? {
   @keyboard.release(key, @stagger)
-  if not @keyboard.is_held(key) { @percussion.damp(@wheels, key, @keyboard.now) }
+  if @keyboard.is_held(key) { none } else { @percussion.damp(key) }
 }
 
-fn Organ.move_contacts(edit self, until: Size) {
-  @keyboard.advance_to(until, (key, move) => @mixer.move_contact(@wheels, key, move))
+fn Organ.move_contacts(edit self, until: Size, on_change: fn(Change, Offset)) {
+  @keyboard.advance_to(until, (key, move) => {
+    on_change(:level(@mixer.move_contact(key, move)), frames.offset(move.frame))
+  })
 }

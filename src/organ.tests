@@ -6,9 +6,14 @@ import ./keyboard { Key }
 import ./percussion { Harmonic }
 import ./performance { Action }
 import ./sliders { Sliders }
+import ./speaker { Speaker, Stereo }
+import ./tuning { Tuning }
+import ./wheels { Tables }
+import ./tuning
+import ./speaker
 
 const parlor: Str = embed "../examples/parlor.design"
-const parlor_tuning: Tuning = Tuning(design.parse(parlor))
+const parlor_tuning: tuning.Tuning = tuning.Tuning(design.parse(parlor))
 
 type PlainKey {
   fingers: Int = 0,
@@ -128,11 +133,16 @@ fn in_block(events: [Event], block: Int) -> List<Event> {
   events.filter(event => event.frame / block_size == block)
 }
 
-fn play(events: [Event], block_count: Int) -> List<F32> {
-  var organ = Organ(parlor_tuning), sound = List<F32>()
-  for block in 0..block_count { sound.extend(organ.generate_block(in_block(events, block))) }
+const tables: Tables = Tables(parlor_tuning)
 
-  sound
+fn play(events: [Event], block_count: Int) -> List<F32> {
+  var organ = Organ(), wheels = tables.wheels_at(0), sound = Sound(), samples = List<F32>()
+  for block in 0..block_count {
+    organ.play_block(in_block(events, block), edit wheels, edit sound)
+    samples.extend(sound.block)
+  }
+
+  samples
 }
 
 fn largest_error(events: [Event], block_count: Int) -> F64 {
@@ -195,16 +205,20 @@ test "a key that overlaps an earlier one adds nothing of an attack" {
   expect attacks("0 play 0.1 C4\n0.1 play 1 E4")[4800..].any(sample => sample > 0.09)
 }
 
-fn left_channel(text: Str) -> List<F32> {
-  events = performance.parse("0 play 9 C6\n{text}").events
-  var organ = Organ(parlor_tuning), sound = List<F32>()
-  var out = Stereo {}
-  for block in 0..20 {
-    organ.play_block(in_block(events, block), edit out)
-    sound.extend(out.left)
+fn through_speaker(text: Str, block_count: Int) -> List<Stereo> {
+  events = performance.parse(text).events
+  var organ = Organ(), wheels = tables.wheels_at(0), sound = Sound(), speaker = Speaker()
+  var blocks = List.filled(block_count, Stereo {})
+  for block, edit out in blocks {
+    organ.play_block(in_block(events, block), edit wheels, edit sound)
+    speaker.play(sound.block, edit organ.rotors, edit out)
   }
 
-  sound
+  blocks
+}
+
+fn left_channel(text: Str) -> List<F32> {
+  through_speaker("0 play 9 C6\n{text}", 20).flat_map(block => copy block.left[..])
 }
 
 test "the speaker's switch acts from its own beat on" {
@@ -215,9 +229,6 @@ test "the speaker's switch acts from its own beat on" {
 }
 
 test "a speaker that's stopped at beat 0 faces the front, between the microphones" {
-  events = performance.parse("0 speaker stop\n0 play 9 C6").events
-  var organ = Organ(parlor_tuning)
-  var sound = Stereo {}
-  organ.play_block(in_block(events, 0), edit sound)
+  sound = through_speaker("0 speaker stop\n0 play 9 C6", 1)[0]
   expect sound.left == sound.right and sound.left.any(sample => sample > 0.03)
 }

@@ -1,10 +1,10 @@
 // The percussive attack: a harmonic that starts loud and dies away. Only the keys that were struck
 // carry it, so a key that joins in later doesn't get what's left of theirs.
-import ./frames { Block, block_size, silence }
+import ./frames { Block }
 import ./keyboard { Contact, Key }
 import ./scale { Pitch }
 import ./sliders
-import ./wheels { Wheels }
+import ./wheels { Tone }
 
 // Each harmonic comes from the same wheel as one of the key's contacts.
 pub table Harmonic | contact: Contact? {
@@ -22,50 +22,43 @@ const audible_frames = 3 * frames.per_second
 
 fn decay(age: Int) -> F32 { F32((-F64(age) / F64(decay_frames)).exp()) }
 
-const decay_curve: Block = frames.block_of(age => decay(age))
+// What's left of an attack at each frame of a block that it starts with.
+pub const decay_curve: Block = frames.block_of(age => decay(age))
 
 data Ringing { key: Key, pitch: Pitch }
 
-// Like the mixer, it fills a block as if nothing would change, and mends the rest of it when
-// something does.
 pub type Percussion {
   pub harmonic: Harmonic = :off,
   // These were all struck at one instant, since a strike needs the earlier keys to be released.
   ringing: List<Ringing> = [],
   struck_at: Size = 0,
-  tone: Block = silence,
-  envelope: Block = silence,
 }
 
 pub fn Percussion.new() -> Percussion { Percussion {} }
 
-pub simd fn Percussion.start_block(edit self, wheels: Wheels, now: Size) {
-  @tone = silence
+pub fn Percussion.forget_inaudible(edit self, now: Size) {
   if now - @struck_at > audible_frames { @ringing.clear() }
-  if @ringing.is_empty() { return }
-
-  for note in @ringing { wheels.add(note.pitch, level, 0, edit @tone) }
-  left = decay(now - @struck_at)
-  for at in 0..block_size { @envelope[at] = left * decay_curve[at] }
 }
 
-pub fn Percussion.strike(edit self, wheels: Wheels, key: Key, now: Size) {
-  contact = @harmonic.contact else return
-  pitch = sliders.wheel_for(key, contact)
+// Lists the wheels that are ringing, at the level that they were struck with.
+pub fn Percussion.list_tones(self, edit tones: List<Tone>) {
+  tones.clear()
+  for note in @ringing { tones.push(Tone { pitch: note.pitch, gain: level }) }
+}
+
+// The share of that level that's left.
+pub fn Percussion.left_at(self, now: Size) -> F32 { decay(now - @struck_at) }
+
+// Returns the tone that starts, unless the percussion is off.
+pub fn Percussion.strike(edit self, key: Key, now: Size) -> Tone? {
+  pitch = sliders.wheel_for(key, try @harmonic.contact)
   @ringing.push(Ringing { key, pitch })
   @struck_at = now
-
-  from = frames.offset(now)
-  wheels.add(pitch, level, from, edit @tone)
-  @envelope[from..].copy_from(decay_curve[..block_size - from])
+  Tone { pitch, gain: level }
 }
 
-// Silences a key that has come up.
-pub fn Percussion.damp(edit self, wheels: Wheels, key: Key, now: Size) {
-  index = @ringing.find_where(note => note.key == key) else return
-  wheels.add(@ringing.swap_remove(index).pitch, -level, frames.offset(now), edit @tone)
-}
-
-pub simd fn Percussion.add_to(self, edit block: Block) {
-  for at in 0..block_size { block[at] += @tone[at] * @envelope[at] }
+// Silences a key that has come up. If it was ringing, returns the tone that cancels its own.
+pub fn Percussion.damp(edit self, key: Key) -> Tone? {
+  index = try @ringing.find_where(note => note.key == key)
+  Tone { pitch: @ringing.swap_remove(index).pitch, gain: -level }
 }

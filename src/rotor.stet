@@ -1,6 +1,6 @@
 // The speaker's two spinning parts, which are too heavy to change speed at once.
 import math { tau }
-import ./frames { rows_per_block }
+import ./frames { row_size, rows_per_block }
 
 // The positions of the player's switch.
 pub type Switch = stop | slow | fast
@@ -11,7 +11,7 @@ pub table Kind | slow_rpm: Size | fast_rpm: Size | rpm_gained_per_second: Size {
 }
 
 // A rotor takes one step for each row of sound.
-const steps_per_second = frames.per_second / frames.row_size
+const steps_per_second = frames.per_second / row_size
 
 // Speed is counted in 1500ths of an rpm, so each step changes it by `rpm_gained_per_second`, and
 // moves the rotor on by `speed` ticks.
@@ -55,7 +55,7 @@ pub fn Rotor.step(edit self, switch: Switch) {
 }
 
 // Where the switch is for each row of a block.
-pub type Switches = [Switch; rows_per_block]
+type Switches = [Switch; rows_per_block]
 
 // A value at the start of each row of a block, and at the end of the last.
 pub type Edges = [F32; rows_per_block + 1]
@@ -66,7 +66,7 @@ fn Rotor.is_steady(self, switches: Switches) -> Bool {
 }
 
 // Takes a block's steps, and returns the rotor's angles, in radians from the front.
-pub inline fn Rotor.turn(edit self, switches: Switches) -> Edges {
+inline fn Rotor.turn(edit self, switches: Switches) -> Edges {
   var angles = [angle_at(u32(@ticks)); rows_per_block + 1]
   var ticks = [u32(0); rows_per_block]
   if @is_steady(switches) {
@@ -89,3 +89,46 @@ pub inline fn Rotor.turn(edit self, switches: Switches) -> Edges {
 }
 
 inline fn angle_at(ticks: u32) -> F32 { F32(F64(ticks) * (tau / F64(ticks_per_turn))) }
+
+fn Rotor.skip_block(edit self, switches: Switches) {
+  if @is_steady(switches) {
+    @ticks = (@ticks + rows_per_block * @speed) % ticks_per_turn
+  } else {
+    for switch in switches { @step(switch) }
+  }
+}
+
+// Both rotors, and where their switch is for the next block.
+pub type Rotors { horn: Rotor, drum: Rotor, switches: Switches }
+
+pub fn Rotors.new(switch: Switch) -> Rotors {
+  Rotors {
+    horn: Rotor(:horn, switch),
+    drum: Rotor(:drum, switch),
+    switches: [switch; rows_per_block],
+  }
+}
+
+// Moves the switch at a frame of the next block. At frame 0, it counts as having been there all
+// along.
+pub fn Rotors.move_switch(edit self, switch: Switch, frame: Size) {
+  if frame == 0 {
+    self = Rotors(switch)
+  } else {
+    @switches[frames.offset(frame) / row_size..].fill(switch)
+  }
+}
+
+// Takes the next block's steps, and returns the horn's angles and the drum's.
+pub inline fn Rotors.turn(edit self) -> (Edges, Edges) {
+  angles = (@horn.turn(@switches), @drum.turn(@switches))
+  @switches = [@switches[rows_per_block - 1]; rows_per_block]
+  angles
+}
+
+// Takes them without working out the angles.
+pub fn Rotors.skip_block(edit self) {
+  @horn.skip_block(@switches)
+  @drum.skip_block(@switches)
+  @switches = [@switches[rows_per_block - 1]; rows_per_block]
+}

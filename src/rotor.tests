@@ -29,16 +29,18 @@ test "a block is its steps, whether or not the speed is steady" (
   later: Switch,
   moved_at: u8,
 ) {
-  var rotor = Rotor(kind, first), stepped = copy rotor
+  var rotor = Rotor(kind, first), stepped = copy rotor, skipped = copy rotor
   for block in 0..60 {
     var switches = [first; rows_per_block]
     switches[(moved_at - block * rows_per_block).clamp(0, rows_per_block)..].fill(later)
     angles = rotor.turn(switches)
+    skipped.skip_block(switches)
     for row, switch in switches {
       expect angles[row] == angle_at(u32(stepped.ticks))
       stepped.step(switch)
     }
 
-    expect rotor == stepped and angles[rows_per_block] == angle_at(u32(stepped.ticks))
+    expect rotor == stepped and skipped == stepped
+    expect angles[rows_per_block] == angle_at(u32(stepped.ticks))
   }
 }

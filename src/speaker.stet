@@ -4,7 +4,7 @@ import math { pi }
 import ./crossover
 import ./delay { Glide, Line, Tap }
 import ./frames { Block, row_size, rows_per_block }
-import ./rotor { Edges, Rotor, Switch, Switches }
+import ./rotor { Edges, Rotors }
 
 pub data Stereo { left: Block = frames.silence, right: Block = frames.silence }
 
@@ -47,35 +47,12 @@ pub type Speaker {
   input: Line,
   treble: Line,  // on its way from the horn
   bass: Line,    // on its way from the drum
-  horn: Rotor,
-  drum: Rotor,
-  switches: Switches,  // for the next block
 }
 
-pub fn Speaker.new(switch: Switch) -> Speaker {
-  Speaker {
-    input: Line(),
-    treble: Line(),
-    bass: Line(),
-    horn: Rotor(:horn, switch),
-    drum: Rotor(:drum, switch),
-    switches: [switch; rows_per_block],
-  }
-}
+pub fn Speaker.new() -> Speaker { Speaker { input: Line(), treble: Line(), bass: Line() } }
 
-// Moves the switch at a frame of the next block. At frame 0, it counts as having been there all
-// along.
-pub fn Speaker.move_switch(edit self, switch: Switch, frame: Size) {
-  if frame == 0 {
-    self = Speaker(switch)
-  } else {
-    @switches[frames.offset(frame) / row_size..].fill(switch)
-  }
-}
-
-pub simd fn Speaker.play(edit self, sound: Block, edit out: Stereo) {
-  (horn, drum) = (@horn.turn(@switches), @drum.turn(@switches))
-  @switches.fill(@switches[rows_per_block - 1])
+pub simd fn Speaker.play(edit self, sound: Block, edit rotors: Rotors, edit out: Stereo) {
+  (horn, drum) = rotors.turn()
   @input.push(sound)
   (left, right) = (Facing(horn, drum, microphone_angle), Facing(horn, drum, -microphone_angle))
   @treble.next_block()

@@ -47,11 +47,11 @@ test "a sine wave sounds as it does on a plain speaker, while the rotors speed u
   left = plain_sound(hertz, 0.125, fast_from, 60 * block_size)
   right = plain_sound(hertz, -0.125, fast_from, 60 * block_size)
 
-  var speaker = Speaker(:slow), largest = 0.0, out = Stereo {}
+  var speaker = Speaker(), rotors = Rotors(:slow), largest = 0.0, out = Stereo {}
   for start in 0..left.size by block_size {
-    if start <= fast_from < start + block_size { speaker.move_switch(:fast, fast_from) }
+    if start <= fast_from < start + block_size { rotors.move_switch(:fast, fast_from) }
     wave = frames.block_of(at => F32((tau * hertz * F64(start + at) / 48_000.0).sin()))
-    speaker.play(wave, edit out)
+    speaker.play(wave, edit rotors, edit out)
 
     // The plain speaker's wave has no beginning.
     if start == 0 { continue }
@@ -65,7 +65,7 @@ test "a sine wave sounds as it does on a plain speaker, while the rotors speed u
 }
 
 test "no tap's delay changes by as much as a frame in one row, even at full speed" {
-  var fast = Rotor(each(rotor.Kind.all), :fast)
-  angles = fast.turn([:fast; rows_per_block])
-  expect each(Route.all).delay_swing.abs() * (angles[1] - angles[0]) < 1.0
+  var rotors = Rotors(:fast)
+  (horn, drum) = rotors.turn()
+  expect each(Route.all).delay_swing.abs() * each(horn[1] - horn[0], drum[1] - drum[0]) < 1.0
 }

@@ -29,7 +29,7 @@ pub fn header(frame_count: FrameCount) -> List<u8> {
 
 pub const bytes_per_block = block_size * bytes_per_frame
 
-pub simd fn encode(left: Block, right: Block, edit out: [u8]) {
+pub inline fn encode(left: Block, right: Block, edit out: [u8]) {
   require out.size == bytes_per_block
 
   for start in 0..block_size by row_size {

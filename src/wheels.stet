@@ -13,21 +13,25 @@ data Angles<n> { sin: [F32; n], cos: [F32; n] }
 
 type Wheel { within_row: Angles<row_size>, within_block: Angles<rows_per_block> }
 
-pub type Wheels {
-  wheels: List<Wheel>,
-  // These are for the start of the current block.
-  pub readonly phases: Phases,
-  angles: Angles<pitch_count>,
-}
+// What never changes about the wheels. Every core reads the same one.
+pub type Tables { tuning: Tuning, wheels: List<Wheel> }
 
-pub fn Wheels.new(tuning: Tuning) -> Wheels {
+pub fn Tables.new(tuning: Tuning) -> Tables {
   wheels = tuning.gearings.map(gearing => Wheel {
     within_row: angles<row_size>(gearing, tuning.rpm, 1),
     within_block: angles<rows_per_block>(gearing, tuning.rpm, row_size),
   })
 
-  phases = Phases.at(0, tuning)
-  Wheels { wheels, angles: angles_of(phases), phases }
+  Tables { tuning, wheels }
+}
+
+// The wheels at the start of the current block.
+pub type Wheels { wheels: [Wheel], phases: Phases, angles: Angles<pitch_count> }
+
+// The wheels for a block that starts at this frame.
+pub fn Tables.wheels_at(self, frame: Size) -> Wheels {
+  phases = Phases.at(frame, @tuning)
+  Wheels { wheels: @wheels, angles: angles_of(phases), phases }
 }
 
 // The wheel's angles at n frames that are `stride` apart.
@@ -59,10 +63,12 @@ pub fn Wheels.next_block(edit self) {
   @angles = angles_of(@phases)
 }
 
+pub data Tone { pitch: Pitch, gain: F32 }
+
 // Finds the wheel's sine and cosine at the start of each row, times the gain.
-inline fn Wheels.find_rows(self, pitch: Pitch, gain: F32, edit rows: Angles<rows_per_block>) {
-  (sin, cos) = (gain * @angles.sin[pitch], gain * @angles.cos[pitch])
-  turn = @wheels[pitch].within_block
+inline fn Wheels.find_rows(self, tone: Tone, edit rows: Angles<rows_per_block>) {
+  (sin, cos) = (tone.gain * @angles.sin[tone.pitch], tone.gain * @angles.cos[tone.pitch])
+  turn = @wheels[tone.pitch].within_block
   for row in 0..rows_per_block {
     rows.sin[row] = sin * turn.cos[row] + cos * turn.sin[row]
     rows.cos[row] = cos * turn.cos[row] - sin * turn.sin[row]
@@ -72,10 +78,10 @@ inline fn Wheels.find_rows(self, pitch: Pitch, gain: F32, edit rows: Angles<rows
 const no_rows = Angles<rows_per_block> { sin: [0.0; rows_per_block], cos: [0.0; rows_per_block] }
 
 // Adds one wheel's sound to the current block, from a frame to the block's end.
-pub simd fn Wheels.add(self, pitch: Pitch, gain: F32, from: Offset, edit block: Block) {
+pub simd fn Wheels.add(self, tone: Tone, from: Offset, edit block: Block) {
   var starts = no_rows
-  @find_rows(pitch, gain, edit starts)
-  lanes = copy @wheels[pitch].within_row
+  @find_rows(tone, edit starts)
+  lanes = copy @wheels[tone.pitch].within_row
   (first_row, first_lane) = (from / row_size, u32(from % row_size))
   if first_lane > 0 {
     (sin, cos) = (starts.sin[first_row], starts.cos[first_row])
@@ -95,16 +101,20 @@ pub simd fn Wheels.add(self, pitch: Pitch, gain: F32, from: Offset, edit block: 
   }
 }
 
-pub data Tone { pitch: Pitch, gain: F32 }
-
 const batch_size = 32
 const rows_per_tile = 8
 
+// Working space for `add_all`, which would take too long to clear in every call.
+pub type Scratch { starts: [Angles<rows_per_block>; batch_size] }
+
+pub fn Scratch.new() -> Scratch { Scratch { starts: [no_rows; batch_size] } }
+
 // Adds the tones to the whole block, as `add` would in turn. It takes them in batches that fit in
 // the processor's first cache.
-pub simd fn Wheels.add_all(self, tones: [Tone], edit block: Block) {
-  var starts = [no_rows; batch_size]
-  for batch in tones.chunks(batch_size) { @add_batch(batch, edit starts[..batch.size], edit block) }
+pub simd fn Wheels.add_all(self, tones: [Tone], edit scratch: Scratch, edit block: Block) {
+  for batch in tones.chunks(batch_size) {
+    @add_batch(batch, edit scratch.starts[..batch.size], edit block)
+  }
 }
 
 // A tile of the block stays in registers while every tone is added to it.
@@ -116,7 +126,7 @@ simd fn Wheels.add_batch(
 ) {
   require starts.size == tones.size
 
-  for i, tone in tones { @find_rows(tone.pitch, tone.gain, edit starts[i]) }
+  for i, tone in tones { @find_rows(tone, edit starts[i]) }
   var top = 0
   while top < rows_per_block {
     edit tile = block[top * row_size..][..rows_per_tile * row_size]

@@ -15,12 +15,12 @@ test "any wheel matches a plain sine, at any point in a day's playing" (
   from: Offset,
 ) {
   tuning = Tuning { rpm, concert_pitch: 440_000_000, gearings: [gearing; pitch_count] }
-  var wheels = Wheels(tuning)
-  wheels.phases = Phases.at(start, tuning)
+  tables = Tables(tuning)
+  var wheels = tables.wheels_at(start)
   wheels.next_block()
 
   var block = silence
-  wheels.add(5, 0.5, from, edit block)
+  wheels.add(Tone { pitch: 5, gain: 0.5 }, from, edit block)
   for at, sample in block {
     wanted = if at < from { 0.0 } else { 0.5 * plain_sample(gearing, rpm, Int(start) + 1024 + at) }
     expect F64(sample).is_near(wanted, 1e-6)

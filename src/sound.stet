@@ -1,0 +1,67 @@
+// The block of sound that goes into the speaker.
+//
+// It's first filled as if nothing would change in it. Each change then adds its difference, from
+// its own frame to the end of the block.
+import ./frames { Block, Offset, block_size, silence }
+import ./mixer { Mixer }
+import ./percussion { Percussion, decay_curve }
+import ./wheels { Scratch, Tone, Wheels }
+
+// A wheel is switched wherever it is in its cycle, which makes the click of the keys.
+pub type Change = level(Tone) | strike(Tone) | damp(Tone)
+
+pub type Sound {
+  pub readonly block: Block = silence,
+  // The attack is kept apart until the block is finished, since it has an envelope. These two are
+  // stale unless `has_attack`.
+  attack: Block = silence,
+  envelope: Block = silence,
+  scratch: Scratch,
+  tones: List<Tone> = [],
+  has_attack: Bool = false,
+}
+
+pub fn Sound.new() -> Sound { Sound { scratch: Scratch() } }
+
+pub simd fn Sound.start(
+  edit self,
+  wheels: Wheels,
+  mixer: Mixer,
+  percussion: Percussion,
+  now: Size,
+) {
+  mixer.list_tones(edit @tones)
+  for at in 0..block_size { @block[at] = 0.0 }
+  wheels.add_all(@tones, edit @scratch, edit @block)
+
+  percussion.list_tones(edit @tones)
+  @has_attack = false
+  if @tones.is_empty() { return }
+  @start_attack(percussion.left_at(now))
+  wheels.add_all(@tones, edit @scratch, edit @attack)
+}
+
+simd fn Sound.start_attack(edit self, left: F32) {
+  @has_attack = true
+  for at in 0..block_size {
+    @attack[at] = 0.0
+    @envelope[at] = left * decay_curve[at]
+  }
+}
+
+pub fn Sound.apply(edit self, wheels: Wheels, change: Change, from: Offset) {
+  match change {
+    :level(tone) => if tone.gain != 0.0 { wheels.add(tone, from, edit @block) }
+    :strike(tone) => {
+      if not @has_attack { @start_attack(0.0) }
+      wheels.add(tone, from, edit @attack)
+      @envelope[from..].copy_from(decay_curve[..block_size - from])
+    }
+    :damp(tone) => wheels.add(tone, from, edit @attack)
+  }
+}
+
+pub simd fn Sound.finish(edit self) {
+  if not @has_attack { return }
+  for at in 0..block_size { @block[at] += @attack[at] * @envelope[at] }
+}
