@@ -6,7 +6,7 @@ import system
 import ./design
 import ./lines { Mistake }
 import ./performance
-import ./recording
+import ./recording { Recording, too_high }
 import ./scale
 import ./tuning { Tuning }
 
@@ -38,21 +38,22 @@ fn load<T: Owned>(file: cli.File, parse: fn(Str) -> T fails Mistake) -> T {
 fn play(design_file: cli.File, performance_file: cli.File, out: Path?) {
   tuning = Tuning(load(design_file, design.parse))
   piece = load(performance_file, performance.parse)
-  if recording.too_high(tuning) is some(pitch) {
+  if too_high(tuning) is some(pitch) {
     wheel = "{scale.name(pitch)} would sound at {tuning.hertz(pitch).to_fixed(0)} Hz"
     fail Failure.bad_input("{design_file.text()}: {wheel}, which is too high to record")
   }
 
+  recording = Recording(tuning, piece)
   if out is some(path) {
     if io.is_same_file(path, design_file.path()) or io.is_same_file(path, performance_file.path()) {
       fail Failure.bad_input("the output would overwrite an input")
     }
 
-    io.save_with(path, write => recording.record(tuning, piece, write))
+    io.save_with(path, write => recording.record(write))
     io.write_stdout(tuning.report())
   } else {
     io.print_error(tuning.report().trim_end())
-    io.with_stdout(write => recording.record(tuning, piece, write))
+    io.with_stdout(write => recording.record(write))
   }
 }
 

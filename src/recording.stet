@@ -1,12 +1,18 @@
-// Plays a whole performance into a WAV file, holding one block of it at a time.
+// Plays a whole performance into the bytes of a WAV file.
+//
+// The file is cut into parts, which any core can record. One organ runs ahead in silence, and
+// leaves a copy of itself at each part. The only other thing that a part needs from the past is
+// what's in the speaker's delay lines. They're shorter than a block, so it plays one block early to
+// fill them.
+import parallel
 import ./frames { block_size }
 import ./organ { Organ }
-import ./performance { Performance }
+import ./performance { Event, Performance }
 import ./scale { Pitch, pitch_count }
 import ./sound { Sound }
 import ./speaker { Speaker, Stereo }
 import ./tuning { Tuning }
-import ./wav
+import ./wav { bytes_per_block }
 import ./wheels { Tables }
 
 // Finds a wheel that's too fast for the sample rate, and so would be recorded as a false, lower
@@ -19,19 +25,107 @@ pub fn too_high(tuning: Tuning) -> Pitch? {
   none
 }
 
-pub simd fn record<E>(tuning: Tuning, performance: Performance, write: fn([u8]) fails E) {
-  write(wav.header(performance.frame_count))
-  tables = Tables(tuning)
-  var organ = Organ(), wheels = tables.wheels_at(0), played = 0
+// With this many blocks, the early one costs little, and a part still fits in a core's own cache.
+const max_blocks_per_part = 64
+
+pub type PartSize = Int where 1 <= it <= max_blocks_per_part
+
+pub type Recording { tables: Tables, performance: Performance, blocks_per_part: PartSize }
+
+pub fn Recording.new(
+  tuning: Tuning,
+  take performance: Performance,
+  blocks_per_part: PartSize = max_blocks_per_part,
+) -> Recording {
+  Recording { tables: Tables(tuning), performance, blocks_per_part }
+}
+
+// The file's size in bytes.
+pub fn Recording.size(self) -> Size {
+  wav.header_size + @performance.frame_count * wav.bytes_per_frame
+}
+
+fn Recording.part_size(self) -> Size { @blocks_per_part * bytes_per_block }
+
+// An organ, and how far it has got through the events.
+type Player { organ: Organ, played: Size = 0 }
+
+// Returns the events of the organ's next block.
+fn Player.take_events(edit self, performance: Performance) -> [Event] {
+  first = @played
+  end = @organ.now() + block_size
+  while @played < performance.events.size and performance.events[@played].frame < end {
+    @played += 1
+  }
+
+  performance.events[first..@played]
+}
+
+// A part of the file, which starts at the byte `at`.
+pub type Part { pub readonly at: Size, player: Player }
+
+pub fn Part.first() -> Part { Part { at: 0, player: Player { organ: Organ() } } }
+
+// Returns the upcoming part, unless that's past the end of the file, and moves on to the one after.
+pub fn Recording.next_part(self, edit upcoming: Part) -> Part? {
+  if upcoming.at >= @size() { return none }
+  part = copy upcoming
+  upcoming.at += @part_size()
+  edit player = upcoming.player
+  while player.organ.now() + block_size < upcoming.at / wav.bytes_per_frame {
+    events = player.take_events(@performance)
+    player.organ.skip_block(events)
+  }
+
+  part
+}
+
+// Records the part, and passes its bytes to `write`.
+//
+// Parts start at round numbers of bytes, which a disk writes fastest. The header pushes the sound
+// along by a few frames, so a part starts with the end of the early block, or with the header
+// itself.
+pub simd fn Recording.record_part<E>(self, take part: Part, write: fn([u8]) fails E) {
+  var buffer = [u8(0); (1 + max_blocks_per_part) * bytes_per_block]
+  size = min(@part_size(), @size() - part.at)
+  start = bytes_per_block - wav.header_size
+  if part.at == 0 {
+    buffer[start..bytes_per_block].copy_from(wav.header(@performance.frame_count))
+  }
+
+  var player = take part.player
+  var wheels = @tables.wheels_at(player.organ.now())
   var sound = Sound(), speaker = Speaker(), stereo = Stereo {}
-  var bytes = [u8(0); wav.bytes_per_block]
-  for start in 0..performance.frame_count by block_size {
-    end = min(start + block_size, performance.frame_count)
-    due = performance.events.partition_point(event => event.frame < end)
-    organ.play_block(performance.events[played..due], edit wheels, edit sound)
-    speaker.play(sound.block, edit organ.rotors, edit stereo)
-    played = due
-    wav.encode(stereo.left, stereo.right, edit bytes)
-    write(bytes[..(end - start) * wav.bytes_per_frame])
+  var filled = if part.at == 0 { bytes_per_block } else { 0 }
+  while filled < start + size {
+    events = player.take_events(@performance)
+    player.organ.play_block(events, edit wheels, edit sound)
+    speaker.play(sound.block, edit player.organ.rotors, edit stereo)
+    wav.encode(stereo.left, stereo.right, edit buffer[filled..][..bytes_per_block])
+    filled += bytes_per_block
+  }
+
+  write(buffer[start..][..size])
+}
+
+const parts_per_batch = 8
+
+// Passes the file to `write` in order.
+pub fn Recording.record<E>(self, write: fn([u8]) fails E) {
+  var upcoming = Part.first()
+  loop {
+    var parts = List<Part>()
+    while parts.size < parts_per_batch and @next_part(edit upcoming) is some(part) {
+      parts.push(part)
+    }
+
+    if parts.is_empty() { return }
+    batch = parallel.map(parts, part => {
+      var bytes = List<u8>()
+      @record_part(part, recorded => bytes.extend(recorded))
+      bytes
+    })
+
+    for bytes in batch { write(bytes) }
   }
 }

@@ -7,10 +7,11 @@ import ./scale
 const parlor: Str = embed "../examples/parlor.design"
 const parlor_tuning: Tuning = Tuning(design.parse(parlor))
 
-fn samples_of(text: Str) -> List<u8> {
+fn file_of(text: Str, blocks_per_part: PartSize) -> List<u8> {
   var file = List<u8>()
-  record(parlor_tuning, performance.parse(text), bytes => file.extend(bytes))
-  file.split_off(44)
+  Recording(parlor_tuning, performance.parse(text), blocks_per_part)
+    .record(bytes => file.extend(bytes))
+  file
 }
 
 type Beat = Int where 0 <= it <= 8
@@ -24,25 +25,26 @@ test "no note sticks, in whatever order the lines come" (notes: List<(Beat, Beat
     text.add("{start} touch {1 + 40 * touch}\n")
   }
 
-  samples = samples_of(text)
+  samples = copy file_of(text, 3)[wav.header_size..]
   expect samples.any(byte => byte != 0) == (notes.size > 0)
   expect samples.last_items(4 * 11_000).all(byte => byte == 0)
 }
 
-fn is_same_as_plain(text: Str) -> Bool {
+fn is_same_as_plain(text: Str, blocks_per_part: PartSize) -> Bool {
   piece = performance.parse(text)
-  samples_of(text) == plain.record(parlor_tuning, piece.events, piece.frame_count)
+  file_of(text, blocks_per_part)
+    == wav.header(piece.frame_count) + plain.record(parlor_tuning, piece.events, piece.frame_count)
 }
 
 const grace: Str = embed "../examples/grace.performance"
 
 test "the example, played very fast, is the plain recorder's file" {
-  expect is_same_as_plain(grace.replace("tempo 96", "tempo 3000"))
+  expect is_same_as_plain(grace.replace("tempo 96", "tempo 3000"), each(1, 7, 64))
 }
 
 test "so is every key at once, which is loud enough to be limited" {
   keys = List.filled_by(61, key => scale.name(key + 12)).join(" ")
-  expect is_same_as_plain("0 sliders 888888888\n0 percussion third\n0.01 play 0.1 {keys}")
+  expect is_same_as_plain("0 sliders 888888888\n0 percussion third\n0.01 play 0.1 {keys}", 2)
 }
 
 fn any_line() -> Text {
@@ -63,5 +65,15 @@ fn any_line() -> Text {
 test "so is any playing" (size: u8) {
   text =
     "tempo 2880000\n0 percussion second\n" + List.filled_by(size % 24, _ => any_line()).join("\n")
-  expect is_same_as_plain(text)
+  expect is_same_as_plain(text, sim.one_of([1, 2, 3, 64]))
+}
+
+test "so is a file that ends at, or just beside, the end of a part" {
+  // The header takes the place of 11 frames, and the tail is 12,000.
+  last_event = 12 * block_size - 11 - 12_000 + each(-1, 0, 1, 11, 12)
+  expect is_same_as_plain("tempo 2880000\n{last_event} speaker fast", each(1, 12))
+}
+
+test "so is an attack that's still held when it's forgotten, in a later part" {
+  expect is_same_as_plain("0 percussion third\n0 play 3.1 C4 E4\n0.5 speaker fast", 20)
 }

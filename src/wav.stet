@@ -3,8 +3,10 @@ import ./frames { Block, block_size, row_size }
 
 pub const bytes_per_frame = 4
 
+pub const header_size = 44
+
 // The bytes of the header that the file's 32-bit size counts.
-const counted_header_size = 36
+const counted_header_size = header_size - 8
 pub const max_frames = (0xffff_ffff - counted_header_size) / bytes_per_frame
 
 pub type FrameCount = Int where 0 <= it <= max_frames
