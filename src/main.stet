@@ -7,6 +7,7 @@ import ./design
 import ./lines { Mistake }
 import ./performance
 import ./recording { Recording, too_high }
+import ./saving
 import ./scale
 import ./tuning { Tuning }
 
@@ -49,7 +50,7 @@ fn play(design_file: cli.File, performance_file: cli.File, out: Path?) {
       fail Failure.bad_input("the output would overwrite an input")
     }
 
-    io.save_with(path, write => recording.record(write))
+    saving.save(path, recording)
     io.write_stdout(tuning.report())
   } else {
     io.print_error(tuning.report().trim_end())

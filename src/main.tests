@@ -80,3 +80,11 @@ test "whatever fails, the file is the old one or the whole new one" with scenari
 test "two runs that write one file act as if one came after the other" with scenarios {
   with_tool(() => check_concurrent("play parlor note -o a.wav", "play parlor rest -o a.wav"))
 }
+
+test "a file of several parts is the old one or the whole new one too" with scenarios {
+  with_tool(() => {
+    write_file("a.wav", "old")
+    write_file("long", "0 play 1.2 A4")
+    check_all_or_nothing("play parlor long -o a.wav")
+  })
+}

@@ -1,0 +1,50 @@
+import file_details
+import sim
+import system { FakeDisk }
+import ./design
+import ./performance
+import ./tuning { Tuning }
+
+const parlor: Str = embed "../examples/parlor.design"
+const parlor_tuning: Tuning = Tuning(design.parse(parlor))
+
+with Fs, Disk, FileInfo, FileControl = FakeDisk.new()
+
+fn in_five_parts() -> Recording {
+  Recording(parlor_tuning, performance.parse("0 play 0.1 C4 E4"), 4)
+}
+
+fn in_order(recording: Recording) -> List<u8> {
+  var file = List<u8>()
+  recording.record(bytes => file.extend(bytes))
+  file
+}
+
+test "the cores' parts make up the whole file, which survives a power cut" {
+  recording = in_five_parts()
+  wanted = in_order(recording)
+  simulate(() => {
+    save("a.wav", recording) catch _ { return }
+    Disk.restart(Sim.below(9))
+    expect Fs.files.get("a.wav") == wanted
+  })
+}
+
+test "a link stays a link" {
+  file_details.make_symlink("real.wav", "a.wav")
+  save("a.wav", in_five_parts())
+  expect io.read("real.wav") == in_order(in_five_parts())
+}
+
+test "a full disk leaves the old file, and no draft" {
+  io.save("a.wav", "old")
+  Fs.free_bytes = 40_000
+  expect save("a.wav", in_five_parts()) fails io.Error { reason: :full, .. }
+  expect io.read_text("a.wav") == "old" and io.list_names(".") == ["a.wav"]
+}
+
+test "an early sync's failure isn't lost" {
+  draft = start_draft("a.wav") else panic("it's an ordinary path")
+  Disk.sync_yielding.answer_next(:failed(:other))
+  expect keep_syncing(draft.file) == :other
+}
