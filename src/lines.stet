@@ -9,13 +9,19 @@ pub data Mistake { line: Int?, message: Text }
 // Calls `handle` with the words of each line that has any. A comment begins with a word that starts
 // with #, so that F#4 is a note.
 pub fn each_line(text: Str, handle: fn([Str]) fails Problem) fails Mistake {
-  for index, line in text.trim_prefix("\u{feff}").lines() {
-    words = line.words().list()
-    end = words.find_where(word => word.starts_with("#")) else words.size
-    if end == 0 { continue }
-    handle(words[..end]) catch problem {
-      fail Mistake { line: index + 1, message: problem.message }
+  var words = List<Str>(), number = 0
+
+  // Up to two byte order marks are dropped.
+  for line in text.trim_prefix("\u{feff}").trim_prefix("\u{feff}").split('\n') {
+    number += 1
+    words.clear()
+    for word in line.words() {
+      if word.starts_with("#") { break }
+      words.push(word)
     }
+
+    if words.is_empty() { continue }
+    handle(words) catch problem { fail Mistake { line: number, message: problem.message } }
   }
 }
 

@@ -7,9 +7,10 @@ import ./frames { Offset, block_size }
 import ./keyboard { Key, Keyboard, Stagger }
 import ./mixer { Mixer }
 import ./percussion { Percussion }
-import ./performance { Event, default_stagger }
+import ./performance { default_stagger }
 import ./rotor { Rotors }
 import ./sound { Change, Sound }
+import ./timeline { Event }
 import ./wheels { Tone, Wheels }
 
 pub type Organ {

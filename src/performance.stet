@@ -5,20 +5,11 @@ import ./lines { Mistake, Problem, expected }
 import ./percussion { Harmonic }
 import ./rotor { Switch }
 import ./sliders { Sliders }
+import ./timeline { Action, Builder, Cursor, Timeline }
 import ./wav { FrameCount }
 
-pub type Action =
-  | sliders(Sliders)
-  | touch(Stagger)
-  | percussion(Harmonic)
-  | speaker(Switch)
-  | release(Key)
-  | press(Key)
-
-pub data Event { frame: Size, action: Action }
-
-// The events are in order, and each release follows a press of its own.
-pub type Performance { pub readonly events: List<Event>, pub readonly frame_count: FrameCount }
+// Each release follows a press of its own.
+pub type Performance { pub readonly timeline: Timeline, pub readonly frame_count: FrameCount }
 
 // The stagger of a key that takes one millisecond from its first contact to its last.
 const stagger_per_ms = frames.per_second / 1000 / (contact_count - 1)
@@ -33,32 +24,22 @@ type Beats = Decimal(6)
 
 // Beats are counted in millionths, so a note that's written to end where another starts does
 // exactly that.
-type Reader { beats_per_minute: Int? = none, events: List<Event> = [] }
+type Reader { beats_per_minute: Int? = none, events: Builder }
 
 pub fn parse(text: Str) -> Performance {
-  var reader = Reader {}
+  var reader = Reader { events: Builder() }
   lines.each_line(text, words => reader.read_line(words))
-  var events = take reader.events
-  events.sort_by_int(event => event.frame * 3 + event.action.rank())
-  Performance { frame_count: length_of(events), events }
+  timeline = (take reader.events).finish()
+  Performance { frame_count: length_of(timeline), timeline }
 }
 
-// The order of the actions in one frame, whatever the order of their lines.
-fn Action.rank(self) -> Int {
-  match self {
-    :sliders(_) | :touch(_) | :percussion(_) | :speaker(_) => 0
-    :release(_) => 1
-    :press(_) => 2
-  }
-}
-
-fn length_of(events: [Event]) -> FrameCount {
-  var end = 0, stagger = default_stagger
-  for event in events {
+fn length_of(timeline: Timeline) -> FrameCount {
+  var end = 0, stagger = default_stagger, cursor = Cursor()
+  timeline.read_until(wav.max_frames + 1, edit cursor, event => {
     if event.action is :touch(changed) { stagger = changed }
     travel = if event.action is :release(_) { stagger * (contact_count - 1) } else { 0 }
     end = max(end, event.frame + travel)
-  }
+  })
 
   FrameCount.of(end + tail_frames) else fail Mistake { line: none, message: too_long }
 }
@@ -87,7 +68,7 @@ fn Reader.set_tempo(edit self, word: Str) {
 }
 
 fn Reader.add(edit self, beat: Str, action: Action) {
-  @events.push(Event { frame: @frame_at(parse_beats(beat)), action })
+  @events.add_setting(@frame_at(parse_beats(beat)), action)
 }
 
 fn Reader.add_notes(edit self, beat: Str, length: Str, notes: [Str]) {
@@ -96,25 +77,48 @@ fn Reader.add_notes(edit self, beat: Str, length: Str, notes: [Str]) {
   if up == down { fail expected("a length of at least one sample", length) }
   for note in notes {
     key = parse_key(note) else fail expected("a note from C2 to C7, such as F#4 or Bb3", note)
-    @events.push(Event { frame: down, action: :press(key) })
-    @events.push(Event { frame: up, action: :release(key) })
+    @events.add_note(key, down, up)
   }
 }
 
 // The frame in which a time falls.
 fn Reader.frame_at(self, beats: i128) -> FrameCount {
-  frame = beats * 60 * frames.per_second / (@beats_per_minute else 60_000_000)
+  (over, under) = (beats * 60 * frames.per_second, @beats_per_minute else 60_000_000)
+
+  // Dividing is much quicker in 64 bits.
+  frame = if Int.of(over) is some(small) { i128(small / under) } else { over / under }
   if frame > wav.max_frames { fail Problem { message: too_long } }
   Int(frame)
 }
 
 fn parse_beats(word: Str) -> Int {
+  if parse_short_beats(word) is some(units) { return units }
   if Beats.read(word) is some(beats) and beats.units >= 0 { return beats.units }
   fail expected("a number of beats, such as 2 or 0.75, with at most six decimals", word)
 }
 
+// Reads the usual spellings, such as 12 and 0.75, more quickly than `Beats.read`.
+fn parse_short_beats(word: Str) -> Int? {
+  if word.is_empty() or word.size > 12 { return none }
+  var digits = 0, places = 0
+  for at, byte in word.bytes {
+    if byte.is_digit() {
+      digits = 10 * digits + Int(byte - '0')
+    } else if byte == '.' and places == 0 and at < word.size - 1 {
+      places = word.size - 1 - at
+    } else {
+      return none
+    }
+  }
+
+  digits * try [1_000_000, 100_000, 10_000, 1000, 100, 10, 1].get(places)
+}
+
+// Semitones above C, for the letters from A to G.
+const naturals = [9, 11, 0, 2, 4, 5, 7]
+
 fn parse_key(word: Str) -> Key? {
-  natural = try "C D EF G A B".find(try word.get(0))
+  natural = try naturals.get(Int(try word.get(0)) - 'A')
   (accidental, octave) = match word.bytes {
     [_, digit] => (0, digit)
     [_, '#', digit] => (1, digit)

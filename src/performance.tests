@@ -1,5 +1,7 @@
+import ./plain { events_in }
+
 fn timeline(text: Str) -> List<(Int, Action)> {
-  parse(text).events.map(event => (Int(event.frame), event.action))
+  events_in(parse(text)).map(event => (Int(event.frame), event.action))
 }
 
 test "a beat is a second, unless there's a tempo" {
@@ -67,6 +69,23 @@ test "a damaged performance is refused, or is still in order" (position: u8, byt
     copy "tempo 90\n2 play 1.5 F#4 Bb3 # a\n0 touch 5\n1 sliders 888000000\n3 speaker fast".bytes
   text[Int(position) % text.size] = byte
   piece = parse(text.utf8_lossy()) catch Mistake(_) { return }
-  expect piece.events.map(event => event.frame).is_sorted()
-  expect piece.events.all(event => event.frame < piece.frame_count)
+  expect events_in(piece).map(event => event.frame).is_sorted()
+  expect events_in(piece).all(event => event.frame < piece.frame_count)
+}
+
+type Symbol = zero | seven | nine | point | e
+
+test "a short number of beats is read as any other is" (symbols: List<Symbol>) {
+  word = symbols.first_items(14).map(symbol => ["0", "7", "9", ".", "e"][Int(symbol)]).join("")
+  if parse_short_beats(word) is some(units) { expect Beats.read(word)?.units == units }
+}
+
+test "spellings of a number of beats" {
+  expect parse_beats(each("1.5", "01.500000", "1.5000000", "+1.5", "15e-1", ".15e1")) == 1_500_000
+  expect parse_beats("999999999999") == 999_999_999_999_000_000 and parse_beats("2.") == 2_000_000
+  expect parse_beats(each(".", "1..5", "1.5.", "1.2.3", "0.0000001")) fails Problem { .. }
+}
+
+test "a beat too large for 64-bit arithmetic still finds its frame" {
+  expect timeline("tempo 6000000000\n100000000 touch 1") == [(48_000, :touch(6))]
 }

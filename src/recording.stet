@@ -7,10 +7,11 @@
 import parallel
 import ./frames { block_size }
 import ./organ { Organ }
-import ./performance { Event, Performance }
+import ./performance { Performance }
 import ./scale { Pitch, pitch_count }
 import ./sound { Sound }
 import ./speaker { Speaker, Stereo }
+import ./timeline { Cursor, Event }
 import ./tuning { Tuning }
 import ./wav { bytes_per_block }
 import ./wheels { Tables }
@@ -48,23 +49,24 @@ pub fn Recording.size(self) -> Size {
 fn Recording.part_size(self) -> Size { @blocks_per_part * bytes_per_block }
 
 // An organ, and how far it has got through the events.
-type Player { organ: Organ, played: Size = 0 }
+type Player { organ: Organ, cursor: Cursor }
 
-// Returns the events of the organ's next block.
-fn Player.take_events(edit self, performance: Performance) -> [Event] {
-  first = @played
-  end = @organ.now() + block_size
-  while @played < performance.events.size and performance.events[@played].frame < end {
-    @played += 1
-  }
-
-  performance.events[first..@played]
+// Lists the events of the organ's next block.
+fn Player.read_events(edit self, performance: Performance, edit events: List<Event>) {
+  events.clear()
+  performance.timeline.read_until(
+    @organ.now() + block_size,
+    edit @cursor,
+    event => events.push(event),
+  )
 }
 
 // A part of the file, which starts at the byte `at`.
 pub type Part { pub readonly at: Size, player: Player }
 
-pub fn Part.first() -> Part { Part { at: 0, player: Player { organ: Organ() } } }
+pub fn Part.first() -> Part {
+  Part { at: 0, player: Player { organ: Organ(), cursor: Cursor() } }
+}
 
 // Returns the upcoming part, unless that's past the end of the file, and moves on to the one after.
 pub fn Recording.next_part(self, edit upcoming: Part) -> Part? {
@@ -72,8 +74,9 @@ pub fn Recording.next_part(self, edit upcoming: Part) -> Part? {
   part = copy upcoming
   upcoming.at += @part_size()
   edit player = upcoming.player
+  var events = List<Event>()
   while player.organ.now() + block_size < upcoming.at / wav.bytes_per_frame {
-    events = player.take_events(@performance)
+    player.read_events(@performance, edit events)
     player.organ.skip_block(events)
   }
 
@@ -93,12 +96,12 @@ pub simd fn Recording.record_part<E>(self, take part: Part, write: fn([u8]) fail
     buffer[start..bytes_per_block].copy_from(wav.header(@performance.frame_count))
   }
 
-  var player = take part.player
+  var player = take part.player, events = List<Event>()
   var wheels = @tables.wheels_at(player.organ.now())
   var sound = Sound(), speaker = Speaker(), stereo = Stereo {}
   var filled = if part.at == 0 { bytes_per_block } else { 0 }
   while filled < start + size {
-    events = player.take_events(@performance)
+    player.read_events(@performance, edit events)
     player.organ.play_block(events, edit wheels, edit sound)
     speaker.play(sound.block, edit player.organ.rotors, edit stereo)
     wav.encode(stereo.left, stereo.right, edit buffer[filled..][..bytes_per_block])

@@ -33,7 +33,8 @@ test "no note sticks, in whatever order the lines come" (notes: List<(Beat, Beat
 fn is_same_as_plain(text: Str, blocks_per_part: PartSize) -> Bool {
   piece = performance.parse(text)
   file_of(text, blocks_per_part)
-    == wav.header(piece.frame_count) + plain.record(parlor_tuning, piece.events, piece.frame_count)
+    == wav.header(piece.frame_count)
+      + plain.record(parlor_tuning, plain.events_in(piece), piece.frame_count)
 }
 
 const grace: Str = embed "../examples/grace.performance"

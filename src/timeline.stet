@@ -1,0 +1,90 @@
+// A performance's events, in order. At one frame, settings come first, then releases, and then
+// presses, and each of those keeps the order that it was added in.
+import ./keyboard { Key, Stagger }
+import ./percussion { Harmonic }
+import ./rotor { Switch }
+import ./sliders { Sliders }
+import ./wav { FrameCount }
+
+pub type Action =
+  | sliders(Sliders)
+  | touch(Stagger)
+  | percussion(Harmonic)
+  | speaker(Switch)
+  | release(Key)
+  | press(Key)
+
+pub data Event { frame: Size, action: Action }
+
+// A press or a release. Nearly all events are these, so they're kept apart, in five bytes each.
+type Stroke { frame: u32, code: u8 }
+
+// A stroke's code is its key, plus this for a press.
+const press_bit = 64
+
+fn Stroke.place(self) -> Int { 2 * Int(@frame) + @code / press_bit }
+
+fn Stroke.event(self) -> Event {
+  key = Int(@code % press_bit)
+  Event { frame: @frame, action: if @code < press_bit { :release(key) } else { :press(key) } }
+}
+
+// Takes events in any order.
+pub type Builder { settings: List<Event> = [], strokes: List<Stroke> = [], is_sorted: Bool = true }
+
+pub fn Builder.new() -> Builder { Builder {} }
+
+pub fn Builder.is_empty(self) -> Bool { @settings.is_empty() and @strokes.is_empty() }
+
+pub fn Builder.add_setting(edit self, frame: FrameCount, action: Action) {
+  @settings.push(Event { frame, action })
+}
+
+pub fn Builder.add_note(edit self, key: Key, down: FrameCount, up: FrameCount) {
+  @add_stroke(Stroke { frame: u32(down), code: u8(key + press_bit) })
+  @add_stroke(Stroke { frame: u32(up), code: u8(key) })
+}
+
+// Music is mostly written in order, so a stroke usually belongs within a few places of the end.
+// Once one doesn't, they're all left to be sorted at the finish.
+const max_places_back = 128
+
+inline fn Builder.add_stroke(edit self, stroke: Stroke) {
+  var at = @strokes.size
+  @strokes.push(stroke)
+  while @is_sorted and at > 0 and @strokes[at - 1].place() > stroke.place() {
+    @strokes[at] = @strokes[at - 1]
+    at -= 1
+    if @strokes.size - at > max_places_back { @is_sorted = false }
+  }
+
+  @strokes[at] = stroke
+}
+
+pub type Timeline { settings: List<Event>, strokes: List<Stroke> }
+
+pub fn Builder.finish(take self) -> Timeline {
+  if not @is_sorted { @strokes.sort_with((a, b) => a.place() < b.place()) }
+  @settings.sort_with((a, b) => a.frame < b.frame)
+  Timeline { settings: take @settings, strokes: take @strokes }
+}
+
+// How far a reader has got through a timeline.
+pub type Cursor { settings: Size = 0, strokes: Size = 0 }
+
+pub fn Cursor.new() -> Cursor { Cursor {} }
+
+// Passes on each event from the cursor up to the frame `end`, and moves the cursor past them.
+pub inline fn Timeline.read_until(self, end: Size, edit cursor: Cursor, on_event: fn(Event)) {
+  loop {
+    pause = min(end, @settings.get(cursor.settings)?.frame else end)
+    while @strokes.get(cursor.strokes) is some(stroke) and stroke.frame < pause {
+      on_event(stroke.event())
+      cursor.strokes += 1
+    }
+
+    if pause == end { return }
+    on_event(@settings[cursor.settings])
+    cursor.settings += 1
+  }
+}

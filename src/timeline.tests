@@ -1,0 +1,39 @@
+import sim
+
+fn rank(action: Action) -> Int {
+  match action {
+    :release(_) => 1
+    :press(_) => 2
+    else => 0
+  }
+}
+
+test "events come out as a plain stable sort leaves them, however far out of order they went in" (
+  count: u8,
+) {
+  var builder = Builder(), added = List<Event>()
+  scatter = sim.one_of([1, 5, 1000])
+  for i in 0..2 * Int(count) {
+    frame = i / 4 + Sim.below(scatter)
+    if Sim.below(4) == 0 {
+      builder.add_setting(frame, :touch(i + 1))
+      added.push(Event { frame, action: :touch(i + 1) })
+    } else {
+      (key, up) = (Sim.below(61), frame + 1 + Sim.below(3))
+      builder.add_note(key, frame, up)
+      added += [Event { frame, action: :press(key) }, Event { frame: up, action: :release(key) }]
+    }
+  }
+
+  timeline = builder.finish()
+  stride = sim.one_of([1, 7, 2000])
+  var found = List<Event>(), cursor = Cursor()
+  for window in 0..2000.ceil_div(stride) {
+    timeline.read_until((window + 1) * stride, edit cursor, event => {
+      expect event.frame / stride == window
+      found.push(event)
+    })
+  }
+
+  expect found == added.sorted_by(event => (event.frame, rank(event.action)))
+}
