@@ -4,7 +4,6 @@
 // leaves a copy of itself at each part. The only other thing that a part needs from the past is
 // what's in the speaker's delay lines. They're shorter than a block, so it plays one block early to
 // fill them.
-import parallel
 import ./frames { block_size }
 import ./organ { Organ }
 import ./performance { Performance }
@@ -115,18 +114,17 @@ const parts_per_batch = 8
 
 // Passes the file to `write` in order.
 pub fn Recording.record<E>(self, write: fn([u8]) fails E) {
-  var upcoming = Part.first()
-  loop {
+  var upcoming = Part.first(), batch = List.filled(parts_per_batch, List<u8>())
+  while upcoming.at < @size() {
     var parts = List<Part>()
     while parts.size < parts_per_batch and @next_part(edit upcoming) is some(part) {
       parts.push(part)
     }
 
-    if parts.is_empty() { return }
-    batch = parallel.map(parts, part => {
-      var bytes = List<u8>()
-      @record_part(part, recorded => bytes.extend(recorded))
-      bytes
+    batch.truncate(parts.size)
+    batch.parallel_each((k, edit bytes) => {
+      bytes.clear()
+      @record_part(parts[k], recorded => bytes.extend(recorded))
     })
 
     for bytes in batch { write(bytes) }
