@@ -80,8 +80,9 @@ pub inline fn Line.heard(self, glide: Glide, row: Size) -> Row {
 
 // The value at x of the cubic that passes through a, b, c and d at -1, 0, 1 and 2.
 inline fn cubic(a: F32, b: F32, c: F32, d: F32, x: F32) -> F32 {
+  rise = c - b
   squared = (a + c).mul_add(0.5, -b)
-  cubed = (b - c).mul_add(0.5, (d - a) * (1.0 / 6.0))
-  linear = c - b - squared - cubed
+  cubed = rise.mul_add(-0.5, (d - a) * (1.0 / 6.0))
+  linear = rise - squared - cubed
   cubed.mul_add(x, squared).mul_add(x, linear).mul_add(x, b)
 }

@@ -1,6 +1,6 @@
 // Sets the level of each wheel. Keys don't have voices of their own: a closed contact only raises
-// the level of the wheel that it's wired to. So a block takes the same work however many keys are
-// held.
+// the level of the wheel that it's wired to. So a block takes about the same work however many keys
+// are held.
 import ./keyboard { Key, Move, contact_count }
 import ./scale { pitch_count }
 import ./sliders { Sliders }
@@ -24,10 +24,20 @@ simd fn Mixer.levels(self) -> [F32; pitch_count] {
   levels
 }
 
+// A silent wheel adds nothing, so leaving it out only saves time. But leaving them all out would
+// make many keys cost much more than one, which the spec rules out, and test/cost.py checks.
+const max_left_out = pitch_count / 3
+
 // Lists the wheels to mix, from the lowest up.
 pub fn Mixer.list_tones(self, edit tones: List<Tone>) {
-  tones.clear()
-  for pitch, gain in @levels() { tones.push(Tone { pitch, gain }) }
+  tones.grow_to(pitch_count, Tone { pitch: 0, gain: 0.0 })
+  var count = 0
+  for pitch, gain in @levels() {
+    tones[count] = Tone { pitch, gain }
+    count += Int((gain != 0.0) | (pitch - count == max_left_out))
+  }
+
+  tones.truncate(count)
 }
 
 // Returns the change in the level of the contact's wheel.

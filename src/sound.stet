@@ -17,7 +17,10 @@ pub type Sound {
   attack: Block = silence,
   envelope: Block = silence,
   scratch: Scratch,
+  // The mixer's tones are only listed again after a change of level.
   tones: List<Tone> = [],
+  has_new_levels: Bool = true,
+  ringing: List<Tone> = [],
   has_attack: Bool = false,
 }
 
@@ -30,15 +33,16 @@ pub simd fn Sound.start(
   percussion: Percussion,
   now: Size,
 ) {
-  mixer.list_tones(edit @tones)
+  if @has_new_levels { mixer.list_tones(edit @tones) }
+  @has_new_levels = false
   for at in 0..block_size { @block[at] = 0.0 }
   wheels.add_all(@tones, edit @scratch, edit @block)
 
-  percussion.list_tones(edit @tones)
+  percussion.list_tones(edit @ringing)
   @has_attack = false
-  if @tones.is_empty() { return }
+  if @ringing.is_empty() { return }
   @start_attack(percussion.left_at(now))
-  wheels.add_all(@tones, edit @scratch, edit @attack)
+  wheels.add_all(@ringing, edit @scratch, edit @attack)
 }
 
 simd fn Sound.start_attack(edit self, left: F32) {
@@ -51,7 +55,10 @@ simd fn Sound.start_attack(edit self, left: F32) {
 
 pub fn Sound.apply(edit self, wheels: Wheels, change: Change, from: Offset) {
   match change {
-    :level(tone) => if tone.gain != 0.0 { wheels.add(tone, from, edit @block) }
+    :level(tone) => if tone.gain != 0.0 {
+      wheels.add(tone, from, edit @block)
+      @has_new_levels = true
+    }
     :strike(tone) => {
       if not @has_attack { @start_attack(0.0) }
       wheels.add(tone, from, edit @attack)
