@@ -14,7 +14,7 @@ pub fn parse(text: Str) -> Design {
   var gears = Set<Teeth>(), wheels = Set<Teeth>()
   var rpm: Rpm? = none
   var concert_pitch: ConcertPitch? = none
-  lines.each_line(text, words => match words {
+  lines.each_line(lines.without_marks(text), words => match words {
     ["gears", _, ..] => add_sizes(edit gears, words[1..])
     ["wheels", _, ..] => add_sizes(edit wheels, words[1..])
     ["shaft", word] => set_once(edit rpm, parse_rpm(word), "shaft")

@@ -1,11 +1,12 @@
-// The command: it reads the files, and writes the report and the sound. No other module uses a
-// port.
+// The command: it reads the files, and writes the report and the sound. Only this module and
+// saving use ports.
 import cli
 import io
+import streams
 import system
 import ./design
 import ./lines { Mistake }
-import ./performance
+import ./performance { Performance }
 import ./recording { Recording, too_high }
 import ./saving
 import ./scale
@@ -36,9 +37,28 @@ fn load<T: Owned>(file: cli.File, parse: fn(Str) -> T fails Mistake) -> T {
   }
 }
 
+const piece_size = 16 * 1024
+
+// Reads a performance without holding all of its text. It returns none for anything but a regular
+// file with nothing wrong, and `load` then reads that whole, or says what's wrong.
+fn load_in_pieces(path: Path) -> Performance? {
+  {
+    if io.stat(path)?.kind != :file { return none }
+    file = io.open(path)
+    file.fail_if_changed(() => performance.parse_pieces(read_piece => {
+      var pieces = streams.LineReader.new_batching(system.no_limit, piece_size)
+      while file.next_line(edit pieces) {
+        read_piece(pieces.line_with_ending().utf8() else fail file.error(:not_utf8))
+      }
+    }))
+  } catch _ {
+    none
+  }
+}
+
 fn play(design_file: cli.File, performance_file: cli.File, out: Path?) {
   tuning = Tuning(load(design_file, design.parse))
-  piece = load(performance_file, performance.parse)
+  piece = load_in_pieces(performance_file.path()) else load(performance_file, performance.parse)
   if too_high(tuning) is some(pitch) {
     wheel = "{scale.name(pitch)} would sound at {tuning.hertz(pitch).to_fixed(0)} Hz"
     fail Failure.bad_input("{design_file.text()}: {wheel}, which is too high to record")

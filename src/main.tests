@@ -88,3 +88,20 @@ test "a file of several parts is the old one or the whole new one too" with scen
     check_all_or_nothing("play parlor long -o a.wav")
   })
 }
+
+test "a performance that's read in pieces is the same as one that's read whole" with scenarios {
+  with_tool(() => {
+    notes = List.filled_by(2000, i => "{i} play 300 {scale.name(12 + i % 61)}  # é\r\n").join("")
+    write_file("many", "tempo 600000\n{notes}")
+    write_file("marked", "\u{feff}tempo 600000\n{notes}")
+    expect run_command("play parlor many -o a.wav").exit_code == 0
+    expect run_command("play parlor marked -o b.wav").exit_code == 0
+    expect read_file_bytes("a.wav") == read_file_bytes("b.wav")
+
+    write_file("bad", "{notes}tempo 5")
+    expect run_command("play parlor bad -o a.wav")
+      == refusal(1, "bad:2001: the tempo can only be given once, before anything else")
+    write_file("bad", concat(["wobble\n", notes, [0xff]]))
+    expect run_command("play parlor bad -o a.wav").exit_code == 2
+  })
+}

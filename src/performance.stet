@@ -27,8 +27,14 @@ type Beats = Decimal(6)
 type Reader { beats_per_minute: Int? = none, events: Builder }
 
 pub fn parse(text: Str) -> Performance {
+  parse_pieces(read_piece => read_piece(lines.without_marks(text)))
+}
+
+// `source` passes on the text in pieces of whole lines. A mistake's line is counted within its
+// piece.
+pub fn parse_pieces<E>(source: fn(fn(Str) fails Mistake) fails E | Mistake) -> Performance {
   var reader = Reader { events: Builder() }
-  lines.each_line(text, words => reader.read_line(words))
+  source(piece => lines.each_line(piece, words => reader.read_line(words)))
   timeline = (take reader.events).finish()
   Performance { frame_count: length_of(timeline), timeline }
 }
