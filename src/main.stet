@@ -39,15 +39,23 @@ fn load<T: Owned>(file: cli.File, parse: fn(Str) -> T fails Mistake) -> T {
 
 const piece_size = 16 * 1024
 
+fn next_chunk(file: io.File, edit at: Int) -> List<u8>? {
+  var chunk = List.filled(piece_size, u8(0))
+  chunk.truncate(file.read_at(at, edit chunk))
+  at += chunk.size
+  if chunk.is_empty() { none } else { chunk }
+}
+
 // Reads a performance without holding all of its text. It returns none for anything but a regular
 // file with nothing wrong, and `load` then reads that whole, or says what's wrong.
 fn load_in_pieces(path: Path) -> Performance? {
   {
     if io.stat(path)?.kind != :file { return none }
     file = io.open(path)
-    file.fail_if_changed(() => performance.parse_pieces(read_piece => {
+    file.fail_if_changed(() => performance.parse_pieces(file.size(), read_piece => {
       var pieces = streams.LineReader.new_batching(system.no_limit, piece_size)
-      while file.next_line(edit pieces) {
+      var at = 0
+      while pieces.next(() => next_chunk(file, edit at)) {
         read_piece(pieces.line_with_ending().utf8() else fail file.error(:not_utf8))
       }
     }))

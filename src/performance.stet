@@ -26,14 +26,20 @@ type Beats = Decimal(6)
 // exactly that.
 type Reader { beats_per_minute: Int? = none, events: Builder }
 
+// About the least text that a note takes, with its share of its line.
+const bytes_per_note = 8
+
 pub fn parse(text: Str) -> Performance {
-  parse_pieces(read_piece => read_piece(lines.without_marks(text)))
+  parse_pieces(text.size, read_piece => read_piece(lines.without_marks(text)))
 }
 
 // `source` passes on the text in pieces of whole lines. A mistake's line is counted within its
 // piece.
-pub fn parse_pieces<E>(source: fn(fn(Str) fails Mistake) fails E | Mistake) -> Performance {
-  var reader = Reader { events: Builder() }
+pub fn parse_pieces<E>(
+  text_size: Size,
+  source: fn(fn(Str) fails Mistake) fails E | Mistake,
+) -> Performance {
+  var reader = Reader { events: Builder(text_size / bytes_per_note) }
   source(piece => lines.each_line(piece, words => reader.read_line(words)))
   timeline = (take reader.events).finish()
   Performance { frame_count: length_of(timeline), timeline }

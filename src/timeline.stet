@@ -32,7 +32,12 @@ fn Stroke.event(self) -> Event {
 // Takes events in any order.
 pub type Builder { settings: List<Event> = [], strokes: List<Stroke> = [], is_sorted: Bool = true }
 
-pub fn Builder.new() -> Builder { Builder {} }
+// A list that grows leaves its smaller selves in memory, while room that's never used takes none.
+pub fn Builder.new(likely_notes: Size) -> Builder {
+  var builder = Builder {}
+  builder.strokes.reserve(2 * likely_notes)
+  builder
+}
 
 pub fn Builder.is_empty(self) -> Bool { @settings.is_empty() and @strokes.is_empty() }
 

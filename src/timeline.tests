@@ -11,7 +11,7 @@ fn rank(action: Action) -> Int {
 test "events come out as a plain stable sort leaves them, however far out of order they went in" (
   count: u8,
 ) {
-  var builder = Builder(), added = List<Event>()
+  var builder = Builder(0), added = List<Event>()
   scatter = sim.one_of([1, 5, 1000])
   for i in 0..2 * Int(count) {
     frame = i / 4 + Sim.below(scatter)
