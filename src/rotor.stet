@@ -58,7 +58,8 @@ pub fn Rotor.step(edit self, switch: Switch) {
 type Switches = [Switch; rows_per_block]
 
 // A value at the start of each row of a block, and at the end of the last.
-pub type Edges = [F32; rows_per_block + 1]
+pub const edge_count = rows_per_block + 1
+pub type Edges = [F32; edge_count]
 
 // Whether no step of the block would change the speed.
 fn Rotor.is_steady(self, switches: Switches) -> Bool {

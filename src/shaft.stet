@@ -73,8 +73,14 @@ pub simd fn Phases.next_block(edit self) {
   }
 }
 
-pub inline fn Phases.angle(self, pitch: Pitch) -> F64 {
-  tau * F64(@phases[pitch]) / F64(@periods[pitch])
+// The phases in radians.
+pub simd fn Phases.angles(self) -> [F32; pitch_count] {
+  var angles = [F32(0); pitch_count]
+  for pitch in 0..pitch_count {
+    angles[pitch] = F32(tau * F64(@phases[pitch]) / F64(@periods[pitch]))
+  }
+
+  angles
 }
 
 pub spec fn Phases.have_turned(self, before: Phases, frame_count: Int) -> Bool {

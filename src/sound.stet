@@ -2,7 +2,7 @@
 //
 // It's first filled as if nothing would change in it. Each change then adds its difference, from
 // its own frame to the end of the block.
-import ./frames { Block, Offset, block_size, silence }
+import ./frames { Block, Offset, Row, block_size, row_size, silence }
 import ./mixer { Mixer }
 import ./percussion { Percussion, decay_curve }
 import ./wheels { Scratch, Tone, Wheels }
@@ -26,16 +26,10 @@ pub type Sound {
 
 pub fn Sound.new() -> Sound { Sound { scratch: Scratch() } }
 
-pub simd fn Sound.start(
-  edit self,
-  wheels: Wheels,
-  mixer: Mixer,
-  percussion: Percussion,
-  now: Size,
-) {
+pub fn Sound.start(edit self, wheels: Wheels, mixer: Mixer, percussion: Percussion, now: Size) {
   if @has_new_levels { mixer.list_tones(edit @tones) }
   @has_new_levels = false
-  for at in 0..block_size { @block[at] = 0.0 }
+  @block.fill(0.0)
   wheels.add_all(@tones, edit @scratch, edit @block)
 
   percussion.list_tones(edit @ringing)
@@ -47,9 +41,11 @@ pub simd fn Sound.start(
 
 simd fn Sound.start_attack(edit self, left: F32) {
   @has_attack = true
-  for at in 0..block_size {
-    @attack[at] = 0.0
-    @envelope[at] = left * decay_curve[at]
+  for start in 0..block_size by row_size {
+    var row: Row = [0.0; row_size]
+    for k in 0..row_size { @attack[start + k] = row[k] }
+    for k in 0..row_size { row[k] = left * decay_curve[start + k] }
+    for k in 0..row_size { @envelope[start + k] = row[k] }
   }
 }
 
@@ -70,5 +66,9 @@ pub fn Sound.apply(edit self, wheels: Wheels, change: Change, from: Offset) {
 
 pub simd fn Sound.finish(edit self) {
   if not @has_attack { return }
-  for at in 0..block_size { @block[at] += @attack[at] * @envelope[at] }
+  for start in 0..block_size by row_size {
+    var row: Row = [0.0; row_size]
+    for k in 0..row_size { row[k] = @attack[start + k] * @envelope[start + k] }
+    for k in 0..row_size { @block[start + k] += row[k] }
+  }
 }

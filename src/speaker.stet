@@ -4,7 +4,8 @@ import math { pi }
 import ./crossover
 import ./delay { Glide, Line, Tap }
 import ./frames { Block, row_size, rows_per_block }
-import ./rotor { Edges, Rotors }
+import ./rotor { Rotors, edge_count }
+import ./trig
 
 pub data Stereo { left: Block = frames.silence, right: Block = frames.silence }
 
@@ -22,26 +23,34 @@ expect Route.all.all(route => {
 })
 
 // `facing` is 1 when the rotor points at the microphone, and -1 when it points away.
-inline fn Route.glide(self, facing: Edges) -> Glide {
+inline fn Route.glide(self, facing: [F32]) -> Glide {
+  require facing.size == edge_count
+
   Glide(at => Tap {
     delay: @delay + facing[at] * @delay_swing,
     gain: @gain + facing[at] * @gain_swing,
   })
 }
 
-// How each rotor faces one microphone.
-data Facing { horn: Edges, drum: Edges }
-
-// All of the angles are in radians from the front.
-inline fn Facing.new(horn: Edges, drum: Edges, microphone: F32) -> Facing {
-  var facing = Facing { horn, drum }
-  for at in 0..horn.size { facing.horn[at] = (horn[at] - microphone).cos() }
-  for at in 0..drum.size { facing.drum[at] = (drum[at] - microphone).cos() }
-  facing
-}
-
 // The microphones stand 45 degrees to each side of the front.
 const microphone_angle = F32(pi / 4.0)
+
+const facings_size = (4 * edge_count / trig.lane_count + 1) * trig.lane_count
+
+// How the horn and the drum face the left microphone, and then the right, at each edge of a row.
+// The rest fills out a vector.
+type Facings = [F32; facings_size]
+
+// Returns the angles whose cosines are the block's facings.
+simd fn turn(edit rotors: Rotors) -> Facings {
+  (horn, drum) = rotors.turn()
+  var angles: Facings = [0.0; facings_size]
+  for at in 0..edge_count { angles[at] = horn[at] - microphone_angle }
+  for at in 0..edge_count { angles[edge_count + at] = drum[at] - microphone_angle }
+  for at in 0..edge_count { angles[2 * edge_count + at] = horn[at] + microphone_angle }
+  for at in 0..edge_count { angles[3 * edge_count + at] = drum[at] + microphone_angle }
+  angles
+}
 
 pub type Speaker {
   input: Line,
@@ -51,21 +60,27 @@ pub type Speaker {
 
 pub fn Speaker.new() -> Speaker { Speaker { input: Line(), treble: Line(), bass: Line() } }
 
-pub simd fn Speaker.play(edit self, sound: Block, edit rotors: Rotors, edit out: Stereo) {
-  (horn, drum) = rotors.turn()
-  @input.push(sound)
-  (left, right) = (Facing(horn, drum, microphone_angle), Facing(horn, drum, -microphone_angle))
-  @treble.next_block()
-  @bass.next_block()
+pub fn Speaker.play(edit self, sound: Block, edit rotors: Rotors, edit out: Stereo) {
+  var facings = turn(edit rotors)
+  @push(sound)
+  trig.to_cosines(edit facings)
   crossover.split(@input, edit @bass, edit @treble)
-  @listen(left, edit out.left)
-  @listen(right, edit out.right)
+  @listen(facings[..2 * edge_count], edit out.left)
+  @listen(facings[2 * edge_count..4 * edge_count], edit out.right)
 }
 
-simd fn Speaker.listen(self, facing: Facing, edit out: Block) {
-  from_horn = Route.from_horn.glide(facing.horn)
-  off_back_wall = Route.off_back_wall.glide(facing.horn)
-  from_drum = Route.from_drum.glide(facing.drum)
+simd fn Speaker.push(edit self, sound: Block) {
+  @input.push(sound)
+  @treble.next_block()
+  @bass.next_block()
+}
+
+simd fn Speaker.listen(self, facings: [F32], edit out: Block) {
+  require facings.size == 2 * edge_count
+
+  from_horn = Route.from_horn.glide(facings[..edge_count])
+  off_back_wall = Route.off_back_wall.glide(facings[..edge_count])
+  from_drum = Route.from_drum.glide(facings[edge_count..])
   var row = 0
   while row < rows_per_block {
     direct = @treble.heard(from_horn, row)

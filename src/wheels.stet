@@ -7,6 +7,7 @@ import ./frames { Block, Offset, row_size, rows_per_block }
 import ./gearing { Gearing, Rpm }
 import ./scale { Pitch, pitch_count }
 import ./shaft { Phases }
+import ./trig
 import ./tuning { Tuning }
 
 data Angles<n> { sin: [F32; n], cos: [F32; n] }
@@ -46,15 +47,11 @@ fn angles<n>(gearing: Gearing, rpm: Rpm, stride: Size) -> Angles<n> {
   found
 }
 
-simd fn angles_of(phases: Phases) -> Angles<pitch_count> {
-  var found = Angles<pitch_count> { sin: [0.0; pitch_count], cos: [0.0; pitch_count] }
-  for first in 0..pitch_count by 16 {
-    var radians = [F32(0); 16]
-    for k in 0..16 { radians[k] = F32(phases.angle(first + k)) }
-    for k in 0..16 { found.sin[first + k] = radians[k].sin() }
-    for k in 0..16 { found.cos[first + k] = radians[k].cos() }
-  }
-
+fn angles_of(phases: Phases) -> Angles<pitch_count> {
+  radians = phases.angles()
+  var found = Angles<pitch_count> { sin: radians, cos: radians }
+  trig.to_sines(edit found.sin)
+  trig.to_cosines(edit found.cos)
   found
 }
 
@@ -111,7 +108,7 @@ pub fn Scratch.new() -> Scratch { Scratch { starts: [no_rows; batch_size] } }
 
 // Adds the tones to the whole block, as `add` would in turn. It takes them in batches that fit in
 // the processor's first cache.
-pub simd fn Wheels.add_all(self, tones: [Tone], edit scratch: Scratch, edit block: Block) {
+pub fn Wheels.add_all(self, tones: [Tone], edit scratch: Scratch, edit block: Block) {
   for batch in tones.chunks(batch_size) {
     @add_batch(batch, edit scratch.starts[..batch.size], edit block)
   }
