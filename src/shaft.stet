@@ -49,10 +49,23 @@ pub type Phases {
   steps: [Phase; pitch_count],
   periods: [Phase; pitch_count],
 }
+  // Each wheel is exactly where its gear ratio puts it.
+  claim every pitch in 0..pitch_count {
+    @periods[pitch] == ticks_per_turn * @gearings[pitch].driven
+      and @phases[pitch] == exact_phase(@shaft.ticks, @gearings[pitch])
+      and @steps[pitch] == exact_phase(block_size * @shaft.rpm, @gearings[pitch])
+  }
+
+spec fn exact_phase(ticks: Int, gearing: Gearing) -> Int {
+  ticks * gearing.driver * gearing.wheel % (ticks_per_turn * gearing.driven)
+}
 
 type Phase = Int where 0 <= it <= ticks_per_turn * gearing.max_teeth
 
 pub fn Phases.at(frame: Size, tuning: Tuning) -> Phases {
+  claim result.gearings == tuning.gearings
+  claim result.shaft.rpm == tuning.rpm and result.shaft.ticks == frame * tuning.rpm
+
   shaft = Shaft.at(frame, tuning.rpm)
   var phases: [Phase; pitch_count] = [0; pitch_count]
   var steps = phases, periods = phases
@@ -66,6 +79,8 @@ pub fn Phases.at(frame: Size, tuning: Tuning) -> Phases {
 }
 
 pub simd fn Phases.next_block(edit self) {
+  claim @have_turned(old self, block_size)
+
   @shaft.turn(block_size)
   for pitch in 0..pitch_count {
     sum = @phases[pitch] + @steps[pitch]

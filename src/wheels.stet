@@ -3,7 +3,7 @@
 // Every block starts afresh from the wheels' exact phases. A frame's angle is then the sum of
 // three: the block's, its row's in the block, and its own in the row. The last two never change, so
 // with sin(a + b) = sin a cos b + cos a sin b, a sample costs two multiply-adds.
-import ./frames { Block, Offset, row_size, rows_per_block }
+import ./frames { Block, Offset, block_size, row_size, rows_per_block }
 import ./gearing { Gearing, Rpm }
 import ./scale { Pitch, pitch_count }
 import ./shaft { Phases }
@@ -56,6 +56,8 @@ fn angles_of(phases: Phases) -> Angles<pitch_count> {
 }
 
 pub fn Wheels.next_block(edit self) {
+  claim @have_turned(old self, block_size)
+
   @phases.next_block()
   @angles = angles_of(@phases)
 }
