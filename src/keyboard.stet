@@ -31,6 +31,8 @@ fn KeyState.is_at_rest(self) -> Bool {
   @closed == if @is_held() { contact_count } else { 0 }
 }
 
+spec fn KeyState.is_due(self, until: Size) -> Bool { not @is_at_rest() and @next_move < until }
+
 fn KeyState.start_moving(edit self, now: Size, stagger: Stagger) {
   @next_move = now
   @stagger = stagger
@@ -73,6 +75,7 @@ type KeySet = u64
 // It has its own clock, which only runs forward. Keys are pressed and released at the frame `now`.
 pub type Keyboard { keys: [KeyState; key_count], moving: KeySet = 0, pub readonly now: Size = 0 }
   claim every state in @keys { state.pressed_at <= @now }
+  claim every key in 0..key_count { @keys[key].is_at_rest() or (@moving >> key) & 1 == 1 }
 
 pub fn Keyboard.new() -> Keyboard { Keyboard { keys: [KeyState {}; key_count] } }
 
@@ -123,14 +126,26 @@ pub fn Keyboard.is_held(self, key: Key) -> Bool { @keys[key].is_held() }
 pub fn Keyboard.advance_to(edit self, frame: Size, on_move: fn(Key, Move)) {
   require frame >= @now
   claim @now == frame
+  claim every key in 0..key_count { not @keys[key].is_due(frame) }  // None is left behind.
   claim every key in 0..key_count { @held_since(key) == (old self).held_since(key) }
 
   @now = frame
   var left = @moving
   while left != 0 {
+    invariant every other in 0..key_count {
+      (left >> other) & 1 == 1 or not @keys[other].is_due(frame)
+    }
+
     key = left.trailing_zeros()
-    left &= left - 1
-    while @keys[key].step(frame) is some(move) { on_move(key, move) }
+    while @keys[key].step(frame) is some(move) {
+      invariant every other in 0..key_count {
+        (left >> other) & 1 == 1 or not @keys[other].is_due(frame)
+      }
+
+      on_move(key, move)
+    }
+
+    left ^= u64(1) << key
     if @keys[key].is_at_rest() { @moving ^= u64(1) << key }
   }
 }
