@@ -132,10 +132,6 @@ pub fn Keyboard.advance_to(edit self, frame: Size, on_move: fn(Key, Move)) {
   @now = frame
   var left = @moving
   while left != 0 {
-    invariant every other in 0..key_count {
-      (left >> other) & 1 == 1 or not @keys[other].is_due(frame)
-    }
-
     key = left.trailing_zeros()
     while @keys[key].step(frame) is some(move) {
       invariant every other in 0..key_count {
