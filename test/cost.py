@@ -11,7 +11,7 @@ KEYS = [f"{NAMES[key % 12]}{key // 12 + 2}" for key in range(61)]
 
 
 def cpu_seconds(keys):
-    Path("held").write_text(f"0 sliders 888888888\n0 percussion third\n0 play 300 {' '.join(keys)}")
+    Path("held").write_text(f"0 sliders 888888888\n0 percussion third\n0 play 1500 {' '.join(keys)}")
     before = resource.getrusage(resource.RUSAGE_CHILDREN).ru_utime
     command = [os.environ["PROGRAM"], "play", DESIGN, "held", "-o", "/dev/null"]
     subprocess.run(command, stdout=subprocess.DEVNULL, check=True)
