@@ -5,6 +5,7 @@
 - **Is a key "earlier" than one that's pressed at the same instant?** Here it isn't, so every key of a chord gets the attack. A key that's one sample late gets none.
 - **Has a key "been released" at the instant that it's let go?** Here it has, though its contacts are still opening. So a note that starts just as the last one ends gets the attack.
 - **Which scale?** Twelve equal semitones to the octave, from an A that the builder chooses.
+- **How little is "barely"?** Here 61 keys may cost up to 1.3 times as much as one, and they cost about 1.17. To stay within that, two thirds of the wheels are mixed even when they're silent. Skipping them all (`max_left_out` in src/mixer.stet) would make ordinary playing about a sixth quicker, but 61 keys would then cost about 1.6 times as much as one.
 
 ## Rules that must always hold
 1. No gears and wheel that I have would bring a pitch closer than the ones chosen for it.

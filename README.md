@@ -14,7 +14,7 @@ Both commands print the tuning. With `-o -`, the sound goes to standard output a
     ...
     worst error -0.707 cents at G#1, mean 0.293
 
-It exits with 1 for an input that it refuses, 2 for a wrong option or a file that can't be read, and 3 if the output can't be written. An hour of sound takes about 2.2 seconds and 13 MB, whether one key is held or all 61.
+It exits with 1 for an input that it refuses, 2 for a wrong option or a file that can't be read, and 3 if the output can't be written. A busy two-hour performance, such as the one that test/busy.py writes, is saved in about 0.4 seconds and 5 MB on four cores with AVX-512, or in about twice as long with AVX2. Holding all 61 keys takes about a sixth longer than holding one. The file is the same on any number of cores.
 
 ## The design
 
@@ -41,15 +41,17 @@ Each line after the tempo begins with its beat, and they can come in any order. 
 ## What's proved
 
 - Each pitch gets a gearing that's in stock, and none in stock is a smaller interval from its target. Working out the targets, to the microhertz, is only tested.
-- The phase that's worked out for a wheel is exactly what its gear ratio gives, at any position of the shaft.
+- The phase that's worked out for a wheel is exactly what its gear ratio gives, at any position of the shaft, and stays so from block to block. That each core starts its part of the file at the right position is only tested.
 - Whatever is played, the shaft turns by the same amount in each block of sound, and no wheel is restarted or regeared.
 - The keyboard grants the attack exactly when a key goes down with no earlier key held, and no key is struck without that.
-- Each step of a key's travel moves just the next contact in order, and there's a next step until all are closed, or all are open once it's released.
-- Each step of a rotor, 1,500 to the second, changes its speed by less than a quarter of an rpm, toward the switch's speed and never past it.
+- Each step of a key's travel moves just the next contact in order, and there's a next step until all are closed, or all are open once it's released. When the keyboard's clock moves on, no step that's due is left untaken.
+- Each step of a rotor, 1,500 to the second, changes its speed by less than a quarter of an rpm, toward the switch's speed and never past it. That a whole block is the same as its steps is only tested.
+- A file that the cores write is given its name only after the writing and a sync have succeeded. Links and devices are left to Stet's own save.
 
 ## What's only tested
 
 - The sound itself. The wheels, contacts, sliders and attack are compared, sample by sample, with a plain organ that computes every sine, and the speaker with a plain speaker. One script checks a wheel's phase at the end of a six-hour recording.
+- That the fast code, working in parts, writes exactly the bytes of a plain recorder (src/plain.tests), and that the two-hour performance's file hasn't changed.
 - That no note sticks, and that 61 held keys cost less than 1.3 times as much as one.
 - Reading the two files, the figures in the report, the WAV format, and that a failed run leaves the old file or the whole new one.
 
