@@ -2,6 +2,8 @@
 import math { tau }
 import ./frames { row_size, rows_per_block }
 
+part proofs/rotor
+
 // The positions of the player's switch.
 pub type Switch = stop | slow | fast
 
@@ -47,11 +49,29 @@ pub fn Rotor.step(edit self, switch: Switch) {
     or old @speed > @speed >= @kind.speed_for(switch)
     or (@speed == old @speed and @speed == @kind.speed_for(switch))
 
+  // It moves on by the mean of the two speeds, to the nearest tick, and so never skips.
+  claim (2 * (@ticks - old @ticks).floor_mod(ticks_per_turn) - (old @speed + @speed)).abs() <= 1
+  claim @kind == old @kind
+
   most = @kind.rpm_gained_per_second
   change = (@kind.speed_for(switch) - @speed).clamp(-most, most)
   mean_speed = @speed + change / 2
   @ticks = (@ticks + mean_speed) % ticks_per_turn
   @speed += change
+}
+
+// A claim can't call `step`, which edits.
+fn Rotor.stepped(self, switch: Switch) -> Rotor {
+  var rotor = copy self
+  rotor.step(switch)
+  rotor
+}
+
+// The rotor after one step for each of a block's first rows.
+spec fn Rotor.after_rows(self, switches: Switches, rows: Int) -> Rotor {
+  require 0 <= rows <= rows_per_block
+
+  if rows == 0 { self } else { @after_rows(switches, rows - 1).stepped(switches[rows - 1]) }
 }
 
 // Where the switch is for each row of a block.
@@ -68,9 +88,18 @@ fn Rotor.is_steady(self, switches: Switches) -> Bool {
 
 // Takes a block's steps, and returns the rotor's angles, in radians from the front.
 inline fn Rotor.turn(edit self, switches: Switches) -> Edges {
+  claim self == (old self).after_rows(switches, rows_per_block)
+  claim every edge in 0..edge_count {
+    identical(result[edge], angle_at(u32((old self).after_rows(switches, edge).ticks)))
+  }
+
   var angles = [angle_at(u32(@ticks)); rows_per_block + 1]
   var ticks = [u32(0); rows_per_block]
   if @is_steady(switches) {
+    prove every rows in 0..edge_count { @after_rows(switches, rows) == @coasted(rows) } by {
+      steady_rotor_coasts(self, switches, rows)
+    }
+
     (start, speed) = (u32(@ticks), u32(@speed))
     for row in 0..rows_per_block {
       moved = start + speed * u32(row + 1)
@@ -80,6 +109,11 @@ inline fn Rotor.turn(edit self, switches: Switches) -> Edges {
     @ticks = (@ticks + rows_per_block * @speed) % ticks_per_turn
   } else {
     for row, switch in switches {
+      invariant self == (old self).after_rows(switches, row)
+      invariant every done in 0..row {
+        ticks[done] == (old self).after_rows(switches, done + 1).ticks
+      }
+
       @step(switch)
       ticks[row] = u32(@ticks)
     }
@@ -92,10 +126,17 @@ inline fn Rotor.turn(edit self, switches: Switches) -> Edges {
 inline fn angle_at(ticks: u32) -> F32 { F32(F64(ticks) * (tau / F64(ticks_per_turn))) }
 
 fn Rotor.skip_block(edit self, switches: Switches) {
+  claim self == (old self).after_rows(switches, rows_per_block)
+
   if @is_steady(switches) {
+    proof steady_rotor_coasts(self, switches, rows_per_block)
     @ticks = (@ticks + rows_per_block * @speed) % ticks_per_turn
   } else {
-    for switch in switches { @step(switch) }
+    for row, switch in switches {
+      invariant self == (old self).after_rows(switches, row)
+
+      @step(switch)
+    }
   }
 }
 
