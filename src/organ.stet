@@ -8,7 +8,7 @@ import ./keyboard { Key, Keyboard, Stagger }
 import ./mixer { Mixer }
 import ./percussion { Percussion }
 import ./performance { default_stagger }
-import ./rotor { Rotors }
+import ./rotor { Rotors, Sweep }
 import ./sound { Change, Sound }
 import ./timeline { Event }
 import ./wheels { Tone, Wheels }
@@ -17,9 +17,13 @@ pub type Organ {
   keyboard: Keyboard,
   mixer: Mixer,
   percussion: Percussion,
-  pub rotors: Rotors,
+  rotors: Rotors,
   stagger: Stagger,
 }
+  // It can only be moved on by a whole block, in which the rotors only take their steps.
+  claim every pub method {
+    @keyboard.now == old @keyboard.now + block_size and @rotors.have_turned(old @rotors)
+  }
 
 pub fn Organ.new() -> Organ {
   Organ {
@@ -35,7 +39,13 @@ pub fn Organ.new() -> Organ {
 pub fn Organ.now(self) -> Size { @keyboard.now }
 
 // Plays the next block, as far as the speaker. The events are those that fall in it, in order.
-pub fn Organ.play_block(edit self, events: [Event], edit wheels: Wheels, edit sound: Sound) {
+// Returns how the speaker's rotors turn meanwhile.
+pub fn Organ.play_block(
+  edit self,
+  events: [Event],
+  edit wheels: Wheels,
+  edit sound: Sound,
+) -> Sweep {
   // Whatever is played, the shaft turns by exactly one block, and nothing else happens to a wheel.
   claim wheels.have_turned(old wheels, block_size)
 
@@ -43,6 +53,7 @@ pub fn Organ.play_block(edit self, events: [Event], edit wheels: Wheels, edit so
   @run_block(events, (change, from) => sound.apply(wheels, change, from))
   sound.finish()
   wheels.next_block()
+  @rotors.turn()
 }
 
 pub fn Organ.skip_block(edit self, events: [Event]) {
@@ -53,6 +64,7 @@ pub fn Organ.skip_block(edit self, events: [Event]) {
 fn Organ.run_block(edit self, events: [Event], on_change: fn(Change, Offset)) {
   // The attack sounds only for a key that the keyboard has just granted it to.
   claim before Percussion.strike(key: struck) { last Keyboard.press(key: struck) returned true }
+  claim @now() == (old self).now() + block_size and @rotors.have_waited(old @rotors)
 
   end = @now() + block_size
   for event in events {

@@ -10,9 +10,6 @@ import ./speaker { Speaker, Stereo }
 import ./timeline { Action }
 import ./tuning { Tuning }
 import ./wheels { Tables }
-import ./timeline { Action }
-import ./tuning
-import ./speaker
 
 const parlor: Str = embed "../examples/parlor.design"
 const parlor_tuning: tuning.Tuning = tuning.Tuning(design.parse(parlor))
@@ -140,7 +137,7 @@ const tables: Tables = Tables(parlor_tuning)
 fn play(events: [Event], block_count: Int) -> List<F32> {
   var organ = Organ(), wheels = tables.wheels_at(0), sound = Sound(), samples = List<F32>()
   for block in 0..block_count {
-    organ.play_block(in_block(events, block), edit wheels, edit sound)
+    _ = organ.play_block(in_block(events, block), edit wheels, edit sound)
     samples.extend(sound.block)
   }
 
@@ -212,8 +209,8 @@ fn through_speaker(text: Str, block_count: Int) -> List<Stereo> {
   var organ = Organ(), wheels = tables.wheels_at(0), sound = Sound(), speaker = Speaker()
   var blocks = List.filled(block_count, Stereo {})
   for block, edit out in blocks {
-    organ.play_block(in_block(events, block), edit wheels, edit sound)
-    speaker.play(sound.block, edit organ.rotors, edit out)
+    sweep = organ.play_block(in_block(events, block), edit wheels, edit sound)
+    speaker.play(sound.block, sweep, edit out)
   }
 
   blocks

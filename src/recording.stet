@@ -101,8 +101,8 @@ pub simd fn Recording.record_part<E>(self, take part: Part, write: fn([u8]) fail
   var filled = if part.at == 0 { bytes_per_block } else { 0 }
   while filled < start + size {
     player.read_events(@performance, edit events)
-    player.organ.play_block(events, edit wheels, edit sound)
-    speaker.play(sound.block, edit player.organ.rotors, edit stereo)
+    sweep = player.organ.play_block(events, edit wheels, edit sound)
+    speaker.play(sound.block, sweep, edit stereo)
     wav.encode(stereo.left, stereo.right, edit buffer[filled..][..bytes_per_block])
     filled += bytes_per_block
   }

@@ -1,6 +1,6 @@
 // The speaker's two spinning parts, which are too heavy to change speed at once.
 import math { tau }
-import ./frames { row_size, rows_per_block }
+import ./frames { block_size, row_size, rows_per_block }
 
 part proofs/rotor
 
@@ -70,6 +70,7 @@ fn Rotor.stepped(self, switch: Switch) -> Rotor {
 // The rotor after one step for each of a block's first rows.
 spec fn Rotor.after_rows(self, switches: Switches, rows: Int) -> Rotor {
   require 0 <= rows <= rows_per_block
+  claim 4 * (result.speed - @speed).abs() <= rows * speed_per_rpm
 
   if rows == 0 { self } else { @after_rows(switches, rows - 1).stepped(switches[rows - 1]) }
 }
@@ -89,9 +90,7 @@ fn Rotor.is_steady(self, switches: Switches) -> Bool {
 // Takes a block's steps, and returns the rotor's angles, in radians from the front.
 inline fn Rotor.turn(edit self, switches: Switches) -> Edges {
   claim self == (old self).after_rows(switches, rows_per_block)
-  claim every edge in 0..edge_count {
-    identical(result[edge], angle_at(u32((old self).after_rows(switches, edge).ticks)))
-  }
+  claim (old self).passes_through(result, switches)
 
   var angles = [angle_at(u32(@ticks)); rows_per_block + 1]
   var ticks = [u32(0); rows_per_block]
@@ -123,6 +122,12 @@ inline fn Rotor.turn(edit self, switches: Switches) -> Edges {
   angles
 }
 
+spec fn Rotor.passes_through(self, angles: Edges, switches: Switches) -> Bool {
+  every edge in 0..edge_count {
+    identical(angles[edge], angle_at(u32(@after_rows(switches, edge).ticks)))
+  }
+}
+
 inline fn angle_at(ticks: u32) -> F32 { F32(F64(ticks) * (tau / F64(ticks_per_turn))) }
 
 fn Rotor.skip_block(edit self, switches: Switches) {
@@ -140,8 +145,10 @@ fn Rotor.skip_block(edit self, switches: Switches) {
   }
 }
 
-// Both rotors, and where their switch is for the next block.
-pub type Rotors { horn: Rotor, drum: Rotor, switches: Switches }
+// Both rotors, and where their switch is for the next block, which starts at the frame `now`.
+pub type Rotors { horn: Rotor, drum: Rotor, switches: Switches, pub readonly now: Size = 0 }
+  // Once they've started, nothing but a block's steps can change them.
+  claim every method { @have_waited(old self) or @have_stepped(old self) }
 
 pub fn Rotors.new(switch: Switch) -> Rotors {
   Rotors {
@@ -154,23 +161,66 @@ pub fn Rotors.new(switch: Switch) -> Rotors {
 // Moves the switch at a frame of the next block. At frame 0, it counts as having been there all
 // along.
 pub fn Rotors.move_switch(edit self, switch: Switch, frame: Size) {
+  require @now <= frame < @now + block_size
+  claim @have_waited(old self)
+  claim if frame > 0 { @horn == old @horn and @drum == old @drum }
+  claim every row in 0..rows_per_block {
+    @switches[row] == if frame < @now + (row + 1) * row_size { switch } else { old @switches[row] }
+  }
+
   if frame == 0 {
     self = Rotors(switch)
   } else {
-    @switches[frames.offset(frame) / row_size..].fill(switch)
+    @switches[(frame - @now) / row_size..].fill(switch)
   }
 }
 
-// Takes the next block's steps, and returns the horn's angles and the drum's.
-pub inline fn Rotors.turn(edit self) -> (Edges, Edges) {
-  angles = (@horn.turn(@switches), @drum.turn(@switches))
+// The angles that the rotors pass through in a block.
+pub data Sweep { horn: Edges, drum: Edges }
+
+// Takes the next block's steps.
+pub simd fn Rotors.turn(edit self) -> Sweep {
+  claim @have_stepped(old self)
+  claim (old @horn).passes_through(result.horn, old @switches)
+  claim (old @drum).passes_through(result.drum, old @switches)
+
+  sweep = Sweep { horn: @horn.turn(@switches), drum: @drum.turn(@switches) }
   @switches = [@switches[rows_per_block - 1]; rows_per_block]
-  angles
+  @now += block_size
+  sweep
 }
 
 // Takes them without working out the angles.
 pub fn Rotors.skip_block(edit self) {
+  claim @have_stepped(old self)
+
   @horn.skip_block(@switches)
   @drum.skip_block(@switches)
   @switches = [@switches[rows_per_block - 1]; rows_per_block]
+  @now += block_size
+}
+
+// No time has passed, and neither rotor has changed, unless they have yet to start.
+pub spec fn Rotors.have_waited(self, before: Rotors) -> Bool {
+  @now == before.now and (@now == 0 or (@horn == before.horn and @drum == before.drum))
+}
+
+// Each rotor has taken a step for each row of one block, and the switch stays where it was left.
+spec fn Rotors.have_stepped(self, before: Rotors) -> Bool {
+  @now == before.now + block_size
+    and @horn == before.horn.after_rows(before.switches, rows_per_block)
+    and @drum == before.drum.after_rows(before.switches, rows_per_block)
+    and @switches == [before.switches[rows_per_block - 1]; rows_per_block]
+}
+
+// One block has passed, in which the switch may have moved, and the rotors have only taken steps.
+pub spec fn Rotors.have_turned(self, before: Rotors) -> Bool {
+  any switched: Rotors { switched.have_waited(before) and @have_stepped(switched) }
+}
+
+// The harm that the rule prevents: a lurch. A block lasts about a fiftieth of a second.
+pub proof fn no_block_jumps(before: Rotors, after: Rotors) {
+  require before.now > 0, after.have_turned(before)
+  claim (after.horn.speed - before.horn.speed).abs() <= 8 * speed_per_rpm
+  claim (after.drum.speed - before.drum.speed).abs() <= 8 * speed_per_rpm
 }

@@ -4,7 +4,7 @@ import math { pi }
 import ./crossover
 import ./delay { Glide, Line, Tap }
 import ./frames { Block, row_size, rows_per_block }
-import ./rotor { Rotors, edge_count }
+import ./rotor { Sweep, edge_count }
 import ./trig
 
 pub data Stereo { left: Block = frames.silence, right: Block = frames.silence }
@@ -42,8 +42,8 @@ const facings_size = (4 * edge_count / trig.lane_count + 1) * trig.lane_count
 type Facings = [F32; facings_size]
 
 // Returns the angles whose cosines are the block's facings.
-simd fn turn(edit rotors: Rotors) -> Facings {
-  (horn, drum) = rotors.turn()
+simd fn angles_to_microphones(sweep: Sweep) -> Facings {
+  Sweep { horn, drum } = sweep
   var angles: Facings = [0.0; facings_size]
   for at in 0..edge_count { angles[at] = horn[at] - microphone_angle }
   for at in 0..edge_count { angles[edge_count + at] = drum[at] - microphone_angle }
@@ -60,8 +60,8 @@ pub type Speaker {
 
 pub fn Speaker.new() -> Speaker { Speaker { input: Line(), treble: Line(), bass: Line() } }
 
-pub fn Speaker.play(edit self, sound: Block, edit rotors: Rotors, edit out: Stereo) {
-  var facings = turn(edit rotors)
+pub fn Speaker.play(edit self, sound: Block, sweep: Sweep, edit out: Stereo) {
+  var facings = angles_to_microphones(sweep)
   @push(sound)
   trig.to_cosines(edit facings)
   crossover.split(@input, edit @bass, edit @treble)

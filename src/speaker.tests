@@ -1,5 +1,6 @@
 import math { tau }
 import ./frames { block_size }
+import ./rotor { Rotors }
 
 // A plain speaker, for a sine wave. It has no delay line: it works out the wave at the time when it
 // left.
@@ -51,7 +52,7 @@ test "a sine wave sounds as it does on a plain speaker, while the rotors speed u
   for start in 0..left.size by block_size {
     if start <= fast_from < start + block_size { rotors.move_switch(:fast, fast_from) }
     wave = frames.block_of(at => F32((tau * hertz * F64(start + at) / 48_000.0).sin()))
-    speaker.play(wave, edit rotors, edit out)
+    speaker.play(wave, rotors.turn(), edit out)
 
     // The plain speaker's wave has no beginning.
     if start == 0 { continue }
@@ -66,6 +67,6 @@ test "a sine wave sounds as it does on a plain speaker, while the rotors speed u
 
 test "no tap's delay changes by as much as a frame in one row, even at full speed" {
   var rotors = Rotors(:fast)
-  (horn, drum) = rotors.turn()
+  Sweep { horn, drum } = rotors.turn()
   expect each(Route.all).delay_swing.abs() * each(horn[1] - horn[0], drum[1] - drum[0]) < 1.0
 }
