@@ -15,7 +15,7 @@ pub type Stagger = Size where it >= 1
 
 pub data Move { frame: Size, contact: Contact, closes: Bool }
 
-type Depth = Int where 0 <= it <= contact_count
+pub type Depth = Int where 0 <= it <= contact_count
 
 type KeyState {
   fingers: Size = 0,  // Two voices may hold the same key.
@@ -32,6 +32,15 @@ fn KeyState.is_at_rest(self) -> Bool {
 }
 
 spec fn KeyState.is_due(self, until: Size) -> Bool { not @is_at_rest() and @next_move < until }
+
+// The key has gone some of its way, with one contact's move in each `stagger`, and has made no move
+// that belongs at the frame `until` or later.
+spec fn KeyState.has_traveled(self, before: KeyState, until: Size) -> Bool {
+  moves = if @fingers > 0 { @closed - before.closed } else { before.closed - @closed }
+  self == KeyState { ..before, closed: @closed, next_move: @next_move }
+    and @next_move == before.next_move + moves * @stagger
+    and (moves == 0 or (moves > 0 and @next_move - @stagger < until))
+}
 
 fn KeyState.start_moving(edit self, now: Size, stagger: Stagger) {
   @next_move = now
@@ -76,6 +85,8 @@ type KeySet = u64
 pub type Keyboard { keys: [KeyState; key_count], moving: KeySet = 0, pub readonly now: Size = 0 }
   claim every state in @keys { state.pressed_at <= @now }
   claim every key in 0..key_count { @keys[key].is_at_rest() or (@moving >> key) & 1 == 1 }
+  claim @moving >> key_count == 0
+  claim every key in 0..key_count { not @keys[key].is_due(@now) }
 
 pub fn Keyboard.new() -> Keyboard { Keyboard { keys: [KeyState {}; key_count] } }
 
@@ -88,6 +99,13 @@ pub fn Keyboard.press(edit self, key: Key, stagger: Stagger) -> Bool {
 
   claim @held_since(key) == ((old self).held_since(key) else @now)
   claim @keys[key].fingers == old @keys[key].fingers + 1
+  claim @now == old @now and @depth(key) == (old self).depth(key)
+  claim if (old self).held_since(key) is none {
+    @sets_off(key, stagger)
+  } else {
+    @keeps_pace(old self, key)
+  }
+
   claim every other in 0..key_count {
     if other != key { @keys[other] == old @keys[other] }
   }
@@ -108,6 +126,8 @@ pub fn Keyboard.release(edit self, key: Key, stagger: Stagger) {
   require @is_held(key)
   claim @keys[key].fingers == old @keys[key].fingers - 1
   claim @keys[key].pressed_at == old @keys[key].pressed_at
+  claim @now == old @now and @depth(key) == (old self).depth(key)
+  claim if @held_since(key) is none { @sets_off(key, stagger) } else { @keeps_pace(old self, key) }
   claim every other in 0..key_count {
     if other != key { @keys[other] == old @keys[other] }
   }
@@ -128,15 +148,25 @@ pub fn Keyboard.advance_to(edit self, frame: Size, on_move: fn(Key, Move)) {
   claim @now == frame
   claim every key in 0..key_count { not @keys[key].is_due(frame) }  // None is left behind.
   claim every key in 0..key_count { @held_since(key) == (old self).held_since(key) }
+  claim @has_advanced(old self, frame)
 
   @now = frame
   var left = @moving
   while left != 0 {
+    invariant every other in 0..key_count { @keys[other].has_traveled(old @keys[other], frame) }
+    invariant every other in 0..key_count {
+      (left >> other) & 1 == 1 or ((@moving >> other) & 1 == 0) == @keys[other].is_at_rest()
+    }
+
+    invariant left & @moving == left
+
     key = left.trailing_zeros()
     while @keys[key].step(frame) is some(move) {
       invariant every other in 0..key_count {
         (left >> other) & 1 == 1 or not @keys[other].is_due(frame)
       }
+
+      invariant every other in 0..key_count { @keys[other].has_traveled(old @keys[other], frame) }
 
       on_move(key, move)
     }
@@ -149,6 +179,44 @@ pub fn Keyboard.advance_to(edit self, frame: Size, on_move: fn(Key, Move)) {
 // When the key went down, or none if it's been released.
 pub spec fn Keyboard.held_since(self, key: Key) -> Int? {
   if @keys[key].fingers > 0 { @keys[key].pressed_at } else { none }
+}
+
+// How many of the key's contacts are closed.
+pub spec fn Keyboard.depth(self, key: Key) -> Depth { @keys[key].closed }
+
+// The key's first move is due at once, and the rest will be `stagger` apart.
+spec fn Keyboard.sets_off(self, key: Key, stagger: Stagger) -> Bool {
+  @keys[key].next_move == @now and @keys[key].stagger == stagger
+}
+
+spec fn Keyboard.keeps_pace(self, before: Keyboard, key: Key) -> Bool {
+  @keys[key].next_move == before.keys[key].next_move
+    and @keys[key].stagger == before.keys[key].stagger
+}
+
+// The clock has moved on to this frame, and the keys have only traveled. Those that have come to
+// rest aren't visited again, however long they're held.
+pub spec fn Keyboard.has_advanced(self, before: Keyboard, frame: Size) -> Bool {
+  @now == frame and every key in 0..key_count {
+    @keys[key].has_traveled(before.keys[key], frame)
+      and ((@moving >> key) & 1 == 0) == @keys[key].is_at_rest()
+  }
+}
+
+// The harm that the rule prevents: a stuck note. Wherever a key was, all of its contacts are open
+// once eight staggers have passed since it came up. This is only here to be proved.
+pub fn released_key_opens(
+  edit keyboard: Keyboard,
+  key: Key,
+  stagger: Stagger,
+  later: Size,
+) -> Bool {
+  require later > keyboard.now + 8 * stagger
+  claim result
+
+  keyboard.release(key, stagger)
+  keyboard.advance_to(later, (_, _) => {})
+  keyboard.is_held(key) or keyboard.keys[key].closed == 0
 }
 
 // The harm that the rule prevents: while a key is held, no later key gets the attack, even after
