@@ -2,6 +2,8 @@
 //
 // A key pushes a stack of contacts, one for each slider. They close in order as it goes down, and
 // open in the opposite order as it comes up. It can turn back part of the way.
+import ./mixer { Mixer }
+import ./wheels { Tone }
 
 pub const key_count = 61
 pub const contact_count = 9
@@ -78,6 +80,27 @@ fn KeyState.step(edit self, until: Size) -> Move? {
   move
 }
 
+// Takes every step that's due, and tells the mixer of each.
+inline fn KeyState.travel(
+  edit self,
+  key: Key,
+  until: Size,
+  edit mixer: Mixer,
+  on_move: fn(Move, Tone),
+) {
+  proved require mixer.depths[key] == @closed
+  claim @has_traveled(old self, until) and not @is_due(until)
+  claim mixer.depths == (old mixer.depths).with_item_at(key, @closed)
+  claim mixer.positions == old mixer.positions
+
+  while @step(until) is some(move) {
+    invariant @has_traveled(old self, until)
+    invariant mixer.depths == (old mixer.depths).with_item_at(key, @closed)
+
+    on_move(move, mixer.move_contact(key, move))
+  }
+}
+
 // A bit for each key.
 type KeySet = u64
 
@@ -142,9 +165,11 @@ pub fn Keyboard.release(edit self, key: Key, stagger: Stagger) {
 pub fn Keyboard.is_held(self, key: Key) -> Bool { @keys[key].is_held() }
 
 // Moves the clock on, and makes every move that's due before then. The moves come a key at a time,
-// and so not in order of time.
-pub fn Keyboard.advance_to(edit self, frame: Size, on_move: fn(Key, Move)) {
+// and so not in order of time. Each is passed on with the change that it makes in the mixer.
+pub fn Keyboard.advance_to(edit self, frame: Size, edit mixer: Mixer, on_move: fn(Move, Tone)) {
   require frame >= @now
+  proved require @agrees_with(mixer)
+  claim @agrees_with(mixer) and mixer.positions == old mixer.positions
   claim @now == frame
   claim every key in 0..key_count { not @keys[key].is_due(frame) }  // None is left behind.
   claim every key in 0..key_count { @held_since(key) == (old self).held_since(key) }
@@ -158,19 +183,15 @@ pub fn Keyboard.advance_to(edit self, frame: Size, on_move: fn(Key, Move)) {
       (left >> other) & 1 == 1 or ((@moving >> other) & 1 == 0) == @keys[other].is_at_rest()
     }
 
+    invariant every other in 0..key_count {
+      (left >> other) & 1 == 1 or not @keys[other].is_due(frame)
+    }
+
+    invariant every other in 0..key_count { mixer.depths[other] == @keys[other].closed }
     invariant left & @moving == left
 
     key = left.trailing_zeros()
-    while @keys[key].step(frame) is some(move) {
-      invariant every other in 0..key_count {
-        (left >> other) & 1 == 1 or not @keys[other].is_due(frame)
-      }
-
-      invariant every other in 0..key_count { @keys[other].has_traveled(old @keys[other], frame) }
-
-      on_move(key, move)
-    }
-
+    @keys[key].travel(key, frame, edit mixer, on_move)
     left ^= u64(1) << key
     if @keys[key].is_at_rest() { @moving ^= u64(1) << key }
   }
@@ -183,6 +204,11 @@ pub spec fn Keyboard.held_since(self, key: Key) -> Int? {
 
 // How many of the key's contacts are closed.
 pub spec fn Keyboard.depth(self, key: Key) -> Depth { @keys[key].closed }
+
+// The mixer has heard every move of every contact.
+pub spec fn Keyboard.agrees_with(self, mixer: Mixer) -> Bool {
+  every key in 0..key_count { mixer.depths[key] == @depth(key) }
+}
 
 // The key's first move is due at once, and the rest will be `stagger` apart.
 spec fn Keyboard.sets_off(self, key: Key, stagger: Stagger) -> Bool {
@@ -207,26 +233,34 @@ pub spec fn Keyboard.has_advanced(self, before: Keyboard, frame: Size) -> Bool {
 // once eight staggers have passed since it came up. This is only here to be proved.
 pub fn released_key_opens(
   edit keyboard: Keyboard,
+  edit mixer: Mixer,
   key: Key,
   stagger: Stagger,
   later: Size,
 ) -> Bool {
   require later > keyboard.now + 8 * stagger
+  proved require keyboard.agrees_with(mixer)
   claim result
 
   keyboard.release(key, stagger)
-  keyboard.advance_to(later, (_, _) => {})
+  keyboard.advance_to(later, edit mixer, (_, _) => {})
   keyboard.is_held(key) or keyboard.keys[key].closed == 0
 }
 
 // The harm that the rule prevents: while a key is held, no later key gets the attack, even after
 // another has come and gone. This is only here to be proved.
-pub fn held_key_blocks_attacks(edit keyboard: Keyboard, keys: [Key; 3], later: Size) -> Bool {
+pub fn held_key_blocks_attacks(
+  edit keyboard: Keyboard,
+  edit mixer: Mixer,
+  keys: [Key; 3],
+  later: Size,
+) -> Bool {
   require later > keyboard.now
+  proved require keyboard.agrees_with(mixer)
   claim result
 
   _ = keyboard.press(keys[0], 1)
-  keyboard.advance_to(later, (_, _) => {})
+  keyboard.advance_to(later, edit mixer, (_, _) => {})
   second = keyboard.press(keys[1], 1)
   keyboard.release(keys[1], 1)
   third = keyboard.press(keys[2], 1)

@@ -1,15 +1,28 @@
 // Sets the level of each wheel. Keys don't have voices of their own: a closed contact only raises
 // the level of the wheel that it's wired to. So a block takes about the same work however many keys
 // are held.
-import ./keyboard { Key, Move, contact_count }
-import ./scale { pitch_count }
+import ./keyboard { Contact, Depth, Key, Move, contact_count, key_count }
+import ./scale { Pitch, pitch_count }
 import ./sliders { Sliders }
 import ./wheels { Tone }
 
 pub type Mixer {
-  positions: Sliders = [8, 8, 8, 0, 0, 0, 0, 0, 0],
+  pub readonly positions: Sliders = [8, 8, 8, 0, 0, 0, 0, 0, 0],
   // How many closed contacts join each slider to each wheel.
   closed: [[u8; pitch_count]; contact_count] = [[0; pitch_count]; contact_count],
+  // How many of each key's contacts it has heard close, and not open.
+  pub readonly depths: ProofOnly<[Depth; key_count]> = proof_only([0; key_count]),
+}
+  // It counts each closed contact once, on its own wheel, and nothing else.
+  claim every contact in 0..contact_count {
+    every pitch in 0..pitch_count {
+      @closed[contact][pitch] == keys_joining(@depths, contact, pitch)
+    }
+  }
+
+spec fn keys_joining(depths: [Depth; key_count], contact: Contact, pitch: Pitch) -> Int {
+  range_list(0, key_count)
+    .count(key => contact < depths[key] and sliders.wheel_for(key, contact) == pitch)
 }
 
 pub fn Mixer.new() -> Mixer { Mixer {} }
@@ -42,15 +55,23 @@ pub fn Mixer.list_tones(self, edit tones: List<Tone>) {
 
 // Returns the change in the level of the contact's wheel.
 pub fn Mixer.move_contact(edit self, key: Key, move: Move) -> Tone {
+  proved require @depths[key] == if move.closes { move.contact } else { move.contact + 1 }
+  claim @depths
+    == (old @depths).with_item_at(key, if move.closes { move.contact + 1 } else { move.contact })
+  claim @positions == old @positions
+
   pitch = sliders.wheel_for(key, move.contact)
   edit count = @closed[move.contact][pitch]
   if move.closes { count += 1 } else { count -= 1 }
+  @depths = proof_only(@depths.with_item_at(key, move.contact + Int(move.closes)))
   level = sliders.level(@positions[move.contact])
   Tone { pitch, gain: if move.closes { level } else { -level } }
 }
 
 // Calls `on_change` with the change in each wheel's level.
 pub fn Mixer.move_sliders(edit self, positions: Sliders, on_change: fn(Tone)) {
+  claim self == Mixer { ..old self, positions }
+
   before = @levels()
   @positions = positions
   for pitch, level in @levels() { on_change(Tone { pitch, gain: level - before[pitch] }) }

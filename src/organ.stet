@@ -20,6 +20,8 @@ pub type Organ {
   rotors: Rotors,
   stagger: Stagger,
 }
+  // The mixer counts just the contacts that are closed, so none sticks or is lost.
+  claim @keyboard.agrees_with(@mixer)
   // It can only be moved on by a whole block, in which the rotors only take their steps.
   claim every pub method {
     @keyboard.now == old @keyboard.now + block_size and @rotors.have_turned(old @rotors)
@@ -99,7 +101,7 @@ fn Organ.release(edit self, key: Key) -> Tone? {
 }
 
 fn Organ.move_contacts(edit self, until: Size, on_change: fn(Change, Offset)) {
-  @keyboard.advance_to(until, (key, move) => {
-    on_change(:level(@mixer.move_contact(key, move)), frames.offset(move.frame))
+  @keyboard.advance_to(until, edit @mixer, (move, tone) => {
+    on_change(:level(tone), frames.offset(move.frame))
   })
 }
