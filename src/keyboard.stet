@@ -81,13 +81,7 @@ fn KeyState.step(edit self, until: Size) -> Move? {
 }
 
 // Takes every step that's due, and tells the mixer of each.
-inline fn KeyState.travel(
-  edit self,
-  key: Key,
-  until: Size,
-  edit mixer: Mixer,
-  on_move: fn(Move, Tone),
-) {
+fn KeyState.travel(edit self, key: Key, until: Size, edit mixer: Mixer, on_move: fn(Move, Tone)) {
   proved require mixer.depths[key] == @closed
   claim @has_traveled(old self, until) and not @is_due(until)
   claim mixer.depths == (old mixer.depths).with_item_at(key, @closed)
@@ -115,11 +109,7 @@ pub fn Keyboard.new() -> Keyboard { Keyboard { keys: [KeyState {}; key_count] } 
 
 // Puts a finger on the key, and returns whether it gets the percussive attack.
 pub fn Keyboard.press(edit self, key: Key, stagger: Stagger) -> Bool {
-  claim result
-    == ((old self).held_since(key) is none and every other in 0..key_count {
-      if (old self).held_since(other) is some(since) { since == @now }
-    })
-
+  claim result == (old self).grants_attack(key)
   claim @held_since(key) == ((old self).held_since(key) else @now)
   claim @keys[key].fingers == old @keys[key].fingers + 1
   claim @now == old @now and @depth(key) == (old self).depth(key)
@@ -200,6 +190,17 @@ pub fn Keyboard.advance_to(edit self, frame: Size, edit mixer: Mixer, on_move: f
 // When the key went down, or none if it's been released.
 pub spec fn Keyboard.held_since(self, key: Key) -> Int? {
   if @keys[key].fingers > 0 { @keys[key].pressed_at } else { none }
+}
+
+// Every key that went down before this frame has been released.
+pub spec fn Keyboard.holds_none_before(self, frame: Size) -> Bool {
+  every key in 0..key_count {
+    if @held_since(key) is some(since) { since >= frame }
+  }
+}
+
+pub spec fn Keyboard.grants_attack(self, key: Key) -> Bool {
+  @held_since(key) is none and @holds_none_before(@now)
 }
 
 // How many of the key's contacts are closed.

@@ -22,6 +22,13 @@ pub type Organ {
 }
   // The mixer counts just the contacts that are closed, so none sticks or is lost.
   claim @keyboard.agrees_with(@mixer)
+  // An attack only rings on a key that's still down, and never while an earlier key is.
+  claim every key: Key {
+    if @percussion.is_ringing(key) {
+      @keyboard.held_since(key) == @percussion.struck_at
+        and @keyboard.holds_none_before(@percussion.struck_at)
+    }
+  }
   // It can only be moved on by a whole block, in which the rotors only take their steps.
   claim every pub method {
     @keyboard.now == old @keyboard.now + block_size and @rotors.have_turned(old @rotors)
@@ -51,6 +58,15 @@ pub fn Organ.play_block(
   // Whatever is played, the shaft turns by exactly one block, and nothing else happens to a wheel.
   claim wheels.have_turned(old wheels, block_size)
 
+  // An attack goes into the sound only for a key that the keyboard has just granted it to.
+  claim before Percussion.strike(key: struck) { last Keyboard.press(key: struck) returned true }
+  claim before Sound.strike(tone: tone) {
+    last Organ.press returned some(struck) and identical(struck, tone)
+  }
+
+  // Each attack that's struck goes into the sound. `apply` says which keys are struck.
+  claim after Organ.press returned some(struck) { Sound.strike(tone: struck) called }
+
   sound.start(wheels, @mixer, @percussion, @now())
   @run_block(events, (change, from) => sound.apply(wheels, change, from))
   sound.finish()
@@ -64,8 +80,6 @@ pub fn Organ.skip_block(edit self, events: [Event]) {
 }
 
 fn Organ.run_block(edit self, events: [Event], on_change: fn(Change, Offset)) {
-  // The attack sounds only for a key that the keyboard has just granted it to.
-  claim before Percussion.strike(key: struck) { last Keyboard.press(key: struck) returned true }
   claim @now() == (old self).now() + block_size and @rotors.have_waited(old @rotors)
 
   end = @now() + block_size
@@ -79,6 +93,14 @@ fn Organ.run_block(edit self, events: [Event], on_change: fn(Change, Offset)) {
 }
 
 fn Organ.apply(edit self, event: Event, on_change: fn(Change)) {
+  // A key starts to ring exactly when it's pressed with the percussion on and no earlier key held.
+  claim every key: Key {
+    (@percussion.is_ringing(key) and not (old @percussion).is_ringing(key))
+      == (event.action == :press(key)
+        and @percussion.harmonic is not :off
+        and (old @keyboard).grants_attack(key))
+  }
+
   match event.action {
     :sliders(positions) => @mixer.move_sliders(positions, tone => on_change(:level(tone)))
     :touch(stagger) => @stagger = stagger
@@ -91,6 +113,14 @@ fn Organ.apply(edit self, event: Event, on_change: fn(Change)) {
 
 // Returns the attack that starts.
 fn Organ.press(edit self, key: Key) -> Tone? {
+  claim before Percussion.strike(key: struck) { last Keyboard.press(key: struck) returned true }
+  claim (result is not none)
+    == (@percussion.harmonic is not :off and (old @keyboard).grants_attack(key))
+  claim every other: Key {
+    @percussion.is_ringing(other)
+      == ((old @percussion).is_ringing(other) or (other == key and result is not none))
+  }
+
   if @keyboard.press(key, @stagger) { @percussion.strike(key, @now()) } else { none }
 }
 

@@ -31,12 +31,22 @@ pub type Percussion {
   pub harmonic: Harmonic = :off,
   // These were all struck at one instant, since a strike needs the earlier keys to be released.
   ringing: List<Ringing> = [],
-  struck_at: Size = 0,
+  pub readonly struck_at: Size = 0,
+}
+  // No key rings twice over, so one `damp` silences it.
+  claim every j in 0..@ringing.size {
+    every i in 0..j { @ringing[i].key != @ringing[j].key }
+  }
+
+pub spec fn Percussion.is_ringing(self, key: Key) -> Bool {
+  any note in @ringing { note.key == key }
 }
 
 pub fn Percussion.new() -> Percussion { Percussion {} }
 
 pub fn Percussion.forget_inaudible(edit self, now: Size) {
+  claim if now <= @struck_at + 3 * frames.per_second { self == old self }
+
   if now - @struck_at > audible_frames { @ringing.clear() }
 }
 
@@ -51,6 +61,13 @@ pub fn Percussion.left_at(self, now: Size) -> F32 { decay(now - @struck_at) }
 
 // Returns the tone that starts, unless the percussion is off.
 pub fn Percussion.strike(edit self, key: Key, now: Size) -> Tone? {
+  proved require not @is_ringing(key)
+  claim (result is none) == (@harmonic is :off)
+  claim if result is none { self == old self } else { @is_ringing(key) and @struck_at == now }
+  claim every other: Key {
+    other == key or @is_ringing(other) == (old self).is_ringing(other)
+  }
+
   pitch = sliders.wheel_for(key, try @harmonic.contact)
   @ringing.push(Ringing { key, pitch })
   @struck_at = now
@@ -59,6 +76,11 @@ pub fn Percussion.strike(edit self, key: Key, now: Size) -> Tone? {
 
 // Silences a key that has come up. If it was ringing, returns the tone that cancels its own.
 pub fn Percussion.damp(edit self, key: Key) -> Tone? {
+  claim not @is_ringing(key) and (result is not none) == (old self).is_ringing(key)
+  claim every other: Key {
+    other == key or @is_ringing(other) == (old self).is_ringing(other)
+  }
+
   index = try @ringing.find_where(note => note.key == key)
   Tone { pitch: @ringing.swap_remove(index).pitch, gain: -level }
 }

@@ -55,13 +55,15 @@ pub fn Sound.apply(edit self, wheels: Wheels, change: Change, from: Offset) {
       wheels.add(tone, from, edit @block)
       @has_new_levels = true
     }
-    :strike(tone) => {
-      if not @has_attack { @start_attack(0.0) }
-      wheels.add(tone, from, edit @attack)
-      @envelope[from..].copy_from(decay_curve[..block_size - from])
-    }
+    :strike(tone) => @strike(wheels, tone, from)
     :damp(tone) => wheels.add(tone, from, edit @attack)
   }
+}
+
+fn Sound.strike(edit self, wheels: Wheels, tone: Tone, from: Offset) {
+  if not @has_attack { @start_attack(0.0) }
+  wheels.add(tone, from, edit @attack)
+  @envelope[from..].copy_from(decay_curve[..block_size - from])
 }
 
 pub simd fn Sound.finish(edit self) {
