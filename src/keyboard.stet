@@ -187,6 +187,8 @@ pub fn Keyboard.advance_to(edit self, frame: Size, edit mixer: Mixer, on_move: f
   }
 }
 
+pub spec fn Keyboard.fingers_on(self, key: Key) -> Int { @keys[key].fingers }
+
 // When the key went down, or none if it's been released.
 pub spec fn Keyboard.held_since(self, key: Key) -> Int? {
   if @keys[key].fingers > 0 { @keys[key].pressed_at } else { none }
@@ -266,4 +268,13 @@ pub fn held_key_blocks_attacks(
   keyboard.release(keys[1], 1)
   third = keyboard.press(keys[2], 1)
   not second and not third
+}
+
+pub proof fn advancing_ends_one_way(before: Keyboard, frame: Size, a: Keyboard, b: Keyboard) {
+  require a.has_advanced(before, frame), b.has_advanced(before, frame)
+  claim a == b
+
+  prove every key in 0..key_count { a.keys[key] == b.keys[key] }
+  prove every key in 0..key_count { (a.moving >> key) & 1 == (b.moving >> key) & 1 }
+  prove a.moving == b.moving
 }

@@ -13,6 +13,8 @@ import ./sound { Change, Sound }
 import ./timeline { Event }
 import ./wheels { Tone, Wheels }
 
+part proofs/organ
+
 pub type Organ {
   keyboard: Keyboard,
   mixer: Mixer,
@@ -57,42 +59,67 @@ pub fn Organ.play_block(
 ) -> Sweep {
   // Whatever is played, the shaft turns by exactly one block, and nothing else happens to a wheel.
   claim wheels.have_turned(old wheels, block_size)
+  claim @has_played(old self, events)
 
-  // An attack goes into the sound only for a key that the keyboard has just granted it to.
+  // The attacks that go into the sound are just those that `press` starts.
   claim before Percussion.strike(key: struck) { last Keyboard.press(key: struck) returned true }
   claim before Sound.strike(tone: tone) {
     last Organ.press returned some(struck) and identical(struck, tone)
   }
 
-  // Each attack that's struck goes into the sound. `apply` says which keys are struck.
   claim after Organ.press returned some(struck) { Sound.strike(tone: struck) called }
 
   sound.start(wheels, @mixer, @percussion, @now())
-  @run_block(events, (change, from) => sound.apply(wheels, change, from))
+  @run_block(
+    events,
+    edit sound,
+    (edit heard, change, from) => heard.apply(wheels, change, from),
+    (edit heard, tone, from) => heard.strike(wheels, tone, from),
+  )
   sound.finish()
   wheels.next_block()
   @rotors.turn()
 }
 
 pub fn Organ.skip_block(edit self, events: [Event]) {
-  @run_block(events, (_, _) => {})
+  claim @has_played(old self, events)
+
+  var no_sound = ()
+  @run_block(events, edit no_sound, (edit _, _, _) => {}, (edit _, _, _) => {})
   @rotors.skip_block()
 }
 
-fn Organ.run_block(edit self, events: [Event], on_change: fn(Change, Offset)) {
+// Both callbacks change the `sound`, so it's lent to each in turn.
+fn Organ.run_block<S: Any>(
+  edit self,
+  events: [Event],
+  edit sound: S,
+  on_change: fn(edit S, Change, Offset),
+  on_strike: fn(edit S, Tone, Offset),
+) {
   claim @now() == (old self).now() + block_size and @rotors.have_waited(old @rotors)
+  claim @has_run(old self, events)
 
   end = @now() + block_size
-  for event in events {
-    @move_contacts(event.frame, on_change)
-    @apply(event, change => on_change(change, frames.offset(event.frame)))
+  for done, event in events {
+    invariant @has_taken(old self, events[..done])
+
+    @move_contacts(event.frame, (change, at) => on_change(edit sound, change, at))
+    spec ready = self
+    from = frames.offset(event.frame)
+    if @apply(event, change => on_change(edit sound, change, from)) is some(tone) {
+      on_strike(edit sound, tone, from)
+    }
+
+    prove @has_applied(ready, event)
   }
 
-  @move_contacts(end, on_change)
+  @move_contacts(end, (change, at) => on_change(edit sound, change, at))
   @percussion.forget_inaudible(end)
 }
 
-fn Organ.apply(edit self, event: Event, on_change: fn(Change)) {
+// Returns the attack that starts.
+fn Organ.apply(edit self, event: Event, on_change: fn(Change)) -> Tone? {
   // A key starts to ring exactly when it's pressed with the percussion on and no earlier key held.
   claim every key: Key {
     (@percussion.is_ringing(key) and not (old @percussion).is_ringing(key))
@@ -101,14 +128,22 @@ fn Organ.apply(edit self, event: Event, on_change: fn(Change)) {
         and (old @keyboard).grants_attack(key))
   }
 
+  // Only its own presses and releases hold a key or let it go.
+  claim every key: Key {
+    @keyboard.fingers_on(key) - (old @keyboard).fingers_on(key)
+      == Int(event.action == :press(key)) - Int(event.action == :release(key))
+  }
+
   match event.action {
     :sliders(positions) => @mixer.move_sliders(positions, tone => on_change(:level(tone)))
     :touch(stagger) => @stagger = stagger
     :percussion(harmonic) => @percussion.harmonic = harmonic
     :speaker(switch) => @rotors.move_switch(switch, event.frame)
     :release(key) => if @release(key) is some(tone) { on_change(:damp(tone)) }
-    :press(key) => if @press(key) is some(tone) { on_change(:strike(tone)) }
+    :press(key) => return @press(key)
   }
+
+  none
 }
 
 // Returns the attack that starts.
@@ -131,7 +166,26 @@ fn Organ.release(edit self, key: Key) -> Tone? {
 }
 
 fn Organ.move_contacts(edit self, until: Size, on_change: fn(Change, Offset)) {
+  claim @has_waited(old self, until)
+
   @keyboard.advance_to(until, edit @mixer, (move, tone) => {
     on_change(:level(tone), frames.offset(move.frame))
   })
+}
+
+// A part of the file starts from an organ that skipped all that came before. This says that nobody
+// could tell, and is only here to be proved.
+pub fn skipping_is_playing(
+  organ: Organ,
+  events: [Event],
+  edit wheels: Wheels,
+  edit sound: Sound,
+) -> ProofOnly<Bool> {
+  claim result
+
+  var played = copy organ, skipped = copy organ
+  _ = played.play_block(events, edit wheels, edit sound)
+  skipped.skip_block(events)
+  proof a_block_ends_one_way(organ, events, played, skipped)
+  proof_only(played == skipped)
 }

@@ -206,7 +206,7 @@ pub spec fn Rotors.have_waited(self, before: Rotors) -> Bool {
 }
 
 // Each rotor has taken a step for each row of one block, and the switch stays where it was left.
-spec fn Rotors.have_stepped(self, before: Rotors) -> Bool {
+pub spec fn Rotors.have_stepped(self, before: Rotors) -> Bool {
   @now == before.now + block_size
     and @horn == before.horn.after_rows(before.switches, rows_per_block)
     and @drum == before.drum.after_rows(before.switches, rows_per_block)

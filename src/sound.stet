@@ -8,7 +8,7 @@ import ./percussion { Percussion, decay_curve }
 import ./wheels { Scratch, Tone, Wheels }
 
 // A wheel is switched wherever it is in its cycle, which makes the click of the keys.
-pub type Change = level(Tone) | strike(Tone) | damp(Tone)
+pub type Change = level(Tone) | damp(Tone)
 
 pub type Sound {
   pub readonly block: Block = silence,
@@ -55,12 +55,12 @@ pub fn Sound.apply(edit self, wheels: Wheels, change: Change, from: Offset) {
       wheels.add(tone, from, edit @block)
       @has_new_levels = true
     }
-    :strike(tone) => @strike(wheels, tone, from)
     :damp(tone) => wheels.add(tone, from, edit @attack)
   }
 }
 
-fn Sound.strike(edit self, wheels: Wheels, tone: Tone, from: Offset) {
+// Starts an attack. It isn't a `Change`, so that a claim can say who calls it.
+pub fn Sound.strike(edit self, wheels: Wheels, tone: Tone, from: Offset) {
   if not @has_attack { @start_attack(0.0) }
   wheels.add(tone, from, edit @attack)
   @envelope[from..].copy_from(decay_curve[..block_size - from])
