@@ -37,6 +37,8 @@ pub type Organ {
   }
 
 pub fn Organ.new() -> Organ {
+  claim result.is_at(0)
+
   Organ {
     keyboard: Keyboard(),
     mixer: Mixer(),
@@ -48,6 +50,11 @@ pub fn Organ.new() -> Organ {
 
 // The frame at which the next block starts.
 pub fn Organ.now(self) -> Size { @keyboard.now }
+
+// Its keys and its rotors have both got to this frame.
+pub spec fn Organ.is_at(self, frame: Int) -> Bool {
+  @keyboard.now == frame and @rotors.now == frame
+}
 
 // Plays the next block, as far as the speaker. The events are those that fall in it, in order.
 // Returns how the speaker's rotors turn meanwhile.

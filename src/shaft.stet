@@ -63,8 +63,7 @@ spec fn exact_phase(ticks: Int, gearing: Gearing) -> Int {
 type Phase = Int where 0 <= it <= ticks_per_turn * gearing.max_teeth
 
 pub fn Phases.at(frame: Size, tuning: Tuning) -> Phases {
-  claim result.gearings == tuning.gearings
-  claim result.shaft.rpm == tuning.rpm and result.shaft.ticks == frame * tuning.rpm
+  claim result.are_at(frame, tuning)
 
   shaft = Shaft.at(frame, tuning.rpm)
   var phases: [Phase; pitch_count] = [0; pitch_count]
@@ -90,12 +89,21 @@ pub simd fn Phases.next_block(edit self) {
 
 // The phases in radians.
 pub simd fn Phases.angles(self) -> [F32; pitch_count] {
+  claim every pitch in 0..pitch_count {
+    identical(result[pitch], F32(@shaft.angle(@gearings[pitch])))
+  }
+
   var angles = [F32(0); pitch_count]
   for pitch in 0..pitch_count {
     angles[pitch] = F32(tau * F64(@phases[pitch]) / F64(@periods[pitch]))
   }
 
   angles
+}
+
+// The shaft has run since frame 0, at the tuning's speed and with its gears.
+pub spec fn Phases.are_at(self, frame: Int, tuning: Tuning) -> Bool {
+  @gearings == tuning.gearings and @shaft.rpm == tuning.rpm and @shaft.ticks == frame * tuning.rpm
 }
 
 pub spec fn Phases.have_turned(self, before: Phases, frame_count: Int) -> Bool {

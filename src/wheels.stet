@@ -14,23 +14,37 @@ data Angles<n> { sin: [F32; n], cos: [F32; n] }
 
 type Wheel { within_row: Angles<row_size>, within_block: Angles<rows_per_block> }
 
+fn Wheel.new(gearing: Gearing, rpm: Rpm) -> Wheel {
+  Wheel {
+    within_row: angles<row_size>(gearing, rpm, 1),
+    within_block: angles<rows_per_block>(gearing, rpm, row_size),
+  }
+}
+
+spec fn are_geared(wheels: [Wheel], tuning: Tuning) -> Bool {
+  wheels.size == pitch_count and every pitch in 0..pitch_count {
+    identical(wheels[pitch], Wheel(tuning.gearings[pitch], tuning.rpm))
+  }
+}
+
 // What never changes about the wheels. Every core reads the same one.
-pub type Tables { tuning: Tuning, wheels: List<Wheel> }
+pub type Tables { pub readonly tuning: Tuning, wheels: List<Wheel> }
+  claim are_geared(@wheels, @tuning)
 
 pub fn Tables.new(tuning: Tuning) -> Tables {
-  wheels = tuning.gearings.map(gearing => Wheel {
-    within_row: angles<row_size>(gearing, tuning.rpm, 1),
-    within_block: angles<rows_per_block>(gearing, tuning.rpm, row_size),
-  })
+  claim result.tuning == tuning
 
-  Tables { tuning, wheels }
+  Tables { tuning, wheels: tuning.gearings.map(gearing => Wheel(gearing, tuning.rpm)) }
 }
 
 // The wheels at the start of the current block.
 pub type Wheels { wheels: [Wheel], phases: Phases, angles: Angles<pitch_count> }
+  claim identical(@angles, angles_of(@phases))  // They're never stale.
 
 // The wheels for a block that starts at this frame.
 pub fn Tables.wheels_at(self, frame: Size) -> Wheels {
+  claim result.are_at(frame, @tuning)
+
   phases = Phases.at(frame, @tuning)
   Wheels { wheels: @wheels, angles: angles_of(phases), phases }
 }
@@ -152,6 +166,11 @@ simd fn Wheels.add_batch(
 
     top += rows_per_tile
   }
+}
+
+// They're just where they would be if they'd been turning since frame 0, with the tuning's gears.
+pub spec fn Wheels.are_at(self, frame: Int, tuning: Tuning) -> Bool {
+  are_geared(@wheels, tuning) and @phases.are_at(frame, tuning)
 }
 
 pub spec fn Wheels.have_turned(self, before: Wheels, frame_count: Int) -> Bool {
