@@ -6,11 +6,21 @@ import streams
 import system
 import ./design
 import ./lines { Mistake }
+import ./organ { Organ }
 import ./performance { Performance }
 import ./recording { Recording, too_high }
 import ./saving
 import ./scale
+import ./sound { Sound }
 import ./tuning { Tuning }
+
+// The gears that are recorded and reported are the ones that were chosen.
+claim before Recording.new(tuning: used) { last Tuning.new returned chosen and used == chosen }
+claim before Tuning.report(shown) { last Tuning.new returned chosen and shown == chosen }
+
+// There's no way to make sound that goes around the claims on these two.
+claim never uses Organ.play_block except [Recording.record_part]
+claim never uses Sound.strike except [Organ.play_block]
 
 // Builds and plays an electric organ whose tone wheels are geared to one shaft.
 data Options { command: Command }

@@ -67,6 +67,7 @@ pub fn Organ.play_block(
   // Whatever is played, the shaft turns by exactly one block, and nothing else happens to a wheel.
   claim wheels.have_turned(old wheels, block_size)
   claim @has_played(old self, events)
+  claim last Rotors.turn returned sweep and identical(sweep, result)
 
   // The attacks that go into the sound are just those that `press` starts.
   claim before Percussion.strike(key: struck) { last Keyboard.press(key: struck) returned true }

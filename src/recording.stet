@@ -37,6 +37,8 @@ pub fn Recording.new(
   take performance: Performance,
   blocks_per_part: PartSize = max_blocks_per_part,
 ) -> Recording {
+  claim result.tables.tuning == tuning
+
   Recording { tables: Tables(tuning), performance, blocks_per_part }
 }
 
@@ -62,19 +64,35 @@ fn Player.read_events(edit self, performance: Performance, edit events: List<Eve
 
 // A part of the file, which starts at the byte `at`.
 pub type Part { pub readonly at: Size, player: Player }
+  // Its organ's clock matches its place in the file, less the early block.
+  claim @at % bytes_per_block == 0
+  claim @player.organ.is_at(max(@at / wav.bytes_per_frame - block_size, 0))
 
 pub fn Part.first() -> Part {
+  claim result.at == 0
+
   Part { at: 0, player: Player { organ: Organ(), cursor: Cursor() } }
 }
 
 // Returns the upcoming part, unless that's past the end of the file, and moves on to the one after.
 pub fn Recording.next_part(self, edit upcoming: Part) -> Part? {
+  // The parts cover the file, with no gap or overlap.
+  claim (result is none) == (old upcoming.at >= @size())
+  claim if result is some(part) {
+    part == old upcoming and upcoming.at == part.at + @part_size()
+  }
+
   if upcoming.at >= @size() { return none }
   part = copy upcoming
   upcoming.at += @part_size()
   edit player = upcoming.player
   var events = List<Event>()
   while player.organ.now() + block_size < upcoming.at / wav.bytes_per_frame {
+    spec frame = player.organ.now()
+
+    invariant player.organ.is_at(frame) and frame % block_size == 0
+    invariant frame + block_size <= upcoming.at / wav.bytes_per_frame
+
     player.read_events(@performance, edit events)
     player.organ.skip_block(events)
   }
@@ -82,32 +100,62 @@ pub fn Recording.next_part(self, edit upcoming: Part) -> Part? {
   part
 }
 
+// Where a part's first byte is in its buffer.
+const part_start = bytes_per_block - wav.header_size
+
 // Records the part, and passes its bytes to `write`.
 //
 // Parts start at round numbers of bytes, which a disk writes fastest. The header pushes the sound
 // along by a few frames, so a part starts with the end of the early block, or with the header
 // itself.
 pub simd fn Recording.record_part<E>(self, take part: Part, write: fn([u8]) fails E) {
-  var buffer = [u8(0); (1 + max_blocks_per_part) * bytes_per_block]
-  size = min(@part_size(), @size() - part.at)
-  start = bytes_per_block - wav.header_size
-  if part.at == 0 {
-    buffer[start..bytes_per_block].copy_from(wav.header(@performance.frame_count))
+  // In every block of every part, the wheels are where the organ's clock says they should be.
+  claim before Organ.play_block(organ, _, wheels, _) { wheels.are_at(organ.now(), @tables.tuning) }
+
+  // The speaker follows the organ's own rotors.
+  claim before Speaker.play(sweep: given) {
+    last Organ.play_block returned swept and identical(given, swept)
   }
 
+  var buffer = [u8(0); (1 + max_blocks_per_part) * bytes_per_block]
+  size = min(@part_size(), @size() - part.at)
+  if part.at == 0 {
+    buffer[part_start..bytes_per_block].copy_from(wav.header(@performance.frame_count))
+  }
+
+  spec at = part.at
   var player = take part.player, events = List<Event>()
   var wheels = @tables.wheels_at(player.organ.now())
   var sound = Sound(), speaker = Speaker(), stereo = Stereo {}
   var filled = if part.at == 0 { bytes_per_block } else { 0 }
-  while filled < start + size {
+  while filled < part_start + size {
+    spec frame = player.organ.now()
+
+    invariant wheels.are_at(frame, @tables.tuning)
+    invariant at + filled - part_start == wav.header_size + frame * wav.bytes_per_frame
+
     player.read_events(@performance, edit events)
     sweep = player.organ.play_block(events, edit wheels, edit sound)
     speaker.play(sound.block, sweep, edit stereo)
-    wav.encode(stereo.left, stereo.right, edit buffer[filled..][..bytes_per_block])
+    put_block(stereo, edit buffer, filled, proof_only(frame), proof_only(at))
     filled += bytes_per_block
   }
 
-  write(buffer[start..][..size])
+  write(buffer[part_start..][..size])
+}
+
+// Puts the block for `frame` in the buffer of the part that starts at the byte `part_at`.
+inline fn put_block(
+  stereo: Stereo,
+  edit buffer: [u8],
+  offset: Size,
+  frame: ProofOnly<Size>,
+  part_at: ProofOnly<Size>,
+) {
+  // It lands at that frame's own place in the file.
+  proved require part_at + offset - part_start == wav.header_size + frame * wav.bytes_per_frame
+
+  wav.encode(stereo.left, stereo.right, edit buffer[offset..][..bytes_per_block])
 }
 
 const parts_per_batch = 8

@@ -70,6 +70,8 @@ fn write_parts(draft: OpenFile, recording: Recording) fails FsError {
     :any_order,
     0,
     (take part) => {
+      claim before OpenFile.write_at(_, written_at, _) { written_at == part.at }
+
       at = part.at
       recording.record_part(part, bytes => draft.write_at(at, bytes))
       1

@@ -8,7 +8,7 @@ pub data Tuning { rpm: Rpm, concert_pitch: ConcertPitch, gearings: [Gearing; pit
 
 pub fn Tuning.new(design: Design) -> Tuning {
   // Each pitch gets a gearing that's in stock, and none in stock is closer.
-  claim result.rpm == design.stock.rpm
+  claim result.rpm == design.stock.rpm and result.concert_pitch == design.concert_pitch
   claim every pitch in 0..pitch_count {
     design.stock.is_closest(result.gearings[pitch], scale.frequency(pitch, design.concert_pitch))
   }
