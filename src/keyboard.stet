@@ -165,6 +165,9 @@ pub fn Keyboard.advance_to(edit self, frame: Size, edit mixer: Mixer, on_move: f
   claim every key in 0..key_count { @held_since(key) == (old self).held_since(key) }
   claim @has_advanced(old self, frame)
 
+  // Nothing is ever overdue, so each key of a chord needn't visit all the ones before it.
+  if frame == @now { return }
+
   @now = frame
   var left = @moving
   while left != 0 {
@@ -226,6 +229,7 @@ spec fn Keyboard.keeps_pace(self, before: Keyboard, key: Key) -> Bool {
 // The clock has moved on to this frame, and the keys have only traveled. Those that have come to
 // rest aren't visited again, however long they're held.
 pub spec fn Keyboard.has_advanced(self, before: Keyboard, frame: Size) -> Bool {
+  if frame == before.now { return self == before }
   @now == frame and every key in 0..key_count {
     @keys[key].has_traveled(before.keys[key], frame)
       and ((@moving >> key) & 1 == 0) == @keys[key].is_at_rest()
