@@ -43,9 +43,10 @@ type PerRow = [F32; rows_per_block]
 
 const zeros: PerRow = [0.0; rows_per_block]
 
-// `tap_at` gives the tap at the start of each row, and at the end of the last.
-pub inline fn Glide.new(tap_at: fn(Int) -> Tap) -> Glide {
-  var glide = Glide {}
+// `tap_at` gives the tap at the start of each row, and at the end of the last. Returns none if it
+// moves too fast in any row, or leaves the line.
+pub inline fn Glide.of(tap_at: fn(Int) -> Tap) -> Glide? {
+  var glide = Glide {}, good_rows = u32(0)
   for row in 0..rows_per_block {
     (from, to) = (tap_at(row), tap_at(row + 1))
     whole = (0.5 * (from.delay + to.delay)).ceil()
@@ -54,9 +55,13 @@ pub inline fn Glide.new(tap_at: fn(Int) -> Tap) -> Glide {
     glide.delay_changes[row] = to.delay - from.delay
     glide.gains[row] = from.gain
     glide.gain_changes[row] = to.gain - from.gain
+
+    // Counting takes no branch, so the loop stays in vectors.
+    is_on_line = (whole >= F32(min_delay)) & (whole <= F32(max_delay))
+    good_rows +%= u32(is_on_line & ((to.delay - from.delay).abs() < 1.0))
   }
 
-  glide
+  if good_rows == rows_per_block { glide } else { none }
 }
 
 const progress: Row = frames.row_of(k => F32(k) / F32(row_size))

@@ -30,6 +30,9 @@ fn Kind.speed_for(self, switch: Switch) -> Size {
 
 const top_speed = Kind.horn.speed_for(:fast)
 
+// No rotor turns further than this in a row, as `Rotor.step` claims.
+pub const max_angle_per_row: F32 = angle_at(u32(top_speed))
+
 type Speed = Int where 0 <= it <= top_speed
 type Ticks = Int where 0 <= it < ticks_per_turn
 
@@ -51,6 +54,7 @@ pub fn Rotor.step(edit self, switch: Switch) {
 
   // It moves on by the mean of the two speeds, to the nearest tick, and so never skips.
   claim (2 * (@ticks - old @ticks).floor_mod(ticks_per_turn) - (old @speed + @speed)).abs() <= 1
+  claim (@ticks - old @ticks).floor_mod(ticks_per_turn) <= top_speed
   claim @kind == old @kind
 
   most = @kind.rpm_gained_per_second

@@ -22,14 +22,17 @@ expect Route.all.all(route => {
   F32(delay.min_delay) <= route.delay - swing and route.delay + swing <= F32(delay.max_delay)
 })
 
+// A cosine changes by no more than its angle, so no tap glides by as much as a frame in a row.
+expect Route.all.all(route => route.delay_swing.abs() * rotor.max_angle_per_row < 1.0)
+
 // `facing` is 1 when the rotor points at the microphone, and -1 when it points away.
 inline fn Route.glide(self, facing: [F32]) -> Glide {
   require facing.size == edge_count
 
-  Glide(at => Tap {
+  Glide.of(at => Tap {
     delay: @delay + facing[at] * @delay_swing,
     gain: @gain + facing[at] * @gain_swing,
-  })
+  }) else panic("a tap stays on its line, and glides by less than a frame in a row")
 }
 
 // The microphones stand 45 degrees to each side of the front.

@@ -1,6 +1,6 @@
 import math { tau }
 import ./frames { block_size }
-import ./rotor { Rotors }
+import ./rotor { Rotors, Switch }
 
 // A plain speaker, for a sine wave. It has no delay line: it works out the wave at the time when it
 // left.
@@ -69,4 +69,21 @@ test "no tap's delay changes by as much as a frame in one row, even at full spee
   var rotors = Rotors(:fast)
   Sweep { horn, drum } = rotors.turn()
   expect each(Route.all).delay_swing.abs() * each(horn[1] - horn[0], drum[1] - drum[0]) < 1.0
+}
+
+test "nor does it at any angle, through any change of speed" {
+  var rotors = Rotors(each(Switch.all))
+  rotors.move_switch(each(Switch.all), 100)
+
+  // In this time, the drum gets to its new speed and turns again at that.
+  for _ in 0..300 {
+    var facings = angles_to_microphones(rotors.turn())
+    trig.to_cosines(edit facings)
+    for edges in facings[..4 * edge_count].chunks(edge_count) {
+      for row in 0..rows_per_block {
+        change = (edges[row + 1] - edges[row]).abs()
+        expect Route.all.all(route => route.delay_swing.abs() * change < 1.0)
+      }
+    }
+  }
 }
