@@ -8,7 +8,7 @@ import ./design
 import ./lines { Mistake }
 import ./organ { Organ }
 import ./performance { Performance }
-import ./recording { Recording, too_high }
+import ./recording { PartSize, Recording, max_blocks_per_part, too_high }
 import ./saving
 import ./scale
 import ./sound { Sound }
@@ -74,7 +74,7 @@ fn load_in_pieces(path: Path) -> Performance? {
   }
 }
 
-fn play(design_file: cli.File, performance_file: cli.File, out: Path?) {
+fn play(design_file: cli.File, performance_file: cli.File, out: Path?, blocks_per_part: PartSize) {
   tuning = Tuning(load(design_file, design.parse))
   piece = load_in_pieces(performance_file.path()) else load(performance_file, performance.parse)
   if too_high(tuning) is some(pitch) {
@@ -82,7 +82,7 @@ fn play(design_file: cli.File, performance_file: cli.File, out: Path?) {
     fail Failure.bad_input("{design_file.text()}: {wheel}, which is too high to record")
   }
 
-  recording = Recording(tuning, piece)
+  recording = Recording(tuning, piece, blocks_per_part)
   if out is some(path) {
     if io.is_same_file(path, design_file.path()) or io.is_same_file(path, performance_file.path()) {
       fail Failure.bad_input("the output would overwrite an input")
@@ -96,11 +96,11 @@ fn play(design_file: cli.File, performance_file: cli.File, out: Path?) {
   }
 }
 
-fn run(command: Command) {
+fn run(command: Command, blocks_per_part: PartSize) {
   match command {
     :tune(design_file) => io.write_stdout(Tuning(load(design_file, design.parse)).report())
     :play(design_file, performance_file, options) =>
-      play(design_file, performance_file, options.out.path())
+      play(design_file, performance_file, options.out.path(), blocks_per_part)
   }
 }
 
@@ -108,9 +108,10 @@ fn report_error(exit_code: u8, message: Str) -> u8 {
   io.report(exit_code, "organ: {system.unquoted_line(message)}")
 }
 
-fn main() -> u8 {
+// Tests pass small parts, so that a short file has several.
+fn main_with(blocks_per_part: PartSize) -> u8 {
   options = cli.read<Options>("organ") catch e { return cli.report(e) }
-  run(options.command) catch failure {
+  run(options.command, blocks_per_part) catch failure {
     return match failure {
       Failure(:bad_input(message)) => report_error(1, message)
       Failure(:read_failed(message)) => report_error(2, message)
@@ -120,3 +121,5 @@ fn main() -> u8 {
 
   0
 }
+
+fn main() -> u8 { main_with(max_blocks_per_part) }

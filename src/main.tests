@@ -82,11 +82,16 @@ test "two runs that write one file act as if one came after the other" with scen
 }
 
 test "a file of several parts is the old one or the whole new one too" with scenarios {
-  with_tool(() => {
-    write_file("a.wav", "old")
-    write_file("long", "0 play 1.2 A4")
-    check_all_or_nothing("play parlor long -o a.wav")
-  })
+  // The sound is 13 blocks, in two parts. That's quick enough for every fault to be tried.
+  scenarios.run(
+    () => main_with(7),
+    autostart: false,
+    files: [("parlor", parlor), ("blip", "0 play 0.01 A4")],
+    () => {
+      write_file("a.wav", "old")
+      check_all_or_nothing("play parlor blip -o a.wav")
+    },
+  )
 }
 
 test "a performance that's read in pieces is the same as one that's read whole" with scenarios {

@@ -16,7 +16,7 @@ const stagger_per_ms = frames.per_second / 1000 / (contact_count - 1)
 pub const default_stagger = 6 * stagger_per_ms
 
 // How long the recording runs on once the keys have come up.
-const tail_frames = frames.per_second / 4
+const default_tail_frames = frames.per_second / 4
 
 const too_long = "the sound would be too long for a WAV file, which holds about 6 hours 12 minutes"
 
@@ -29,8 +29,8 @@ type Reader { beats_per_minute: Int? = none, events: Builder }
 // About the least text that a note takes, with its share of its line.
 const bytes_per_note = 8
 
-pub fn parse(text: Str) -> Performance {
-  parse_pieces(text.size, read_piece => read_piece(lines.without_marks(text)))
+pub fn parse(text: Str, tail_frames: Size = default_tail_frames) -> Performance {
+  parse_pieces(text.size, read_piece => read_piece(lines.without_marks(text)), tail_frames)
 }
 
 // `source` passes on the text in pieces of whole lines. A mistake's line is counted within its
@@ -38,14 +38,15 @@ pub fn parse(text: Str) -> Performance {
 pub fn parse_pieces<E>(
   text_size: Size,
   source: fn(fn(Str) fails Mistake) fails E | Mistake,
+  tail_frames: Size = default_tail_frames,
 ) -> Performance {
   var reader = Reader { events: Builder(text_size / bytes_per_note) }
   source(piece => lines.each_line(piece, words => reader.read_line(words)))
   timeline = (take reader.events).finish()
-  Performance { frame_count: length_of(timeline), timeline }
+  Performance { frame_count: length_of(timeline, tail_frames), timeline }
 }
 
-fn length_of(timeline: Timeline) -> FrameCount {
+fn length_of(timeline: Timeline, tail_frames: Size) -> FrameCount {
   var end = 0, stagger = default_stagger, cursor = Cursor()
   timeline.read_until(wav.max_frames + 1, edit cursor, event => {
     if event.action is :touch(changed) { stagger = changed }

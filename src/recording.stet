@@ -26,7 +26,7 @@ pub fn too_high(tuning: Tuning) -> Pitch? {
 }
 
 // With this many blocks, the early one costs little, and a part still fits in a core's own cache.
-const max_blocks_per_part = 64
+pub const max_blocks_per_part = 64
 
 pub type PartSize = Int where 1 <= it <= max_blocks_per_part
 

@@ -20,13 +20,24 @@ fn in_order(recording: Recording) -> List<u8> {
   file
 }
 
+// With no tail and a block to a part, a run is quick enough for every fault to be tried.
+const tiny: Recording =
+  Recording(parlor_tuning, performance.parse("0 play 0.08 C4 E4", tail_frames: 0), 1)
+
+const tiny_file: List<u8> = in_order(tiny)
+
 test "the cores' parts make up the whole file, which survives a power cut" {
-  recording = in_five_parts()
-  wanted = in_order(recording)
+  expect tiny_file.size.ceil_div(4096) == 5
+  power_cut = each(0..9)
   simulate(() => {
-    save("a.wav", recording) catch _ { return }
-    Disk.restart(Sim.below(9))
-    expect Fs.files.get("a.wav") == wanted
+    save("a.wav", tiny) catch _ {
+      Disk.restart(power_cut)
+      if Fs.files.get("a.wav") is some(file) { expect file == tiny_file }
+      return
+    }
+
+    Disk.restart(power_cut)
+    expect Fs.files.get("a.wav") == tiny_file
   })
 }
 
