@@ -42,6 +42,9 @@ fn finish(draft: OpenFile, recording: Recording) fails FsError {
   // The file gets its name only once all of it is written and durable.
   claim before Disk.publish(_, _, _) { write_parts returned _ and last Disk.sync returned :done }
 
+  // A sync that fails loses its bytes, even if a later one succeeds.
+  claim before Disk.publish(_, _, _) { keep_syncing returned none }
+
   // This only makes the writes quicker. If there's no room, they'll fail too.
   _ = Disk.reserve(draft, 0, recording.size())
   failures = tasks.race(
@@ -82,6 +85,8 @@ fn write_parts(draft: OpenFile, recording: Recording) fails FsError {
 
 // Sends what's been written to the disk until it's canceled, which leaves little for the last sync.
 fn keep_syncing(draft: OpenFile) -> FsError? {
+  claim if result is none { Disk.sync_yielding never returned :failed(_) }
+
   while tasks.sleep(1ms) is :woke {
     // A sync that was abandoned would hide its failure.
     if tasks.uncanceled(forever, () => Disk.sync_yielding(draft, false)) is :failed(reason) {
