@@ -43,9 +43,14 @@ const max_left_out = pitch_count / 3
 
 // Lists the wheels to mix, from the lowest up.
 pub fn Mixer.list_tones(self, edit tones: List<Tone>) {
+  // However many keys are held, there are at most half again as many as with none.
+  claim 64 <= tones.size <= 96
+
   tones.grow_to(pitch_count, Tone { pitch: 0, gain: 0.0 })
   var count = 0
   for pitch, gain in @levels() {
+    invariant pitch - max_left_out <= count <= pitch
+
     tones[count] = Tone { pitch, gain }
     count += Int((gain != 0.0) | (pitch - count == max_left_out))
   }

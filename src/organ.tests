@@ -231,3 +231,21 @@ test "a speaker that's stopped at beat 0 faces the front, between the microphone
   sound = through_speaker("0 speaker stop\n0 play 9 C6", 1)[0]
   expect sound.left == sound.right and sound.left.any(sample => sample > 0.03)
 }
+
+// How many tones the next block adds one at a time, which is the work that grows with the keys.
+fn Organ.count_changes(edit self, events: [Event]) -> Int {
+  var count = 0
+  @run_block(events, edit count, (edit n, _, _) => { n += 1 }, (edit n, _, _) => { n += 1 })
+  count
+}
+
+test "a key costs a change for each contact and its attack as it moves, and none while it's held" {
+  size = each(1, 10, 61)
+  down = List.filled_by(size, key => Event { frame: 0, action: :press(key) })
+  up = List.filled_by(size, key => Event { frame: 2 * block_size, action: :release(key) })
+  var organ = Organ()
+  expect organ.count_changes([Event { frame: 0, action: :percussion(:third) }] + down) == 10 * size
+  expect organ.count_changes([]) == 0
+  expect organ.count_changes(up) == 10 * size
+  expect organ.count_changes([]) == 0
+}

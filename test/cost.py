@@ -1,5 +1,6 @@
 #!/usr/bin/env python3
-"""Holding all 61 keys costs barely more than holding one."""
+"""Holding all 61 keys costs barely more than holding one. Striking them again and again costs more,
+but within a limit."""
 import os
 import resource
 import subprocess
@@ -8,17 +9,29 @@ from pathlib import Path
 DESIGN = Path(__file__).parent.parent / "examples" / "parlor.design"
 NAMES = "C C# D D# E F F# G G# A A# B".split()
 KEYS = [f"{NAMES[key % 12]}{key // 12 + 2}" for key in range(61)]
+SECONDS = 1500
 
 
-def cpu_seconds(keys):
-    Path("held").write_text(f"0 sliders 888888888\n0 percussion third\n0 play 1500 {' '.join(keys)}")
+def held(chord):
+    return f"0 play {SECONDS} {chord}"
+
+
+def struck(chord):
+    """Four times a second, and let go in between, so that every key gets the attack."""
+    return "\n".join(f"{beat / 4} play 0.2 {chord}" for beat in range(4 * SECONDS))
+
+
+def cpu_seconds(playing, keys):
+    Path("piece").write_text(f"0 sliders 888888888\n0 percussion third\n{playing(' '.join(keys))}")
     before = resource.getrusage(resource.RUSAGE_CHILDREN).ru_utime
-    command = [os.environ["PROGRAM"], "play", DESIGN, "held", "-o", "/dev/null"]
+    command = [os.environ["PROGRAM"], "play", DESIGN, "piece", "-o", "/dev/null"]
     subprocess.run(command, stdout=subprocess.DEVNULL, check=True)
     return resource.getrusage(resource.RUSAGE_CHILDREN).ru_utime - before
 
 
-# The median of runs in pairs leaves out what else the machine is doing.
-ratio = sorted(cpu_seconds(KEYS) / cpu_seconds(["A4"]) for _ in range(11))[5]
-print(f"61 keys cost {ratio:.2f} times as much as one")
-assert ratio < 1.3
+# These usually come to about 1.17, 1.17 and 2.0.
+for playing, keys, limit in [(held, KEYS, 1.3), (struck, KEYS[3::6], 1.4), (struck, KEYS, 2.5)]:
+    # The median of runs in pairs leaves out what else the machine is doing.
+    ratio = sorted(cpu_seconds(playing, keys) / cpu_seconds(playing, ["A4"]) for _ in range(11))[5]
+    print(f"{len(keys)} {playing.__name__} keys cost {ratio:.2f} times as much as one")
+    assert ratio < limit
