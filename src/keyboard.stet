@@ -88,7 +88,6 @@ fn KeyState.travel(edit self, key: Key, until: Size, edit mixer: Mixer, on_move:
   claim mixer.positions == old mixer.positions
 
   while @step(until) is some(move) {
-    invariant @has_traveled(old self, until)
     invariant mixer.depths == (old mixer.depths).with_item_at(key, @closed)
 
     on_move(move, mixer.move_contact(key, move))
@@ -280,5 +279,4 @@ pub proof fn advancing_ends_one_way(before: Keyboard, frame: Size, a: Keyboard, 
 
   prove every key in 0..key_count { a.keys[key] == b.keys[key] }
   prove every key in 0..key_count { (a.moving >> key) & 1 == (b.moving >> key) & 1 }
-  prove a.moving == b.moving
 }

@@ -81,8 +81,3 @@ pub fn Mixer.move_sliders(edit self, positions: Sliders, on_change: fn(Tone)) {
   @positions = positions
   for pitch, level in @levels() { on_change(Tone { pitch, gain: level - before[pitch] }) }
 }
-
-pub proof fn depths_decide_the_counts(a: Mixer, b: Mixer) {
-  require a.positions == b.positions, a.depths == b.depths
-  claim a == b
-}

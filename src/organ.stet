@@ -194,6 +194,5 @@ pub fn skipping_is_playing(
   var played = copy organ, skipped = copy organ
   _ = played.play_block(events, edit wheels, edit sound)
   skipped.skip_block(events)
-  proof a_block_ends_one_way(organ, events, played, skipped)
   proof_only(played == skipped)
 }

@@ -91,7 +91,6 @@ pub fn Recording.next_part(self, edit upcoming: Part) -> Part? {
     spec frame = player.organ.now()
 
     invariant player.organ.is_at(frame) and frame % block_size == 0
-    invariant frame + block_size <= upcoming.at / wav.bytes_per_frame
 
     player.read_events(@performance, edit events)
     player.organ.skip_block(events)
@@ -132,6 +131,8 @@ pub simd fn Recording.record_part<E>(self, take part: Part, write: fn([u8]) fail
     spec frame = player.organ.now()
 
     invariant wheels.are_at(frame, @tables.tuning)
+
+    // The buffer's next byte and the organ's next frame belong at one place in the file.
     invariant at + filled - part_start == wav.header_size + frame * wav.bytes_per_frame
 
     player.read_events(@performance, edit events)

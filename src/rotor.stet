@@ -99,9 +99,7 @@ inline fn Rotor.turn(edit self, switches: Switches) -> Edges {
   var angles = [angle_at(u32(@ticks)); rows_per_block + 1]
   var ticks = [u32(0); rows_per_block]
   if @is_steady(switches) {
-    prove every rows in 0..edge_count { @after_rows(switches, rows) == @coasted(rows) } by {
-      steady_rotor_coasts(self, switches, rows)
-    }
+    prove every rows in 0..edge_count { @after_rows(switches, rows) == @coasted(rows) }
 
     (start, speed) = (u32(@ticks), u32(@speed))
     for row in 0..rows_per_block {

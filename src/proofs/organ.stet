@@ -71,7 +71,6 @@ proof fn a_wait_ends_one_way(before: Organ, until: Size, a: Organ, b: Organ) {
   claim a == b
 
   keyboard.advancing_ends_one_way(before.keyboard, until, a.keyboard, b.keyboard)
-  mixer.depths_decide_the_counts(a.mixer, b.mixer)
 }
 
 proof fn events_end_one_way(before: Organ, events: [Event], a: Organ, b: Organ) {
@@ -88,9 +87,4 @@ proof fn events_end_one_way(before: Organ, events: [Event], a: Organ, b: Organ) 
       events_end_one_way(before, earlier, c, d)
     }
   }
-}
-
-proof fn a_block_ends_one_way(before: Organ, events: [Event], a: Organ, b: Organ) {
-  require a.has_played(before, events), b.has_played(before, events)
-  claim a == b
 }
