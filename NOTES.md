@@ -6,12 +6,13 @@
 - **Has a key "been released" at the instant that it's let go?** Here it has, though its contacts are still opening. So a note that starts just as the last one ends gets the attack.
 - **Which scale?** Twelve equal semitones to the octave, from an A that the builder chooses.
 - **How little is "barely"?** Here 61 keys may cost up to 1.3 times as much as one, and they cost about 1.17. To stay within that, two thirds of the wheels are mixed even when they're silent. Skipping them all (`max_left_out` in src/mixer.stet) would make ordinary playing about a sixth quicker, but 61 keys would then cost about 1.6 times as much as one.
+- **Does "held keys" cover keys that are struck again and again?** Here it doesn't, since every move of a contact is work of its own. Struck four times a second, 61 keys cost about twice as much as one, and may cost up to 2.5 times. Ten cost about 1.15 times, and may cost up to 1.4.
 
 ## Rules that must always hold
 1. No gears and wheel that I have would bring a pitch closer than the ones chosen for it.
 2. A wheel keeps its exact gear ratio, however long I play.
 3. Pressing a key never restarts a wheel.
-4. A key gets the percussive attack only if I've released every earlier key.
+4. A key gets the percussive attack only if I've released every earlier key. With the percussion on, it then always does.
 5. A key's contacts close one after another, and all open again once I let go.
 6. The speaker never jumps to a new speed.
 7. Holding many keys costs barely more than holding one.
@@ -29,5 +30,5 @@
 - The attack starts with a key's first contact, doesn't depend on the sliders, falls by a factor of e every 0.2 s, and stops when its key is released. A key that joins in later gets none of it. A change of `percussion` applies to later strikes.
 - The horn turns at 48 or 400 rpm, and takes about a second to change. The drum turns at 40 or 340 rpm, and takes about four. A `speaker` line at beat 0 has them already at that speed.
 - Sound above three quarters of full scale is limited softly, so a huge chord distorts.
-- The recording ends a quarter of a second after the last event or contact. One that wouldn't fit in a WAV file (about 6 hours 12 minutes) is refused.
+- The recording ends a quarter of a second after the last event, allowing each release the time to open all nine contacts. One that wouldn't fit in a WAV file (about 6 hours 12 minutes) is refused.
 - The output can't be one of the inputs. To write to a pipe, use `-o -`.

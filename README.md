@@ -14,7 +14,7 @@ Both commands print the tuning. With `-o -`, the sound goes to standard output a
     ...
     worst error -0.707 cents at G#1, mean 0.293
 
-It exits with 1 for an input that it refuses, 2 for a wrong option or a file that can't be read, and 3 if the output can't be written. A busy two-hour performance, such as the one that test/busy.py writes, is saved in about 0.4 seconds and 5 MB on four cores with AVX-512, or in about twice as long with AVX2. Holding all 61 keys takes about a sixth longer than holding one. The file is the same on any number of cores.
+It exits with 1 for an input that it refuses, 2 for a wrong option or a file that can't be read, and 3 if the output can't be written. A busy two-hour performance, such as the one that test/busy.py writes, is saved in about 0.4 seconds and 5 MB on four cores with AVX-512, or in about twice as long with AVX2. Holding all 61 keys takes about a sixth longer than holding one. Striking keys costs more than holding them: with all sliders out, percussion on and a chord struck four times a second, 10 keys take about 1.15 times the processor time of one, and 61 about twice. The file is the same on any number of cores.
 
 ## The design
 
@@ -40,19 +40,32 @@ Each line after the tempo begins with its beat, and they can come in any order. 
 
 ## What's proved
 
-- Each pitch gets a gearing that's in stock, and none in stock is a smaller interval from its target. Working out the targets, to the microhertz, is only tested.
-- The phase that's worked out for a wheel is exactly what its gear ratio gives, at any position of the shaft, and stays so from block to block. That each core starts its part of the file at the right position is only tested.
-- Whatever is played, the shaft turns by the same amount in each block of sound, and no wheel is restarted or regeared.
-- The keyboard grants the attack exactly when a key goes down with no earlier key held, and no key is struck without that.
-- Each step of a key's travel moves just the next contact in order, and there's a next step until all are closed, or all are open once it's released. When the keyboard's clock moves on, no step that's due is left untaken.
-- Each step of a rotor, 1,500 to the second, changes its speed by less than a quarter of an rpm, toward the switch's speed and never past it. That a whole block is the same as its steps is only tested.
-- A file that the cores write is given its name only after the writing and a sync have succeeded. Links and devices are left to Stet's own save.
+The numbers are those of the rules in NOTES.md. The proofs are about runs that don't panic, and each item ends with where its proof stops.
+
+1. Each pitch gets a gearing that's in stock, and none in stock is a smaller interval from its target. Those are the gearings that the report and the recording are given. Reading the stock, and working out the targets to the microhertz, are only tested.
+2. At the start of every block of sound (1,024 samples), in every part of the file, each wheel's phase is exactly what its gear ratio gives for the time since the recording began. The block is put at that time's place in its part, and the parts follow one another with no gap or overlap. Turning phases into samples, and that each part is written once and whole, are only tested.
+3. Whatever is played, the shaft turns by the same amount in each block, and no wheel is restarted or regeared. That a key's sound follows its wheel is only tested.
+4. A key starts an attack exactly when it goes down with the percussion on and no earlier key held. Those attacks, and no others, are handed to the code that makes the sound. A key only counts as ringing while it's down and no earlier key is. The attack's pitch, level, decay and cutoff in the sound are only tested.
+5. A key's contacts move one at a time, in order and at the pace that it was pressed or released with, until all are closed, or all are open once it's released. No move that's due is left untaken, and the mixer counts just the contacts that are closed. Which wheel a contact is wired to, and turning the counts into sound, are only tested.
+6. After beat 0, a rotor changes only by steps, 1,500 to the second. Each changes its speed by less than a quarter of an rpm, toward the switch's speed and never past it. The speaker is given the angles of those steps. What it makes of them is only tested.
+7. A block mixes from 64 to 96 wheels for the contacts, however many keys are held. The attack's wheels, the work of pressing and releasing, and the time that it all takes are only tested.
+
+Two more things are proved:
+- Running through a block in silence, which is how a core gets to its part, leaves the keys, mixer, attack and rotors exactly as playing the same events would. Finding each block's events, and refilling the speaker's delay lines, are only tested.
+- A file that the cores write is given its name only after the writing and a sync have succeeded, and never if an earlier sync failed. Links and devices are left to Stet's own save.
 
 ## What's only tested
 
 - The sound itself. The wheels, contacts, sliders and attack are compared, sample by sample, with a plain organ that computes every sine, and the speaker with a plain speaker. One script checks a wheel's phase at the end of a six-hour recording.
 - That the fast code, working in parts, writes exactly the bytes of a plain recorder (src/plain.tests), and that the two-hour performance's file hasn't changed.
-- That no note sticks, and that 61 held keys cost less than 1.3 times as much as one.
-- Reading the two files, the figures in the report, the WAV format, and that a failed run leaves the old file or the whole new one.
+- That the built program writes the same file on 1, 2, 3, 4, 7 and 16 cores, whether it's saved, saved through a link or sent to standard output.
+- That the sound falls silent after the last note.
+- That 61 held keys take less than 1.3 times the processor time of one. Struck four times a second, 10 have to take less than 1.4 times, and 61 less than 2.5.
+- Reading the two files, the figures in the report and the WAV format.
+- That a failed run leaves the old file or the whole new one. `stet test --thorough` tries every single fault that its simulations offer, on short files of one, two and five parts.
 
-That events are played in order, and that only a held key is released, is checked as it runs.
+## What's checked as it runs
+
+- Events are played in order, and in their own block.
+- Only a held key is released.
+- Each of the speaker's taps stays on its delay line, and its delay changes by less than one sample in every 32.
