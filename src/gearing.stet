@@ -1,5 +1,6 @@
 // Chooses the gears and the wheel that come closest to a pitch. It's all done in exact fractions,
 // so rounding never decides between two gearings.
+import ./target { Frequency, Target }
 
 part proofs/gearing
 
@@ -23,6 +24,13 @@ pub data Gearing { driver: Teeth, driven: Teeth, wheel: Teeth }
 // How many of the wheel's teeth pass its pickup in a second.
 pub fn Gearing.hertz(self, rpm: Rpm) -> F64 { F64(rpm * @driver * @wheel) / F64(60 * @driven) }
 
+fn Gearing.frequency(self, rpm: Rpm) -> Frequency {
+  // It's shaft / 60 × driver / driven × wheel hertz.
+  claim result.over * 60 * @driven == rpm * @driver * @wheel * 1_000_000 * result.under
+
+  Frequency { over: 1_000_000 * rpm * @wheel * @driver, under: 60 * @driven }
+}
+
 type Positive = Int where it > 0
 data Fraction { over: Positive, under: Positive }
 
@@ -43,7 +51,7 @@ fn Gearing.ratio_to(self, target: Microhertz, rpm: Rpm) -> Fraction {
 // Returns the gearing whose pitch is the smallest interval from the target. A tie goes to the
 // smallest wheel, and then to the smallest gears.
 pub fn Stock.closest(self, target: Microhertz) -> Gearing {
-  claim @is_closest(result, target)
+  claim @is_closest_to_rounded(result, target)
 
   var best = Gearing { driver: @gears[0], driven: @gears[0], wheel: @wheels[0] }
   for at, wheel in @wheels {
@@ -112,7 +120,15 @@ fn is_as_close(first: Gearing, second: Gearing, target: Microhertz, rpm: Rpm) ->
   first.ratio_to(target, rpm).interval().is_at_most(second.ratio_to(target, rpm).interval())
 }
 
-pub spec fn Stock.is_closest(self, chosen: Gearing, target: Microhertz) -> Bool {
+pub spec fn Stock.is_closest(self, chosen: Gearing, target: Target) -> Bool {
+  @has(chosen) and every other: Gearing {
+    if @has(other) {
+      target.is_as_close(chosen.frequency(@rpm), other.frequency(@rpm))
+    }
+  }
+}
+
+spec fn Stock.is_closest_to_rounded(self, chosen: Gearing, target: Microhertz) -> Bool {
   @has(chosen) and every other: Gearing {
     if @has(other) { is_as_close(chosen, other, target, @rpm) }
   }

@@ -3,6 +3,7 @@ import unicode
 import ./design { Design }
 import ./gearing { Gearing, Rpm }
 import ./scale { ConcertPitch, Pitch, pitch_count }
+import ./target { Target }
 
 pub data Tuning { rpm: Rpm, concert_pitch: ConcertPitch, gearings: [Gearing; pitch_count] }
 
@@ -10,7 +11,10 @@ pub fn Tuning.new(design: Design) -> Tuning {
   // Each pitch gets a gearing that's in stock, and none in stock is closer.
   claim result.rpm == design.stock.rpm and result.concert_pitch == design.concert_pitch
   claim every pitch in 0..pitch_count {
-    design.stock.is_closest(result.gearings[pitch], scale.frequency(pitch, design.concert_pitch))
+    design.stock.is_closest(result.gearings[pitch], Target {
+      pitch,
+      concert_pitch: design.concert_pitch,
+    })
   }
 
   var gearings = [Gearing { driver: 1, driven: 1, wheel: 1 }; pitch_count]
