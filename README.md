@@ -42,7 +42,7 @@ Each line after the tempo begins with its beat, and they can come in any order. 
 
 The numbers are those of the rules in NOTES.md. The proofs are about runs that don't panic, and each item ends with where its proof stops.
 
-1. Each pitch gets a gearing that's in stock, and none in stock is a smaller interval from its target. Those are the gearings that the report and the recording are given. Reading the stock, and working out the targets to the microhertz, are only tested.
+1. Each pitch gets a gearing that's in stock, and none in stock is a smaller interval from the exact pitch, with no rounding. Those are the gearings that the report and the recording are given. Reading the design, and which gearing wins a tie, are only tested.
 2. At the start of every block of sound (1,024 samples), in every part of the file, each wheel's phase is exactly what its gear ratio gives for the time since the recording began. The block is put at that time's place in its part, and the parts follow one another with no gap or overlap. Turning phases into samples, and that each part is written once and whole, are only tested.
 3. Whatever is played, the shaft turns by the same amount in each block, and no wheel is restarted or regeared. That a key's sound follows its wheel is only tested.
 4. A key starts an attack exactly when it goes down with the percussion on and no earlier key held. Those attacks, and no others, are handed to the code that makes the sound. A key only counts as ringing while it's down and no earlier key is. The attack's pitch, level, decay and cutoff in the sound are only tested.

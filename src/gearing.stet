@@ -1,16 +1,15 @@
 // Chooses the gears and the wheel that come closest to a pitch. It's all done in exact fractions,
 // so rounding never decides between two gearings.
-import ./target { Frequency, Target }
+import ./target { Bracket, Frequency, Target }
 
 part proofs/gearing
 
-// With these limits, a `Fraction`'s parts and a wheel's phase fit in 64 bits.
+// With these limits, a `Frequency`'s parts and a wheel's phase fit in 64 bits.
 pub const max_teeth = 10_000
 pub const max_rpm = 60_000
 
 pub type Teeth = Int where 1 <= it <= max_teeth
 pub type Rpm = Int where 1 <= it <= max_rpm
-pub type Microhertz = Int where 1 <= it <= 1_000_000_000_000
 
 // The sizes in which a part is available, smallest first.
 pub type Sizes = List<Teeth> where it.size > 0 and it.is_sorted()
@@ -31,93 +30,115 @@ fn Gearing.frequency(self, rpm: Rpm) -> Frequency {
   Frequency { over: 1_000_000 * rpm * @wheel * @driver, under: 60 * @driven }
 }
 
-type Positive = Int where it > 0
-data Fraction { over: Positive, under: Positive }
-
-fn Fraction.is_at_most(self, other: Fraction) -> Bool {
-  i128(@over) * other.under <= i128(other.over) * @under
+// Whether it sounds no higher than the other, on the same shaft.
+fn Gearing.is_at_most(self, other: Gearing) -> Bool {
+  @wheel * @driver * other.driven <= other.wheel * other.driver * @driven
 }
 
-// Turns a ratio of two frequencies into the interval between them, which is 1 or more.
-fn Fraction.interval(self) -> Fraction {
-  if @over < @under { Fraction { over: @under, under: @over } } else { self }
-}
+// In the order that settles a tie.
+fn Gearing.sizes(self) -> (Teeth, Teeth, Teeth) { (@wheel, @driver, @driven) }
 
-// The frequency that the gearing sounds, divided by the target.
-fn Gearing.ratio_to(self, target: Microhertz, rpm: Rpm) -> Fraction {
-  Fraction { over: 1_000_000 * rpm * @wheel * @driver, under: 60 * target * @driven }
-}
+// Of the gearings that have been tried, the nearest on each side of the target.
+type Nearest { flat: Gearing? = none, sharp: Gearing? = none }
 
 // Returns the gearing whose pitch is the smallest interval from the target. A tie goes to the
 // smallest wheel, and then to the smallest gears.
-pub fn Stock.closest(self, target: Microhertz) -> Gearing {
-  claim @is_closest_to_rounded(result, target)
+pub fn Stock.closest(self, target: Target) -> Gearing {
+  claim @is_closest(result, target)
 
-  var best = Gearing { driver: @gears[0], driven: @gears[0], wheel: @wheels[0] }
+  bracket = Bracket(target)
+  var nearest = Nearest {}
   for at, wheel in @wheels {
+    invariant nearest.is_from(self, target)
     invariant every other: Gearing {
-      if @has(other) and @wheels[..at].has(other.wheel) { is_as_close(best, other, target, @rpm) }
+      if @has(other) and @wheels[..at].has(other.wheel) { nearest.rules_out(other) }
     }
 
-    best = closer(best, @closest_with(wheel, target), target, @rpm)
+    @try_gears(wheel, bracket, edit nearest)
   }
 
-  best
+  nearest.closer(self, target)
 }
 
 // Walks along the border between the flat pairs of gears and the sharp ones, so that it tries 2n of
 // the n² pairs. If a pair is flat, a larger driven gear would only be flatter, so its driver is
 // done with. If it's sharp, the same goes for its driven gear.
-fn Stock.closest_with(self, wheel: Teeth, target: Microhertz) -> Gearing {
-  claim result.wheel == wheel and @gears.has(result.driver) and @gears.has(result.driven)
+fn Stock.try_gears(self, wheel: Teeth, bracket: Bracket, edit nearest: Nearest) {
+  proved require @wheels.has(wheel) and nearest.is_from(self, bracket.target)
+  claim nearest.is_from(self, bracket.target)
   claim every other: Gearing {
-    if @has(other) and other.wheel == wheel { is_as_close(result, other, target, @rpm) }
+    if (old nearest).rules_out(other) or (@has(other) and other.wheel == wheel) {
+      nearest.rules_out(other)
+    }
   }
 
-  var best = Gearing { driver: @gears[0], driven: @gears[0], wheel }
   var driver_at = 0, driven_at = 0
   while driver_at < @gears.size and driven_at < @gears.size {
-    invariant best.wheel == wheel and @gears.has(best.driver) and @gears.has(best.driven)
+    invariant nearest.is_from(self, bracket.target)
     invariant every other: Gearing {
-      if other.wheel == wheel and @is_passed(other, driver_at, driven_at) {
-        is_as_close(best, other, target, @rpm)
+      if (old nearest).rules_out(other)
+          or (other.wheel == wheel and @is_passed(other, driver_at, driven_at)) {
+        nearest.rules_out(other)
       }
     }
 
     tried = Gearing { driver: @gears[driver_at], driven: @gears[driven_at], wheel }
-    best = closer(best, tried, target, @rpm)
+    is_flat = bracket.is_above(tried.frequency(@rpm))
+    nearest.add(tried, is_flat)
     prove every other: Gearing {
-      if is_beyond(other, tried, target, @rpm) { is_as_close(tried, other, target, @rpm) }
+      if is_beyond(other, tried, is_flat) { nearest.rules_out(other) }
     } by {
-      beyond_is_no_closer(other, tried, target, @rpm)
+      beyond_is_further(other, tried, is_flat)
     }
 
-    ratio = tried.ratio_to(target, @rpm)
-    if ratio.over < ratio.under { driver_at += 1 } else { driven_at += 1 }
+    if is_flat { driver_at += 1 } else { driven_at += 1 }
   }
-
-  best
 }
 
-// Returns the first if there's a tie.
-fn closer(first: Gearing, second: Gearing, target: Microhertz, rpm: Rpm) -> Gearing {
-  claim result == first or result == second
+// Of two gearings that sound the same, it keeps the first.
+inline fn Nearest.add(edit self, tried: Gearing, is_flat: Bool) {
+  claim @flat == old @flat or (is_flat and @flat == tried)
+  claim @sharp == old @sharp or (not is_flat and @sharp == tried)
   claim every other: Gearing {
-    if is_as_close(first, other, target, rpm) or is_as_close(second, other, target, rpm) {
-      is_as_close(result, other, target, rpm)
+    if (old self).rules_out(other)
+        or (if is_flat { other.is_at_most(tried) } else { tried.is_at_most(other) }) {
+      @rules_out(other)
+    }
+  } by {
+    if old @flat is some(kept) {
+      order_is_transitive(other, tried, kept)
+      order_is_transitive(other, kept, tried)
+    }
+
+    if old @sharp is some(kept) {
+      order_is_transitive(kept, tried, other)
+      order_is_transitive(tried, kept, other)
     }
   }
 
-  if is_as_close(first, second, target, rpm) { first } else { second }
+  if is_flat {
+    if not (@flat is some(kept) and tried.is_at_most(kept)) { @flat = tried }
+  } else {
+    if not (@sharp is some(kept) and kept.is_at_most(tried)) { @sharp = tried }
+  }
 }
 
-fn is_as_close(first: Gearing, second: Gearing, target: Microhertz, rpm: Rpm) -> Bool {
-  // The first has the smaller or equal `higher / lower`.
-  claim result
-    == (first.higher(target, rpm) * second.lower(target, rpm)
-      <= second.higher(target, rpm) * first.lower(target, rpm))
+// Returns the closer of the two.
+fn Nearest.closer(self, stock: Stock, target: Target) -> Gearing {
+  proved require @is_from(stock, target)
+  claim stock.has(result)
+  claim every other: Gearing {
+    if @rules_out(other) {
+      target.is_as_close(result.frequency(stock.rpm), other.frequency(stock.rpm))
+    }
+  } by {
+    ruled_out_is_no_closer(self, stock.rpm, target, result, other)
+  }
 
-  first.ratio_to(target, rpm).interval().is_at_most(second.ratio_to(target, rpm).interval())
+  flat = @flat else return @sharp else panic("a stock has at least one gearing")
+  sharp = @sharp else return flat
+  order = target.compare(flat.frequency(stock.rpm), sharp.frequency(stock.rpm))
+  if order < 0 or (order == 0 and flat.sizes() < sharp.sizes()) { flat } else { sharp }
 }
 
 pub spec fn Stock.is_closest(self, chosen: Gearing, target: Target) -> Bool {
@@ -128,22 +149,6 @@ pub spec fn Stock.is_closest(self, chosen: Gearing, target: Target) -> Bool {
   }
 }
 
-spec fn Stock.is_closest_to_rounded(self, chosen: Gearing, target: Microhertz) -> Bool {
-  @has(chosen) and every other: Gearing {
-    if @has(other) { is_as_close(chosen, other, target, @rpm) }
-  }
-}
-
 spec fn Stock.has(self, gearing: Gearing) -> Bool {
   @gears.has(gearing.driver) and @gears.has(gearing.driven) and @wheels.has(gearing.wheel)
-}
-
-// The higher and the lower of the gearing's pitch and the target. Each is counted in cycles per
-// `driven` million minutes, which makes both whole numbers.
-spec fn Gearing.higher(self, target: Int, rpm: Int) -> Int {
-  max(1_000_000 * rpm * @wheel * @driver, 60 * target * @driven)
-}
-
-spec fn Gearing.lower(self, target: Int, rpm: Int) -> Int {
-  min(1_000_000 * rpm * @wheel * @driver, 60 * target * @driven)
 }

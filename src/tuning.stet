@@ -19,7 +19,7 @@ pub fn Tuning.new(design: Design) -> Tuning {
 
   var gearings = [Gearing { driver: 1, driven: 1, wheel: 1 }; pitch_count]
   gearings.parallel_each((pitch, edit gearing) => {
-    gearing = design.stock.closest(scale.frequency(pitch, design.concert_pitch))
+    gearing = design.stock.closest(Target { pitch, concert_pitch: design.concert_pitch })
   })
 
   Tuning { rpm: design.stock.rpm, concert_pitch: design.concert_pitch, gearings }
@@ -27,9 +27,7 @@ pub fn Tuning.new(design: Design) -> Tuning {
 
 pub fn Tuning.hertz(self, pitch: Pitch) -> F64 { @gearings[pitch].hertz(@rpm) }
 
-fn Tuning.target_hertz(self, pitch: Pitch) -> F64 {
-  F64(scale.frequency(pitch, @concert_pitch)) / 1e6
-}
+fn Tuning.target_hertz(self, pitch: Pitch) -> F64 { scale.hertz(pitch, @concert_pitch) }
 
 // How sharp the pitch is, in hundredths of a semitone.
 fn Tuning.cents(self, pitch: Pitch) -> F64 {
