@@ -32,3 +32,4 @@
 - Sound above three quarters of full scale is limited softly, so a huge chord distorts.
 - The recording ends a quarter of a second after the last event, allowing each release the time to open all nine contacts. One that wouldn't fit in a WAV file (about 6 hours 12 minutes) is refused.
 - The output can't be one of the inputs. To write to a pipe, use `-o -`.
+- A save that's stopped by SIGINT, SIGTERM or SIGHUP leaves nothing behind. SIGKILL, a second Ctrl-C or a power cut may leave a hidden `.NAME.….saving~` file, which the next save of that name removes.

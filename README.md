@@ -62,6 +62,7 @@ Two more things are proved:
 - That the sound falls silent after the last note.
 - That 61 held keys take less than 1.3 times the processor time of one. Struck four times a second, 10 have to take less than 1.4 times, and 61 less than 2.5.
 - Reading the two files, the figures in the report and the WAV format.
+- That SIGINT (Ctrl-C), SIGTERM and SIGHUP stop a save, and leave its folder as it was.
 - That a failed run leaves the old file or the whole new one. `stet test --thorough` tries every single fault that its simulations offer, on short files of one, two and five parts.
 
 ## What's checked as it runs

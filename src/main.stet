@@ -2,8 +2,10 @@
 // saving use ports.
 import cli
 import io
+import sockets
 import streams
 import system
+import tasks
 import ./design
 import ./lines { Mistake }
 import ./organ { Organ }
@@ -74,6 +76,24 @@ fn load_in_pieces(path: Path) -> Performance? {
   }
 }
 
+// How long a slow disk has to finish what it's doing after a signal. A second Ctrl-C doesn't wait.
+const grace = 30s
+
+// A signal that ended the program at once would leave the unfinished file, hidden and at full size.
+fn save_until_signal(path: Path, recording: Recording) {
+  (failure, received) = sockets.until_signal([:int, :term, :hup], grace, () => {
+    saving.save(path, recording) catch e { return some(e) }
+    none
+  })
+
+  if received is some(signal) {
+    Signals.exit_with_signal(signal)
+    tasks.quit(signal.exit_code())
+  }
+
+  if failure is some(e) { fail e }
+}
+
 fn play(design_file: cli.File, performance_file: cli.File, out: Path?, blocks_per_part: PartSize) {
   tuning = Tuning(load(design_file, design.parse))
   piece = load_in_pieces(performance_file.path()) else load(performance_file, performance.parse)
@@ -88,7 +108,7 @@ fn play(design_file: cli.File, performance_file: cli.File, out: Path?, blocks_pe
       fail Failure.bad_input("the output would overwrite an input")
     }
 
-    saving.save(path, recording)
+    save_until_signal(path, recording)
     io.write_stdout(tuning.report())
   } else {
     io.print_error(tuning.report().trim_end())

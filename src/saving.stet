@@ -1,6 +1,6 @@
 // Saves a recording by the steps of `io.save_with`, so a crash leaves the old file or the whole new
 // one. But here each core writes its own parts, and the disk takes them while later ones are still
-// being recorded.
+// being recorded. If it's canceled, it stops between parts and leaves nothing behind.
 import cores
 import io
 import system { Disk, FsError, OpenFile }
@@ -10,14 +10,17 @@ import ./recording { Part, Recording }
 pub fn save(path: Path, recording: Recording) {
   if start_draft(path) is some(draft) {
     finish(draft.file, recording) catch reason {
-      _ = Disk.unlink(draft.file)
+      _ = tasks.uncanceled(forever, () => Disk.unlink(draft.file))
       fail io.error(path, reason)
     }
 
     io.sync_parent(path)
   } else {
     // This follows a link, writes to /dev/null, or says why the file can't be saved.
-    io.save_with(path, write => recording.record(write))
+    io.save_with(path, write => recording.record(bytes => {
+      if not tasks.yield_now() { fail io.error(path, :canceled) }
+      write(bytes)
+    }))
   }
 }
 
@@ -75,6 +78,7 @@ fn write_parts(draft: OpenFile, recording: Recording) fails FsError {
     (take part) => {
       claim before OpenFile.write_at(_, written_at, _) { written_at == part.at }
 
+      if not tasks.yield_now() { fail FsError.canceled }
       at = part.at
       recording.record_part(part, bytes => draft.write_at(at, bytes))
       1
