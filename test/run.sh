@@ -13,3 +13,9 @@ cmp tuning report
 "$PROGRAM" play "$examples/parlor.design" "$examples/grace.performance" -o - > piped.wav 2> report
 cmp saved.wav piped.wav
 cmp tuning report
+
+# If the report is lost there, the exit code says so, and the sound is still whole.
+code=0
+"$PROGRAM" play "$examples/parlor.design" "$examples/grace.performance" -o - > piped.wav 2> /dev/full || code=$?
+test $code = 3
+cmp saved.wav piped.wav
