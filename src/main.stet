@@ -38,8 +38,8 @@ data Play {
 Options is cli.Cli { command as "COMMAND" }
 Play is cli.Cli { out as "-o --out FILE" }
 
-// Why the inputs can't be used. Each case holds the message for the user.
-type Failure = bad_input(Text) | read_failed(Text)
+// Why the command stopped. Each case holds the message for the user.
+type Failure = bad_input(Text) | read_failed(Text) | write_failed(Text)
 
 fn load<T: Owned>(file: cli.File, parse: fn(Str) -> T fails Mistake) -> T {
   text = io.read_text(file.path()) catch e { fail Failure.read_failed("{e}") }
@@ -111,8 +111,10 @@ fn play(design_file: cli.File, performance_file: cli.File, out: Path?, blocks_pe
     save_until_signal(path, recording)
     io.write_stdout(tuning.report())
   } else {
-    io.print_error(tuning.report().trim_end())
+    // The sound is written even if the report is lost.
+    reported = Stderr.write(tuning.report())
     io.with_stdout(write => recording.record(write))
+    if reported is :failed(reason) { fail Failure.write_failed("standard error: {reason}") }
   }
 }
 
@@ -135,6 +137,7 @@ fn main_with(blocks_per_part: PartSize) -> u8 {
     return match failure {
       Failure(:bad_input(message)) => report_error(1, message)
       Failure(:read_failed(message)) => report_error(2, message)
+      Failure(:write_failed(message)) => report_error(3, "can't write the output: {message}")
       io.Error(e) => report_error(3, "can't write the output: {e}")
     }
   }
