@@ -50,7 +50,8 @@ The numbers are those of the rules in NOTES.md. The proofs are about runs that d
 6. After beat 0, a rotor changes only by steps, 1,500 to the second. Each changes its speed by less than a quarter of an rpm, toward the switch's speed and never past it. The speaker is given the angles of those steps. What it makes of them is only tested.
 7. A block mixes from 64 to 96 wheels for the contacts, however many keys are held. The attack's wheels, the work of pressing and releasing, and the time that it all takes are only tested.
 
-Two more things are proved:
+Three more things are proved:
+- An event that sets the sliders, touch or percussion sets just that, and no other event changes them. A key is pressed and released at the touch that's set, and the speaker's switch is moved at its event's own sample.
 - Running through a block in silence, which is how a core gets to its part, leaves the keys, mixer, attack and rotors exactly as playing the same events would. Finding each block's events, and refilling the speaker's delay lines, are only tested.
 - A file that the cores write is given its name only after the writing and a sync have succeeded, and never if an earlier sync failed. Links and devices are left to Stet's own save.
 

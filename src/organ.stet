@@ -142,6 +142,22 @@ fn Organ.apply(edit self, event: Event, on_change: fn(Change)) -> Tone? {
       == Int(event.action == :press(key)) - Int(event.action == :release(key))
   }
 
+  // Each setting is changed by its own events, and by no others.
+  claim @stagger == if event.action is :touch(stagger) { stagger } else { old @stagger }
+  claim @mixer.positions
+    == if event.action is :sliders(moved) { moved } else { old @mixer.positions }
+  claim @percussion.harmonic
+    == if event.action is :percussion(chosen) { chosen } else { old @percussion.harmonic }
+
+  // A key moves at the touch that's set, and the speaker's switch moves when it's told to.
+  claim before Keyboard.press(stagger: pace) { pace == old @stagger }
+  claim before Keyboard.release(stagger: pace) { pace == old @stagger }
+  claim before Rotors.move_switch(switch: moved, frame: at) {
+    event.action == :speaker(moved) and at == event.frame
+  }
+
+  claim if event.action is :speaker(_) { Rotors.move_switch called } else { @rotors == old @rotors }
+
   match event.action {
     :sliders(positions) => @mixer.move_sliders(positions, tone => on_change(:level(tone)))
     :touch(stagger) => @stagger = stagger
