@@ -6,6 +6,7 @@
 - **Has a key "been released" at the instant that it's let go?** Here it has, though its contacts are still opening. So a note that starts just as the last one ends gets the attack.
 - **Which scale?** Twelve equal semitones to the octave, from an A that the builder chooses.
 - **How little is "barely"?** Here 61 keys may cost up to 1.3 times as much as one, and they cost about 1.17. To stay within that, two thirds of the wheels are mixed even when they're silent. Skipping them all (`max_left_out` in src/mixer.stet) would make ordinary playing about a sixth quicker, but 61 keys would then cost about 1.6 times as much as one.
+- **Is it still "barely" while the attack rings?** For three seconds, each key that got the attack costs a wheel of its own. 61 such keys cost about 1.5 times as much as one, and may cost up to 1.9. Ten cost about 1.06. Mixing the attack with the contacts' wheels would bring that down, but its decay would then go in steps, and every recording with percussion would change.
 - **Does "held keys" cover keys that are struck again and again?** Here it doesn't, since every move of a contact is work of its own. Struck four times a second, 61 keys cost about twice as much as one, and may cost up to 2.5 times. Ten cost about 1.15 times, and may cost up to 1.4.
 
 ## Rules that must always hold

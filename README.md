@@ -14,7 +14,7 @@ Both commands print the tuning. With `-o -`, the sound goes to standard output a
     ...
     worst error -0.707 cents at G#1, mean 0.293
 
-It exits with 1 for an input that it refuses, 2 for a wrong option or a file that can't be read, and 3 if the sound or the tuning can't be written. If the reader of `-o -` stops early, as `| head` does, it ends quietly with 141. A busy two-hour performance, such as the one that test/busy.py writes, is saved in about 0.4 seconds and 5 MB on four cores with AVX-512, or in about twice as long with AVX2. Holding all 61 keys takes about a sixth longer than holding one. Striking keys costs more than holding them: with all sliders out, percussion on and a chord struck four times a second, 10 keys take about 1.15 times the processor time of one, and 61 about twice. The file is the same on any number of cores.
+It exits with 1 for an input that it refuses, 2 for a wrong option or a file that can't be read, and 3 if the sound or the tuning can't be written. If the reader of `-o -` stops early, as `| head` does, it ends quietly with 141. A busy two-hour performance, such as the one that test/busy.py writes, is saved in about 0.4 seconds and 5 MB on four cores with AVX-512, or in about twice as long with AVX2. Holding all 61 keys takes about a sixth longer than holding one, or half as long again for the three seconds that their attacks ring. Striking keys costs more than holding them: with all sliders out, percussion on and a chord struck four times a second, 10 keys take about 1.15 times the processor time of one, and 61 about twice. The file is the same on any number of cores.
 
 ## The design
 
@@ -48,7 +48,7 @@ The numbers are those of the rules in NOTES.md. The proofs are about runs that d
 4. A key starts an attack exactly when it goes down with the percussion on and no earlier key held. Those attacks, and no others, are handed to the code that makes the sound. A key only counts as ringing while it's down and no earlier key is. The attack's pitch, level, decay and cutoff in the sound are only tested.
 5. A key's contacts move one at a time, in order and at the pace that it was pressed or released with, until all are closed, or all are open once it's released. No move that's due is left untaken, and the mixer counts just the contacts that are closed. Which wheel a contact is wired to, and turning the counts into sound, are only tested.
 6. After beat 0, a rotor changes only by steps, 1,500 to the second. Each changes its speed by less than a quarter of an rpm, toward the switch's speed and never past it. The speaker is given the angles of those steps. What it makes of them is only tested.
-7. A block mixes from 64 to 96 wheels for the contacts, however many keys are held. The attack's wheels, the work of pressing and releasing, and the time that it all takes are only tested.
+7. The mixer lists from 64 to 96 wheels for the contacts, however many keys are held, and no block starts with an attack that's over three seconds old. That a block mixes just those wheels and one for each attack, the work of pressing and releasing, and the time that it all takes are only tested.
 
 Three more things are proved:
 - An event that sets the sliders, touch or percussion sets just that, and no other event changes them. A key is pressed and released at the touch that's set, and the speaker's switch is moved at its event's own sample.
@@ -61,7 +61,7 @@ Three more things are proved:
 - That the fast code, working in parts, writes exactly the bytes of a plain recorder (src/plain.tests), and that the two-hour performance's file hasn't changed.
 - That the built program writes the same file on 1, 2, 3, 4, 7 and 16 cores, whether it's saved, saved through a link or sent to standard output.
 - That the sound falls silent after the last note.
-- That 61 held keys take less than 1.3 times the processor time of one. Struck four times a second, 10 have to take less than 1.4 times, and 61 less than 2.5.
+- That 61 held keys take less than 1.3 times the processor time of one, or 1.9 while their attacks ring. Struck four times a second, 10 have to take less than 1.4 times, and 61 less than 2.5.
 - Reading the two files, the figures in the report and the WAV format.
 - That SIGINT (Ctrl-C), SIGTERM and SIGHUP stop a save, and leave its folder as it was.
 - That a failed run leaves the old file or the whole new one. `stet test --thorough` tries every single fault that its simulations offer, on short files of one, two and five parts.

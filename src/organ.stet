@@ -108,6 +108,11 @@ fn Organ.run_block<S: Any>(
   claim @now() == (old self).now() + block_size and @rotors.have_waited(old @rotors)
   claim @has_run(old self, events)
 
+  // A held key's attack costs a wheel of its own, but not for long.
+  claim every key: Key {
+    if @percussion.is_ringing(key) { @now() - @percussion.struck_at <= 3 * frames.per_second }
+  }
+
   end = @now() + block_size
   for done, event in events {
     invariant @has_taken(old self, events[..done])

@@ -45,7 +45,11 @@ pub spec fn Percussion.is_ringing(self, key: Key) -> Bool {
 pub fn Percussion.new() -> Percussion { Percussion {} }
 
 pub fn Percussion.forget_inaudible(edit self, now: Size) {
-  claim if now <= @struck_at + 3 * frames.per_second { self == old self }
+  claim if now <= @struck_at + 3 * frames.per_second {
+    self == old self
+  } else {
+    self == Percussion { ..old self, ringing: [] }
+  }
 
   if now - @struck_at > audible_frames { @ringing.clear() }
 }
