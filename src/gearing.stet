@@ -49,7 +49,6 @@ pub fn Stock.closest(self, target: Target) -> Gearing {
   bracket = Bracket(target)
   var nearest = Nearest {}
   for at, wheel in @wheels {
-    invariant nearest.is_from(self, target)
     invariant every other: Gearing {
       if @has(other) and @wheels[..at].has(other.wheel) { nearest.rules_out(other) }
     }

@@ -53,23 +53,11 @@ proof fn ruled_out_is_no_closer(
   if nearest.flat is some(flat) {
     frequencies_keep_order(other, flat, rpm)
     target.further_is_no_closer(aim, flat.frequency(rpm), other.frequency(rpm))
-    target.closeness_is_transitive(
-      aim,
-      chosen.frequency(rpm),
-      flat.frequency(rpm),
-      other.frequency(rpm),
-    )
   }
 
   if nearest.sharp is some(sharp) {
     frequencies_keep_order(sharp, other, rpm)
     target.further_is_no_closer(aim, sharp.frequency(rpm), other.frequency(rpm))
-    target.closeness_is_transitive(
-      aim,
-      chosen.frequency(rpm),
-      sharp.frequency(rpm),
-      other.frequency(rpm),
-    )
   }
 }
 

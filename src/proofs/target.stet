@@ -11,12 +11,11 @@ pub proof fn further_is_no_closer(target: Target, near: Frequency, far: Frequenc
     not target.is_flat(far) and target.is_as_close(near, far)
   }
 
+  // The flat side.
   if far.is_at_most(near) { powers_keep_order(target, far, near) }
-  if near.is_at_most(far) { powers_keep_order(target, near, far) }
-}
 
-pub proof fn closeness_is_transitive(target: Target, a: Frequency, b: Frequency, c: Frequency) {
-  claim if target.is_as_close(a, b) and target.is_as_close(b, c) { target.is_as_close(a, c) }
+  // The sharp side.
+  if near.is_at_most(far) { powers_keep_order(target, near, far) }
 }
 
 proof fn powers_keep_order(target: Target, low: Frequency, high: Frequency) {
