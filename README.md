@@ -48,10 +48,10 @@ The numbers are those of the rules in NOTES.md. The proofs are about runs that d
 4. A key starts an attack exactly when it goes down with the percussion on and no earlier key held. Those attacks, and no others, are handed to the code that makes the sound. A key only counts as ringing while it's down and no earlier key is. The attack's pitch, level, decay and cutoff in the sound are only tested.
 5. A key's contacts move one at a time, in order and at the pace that it was pressed or released with, until all are closed, or all are open once it's released. No move that's due is left untaken, and the mixer counts just the contacts that are closed. Which wheel a contact is wired to, and turning the counts into sound, are only tested.
 6. After beat 0, a rotor changes only by steps, 1,500 to the second. Each changes its speed by less than a quarter of an rpm, toward the switch's speed and never past it. The speaker is given the angles of those steps. What it makes of them is only tested.
-7. The mixer lists from 64 to 96 wheels for the contacts, however many keys are held, and no block starts with an attack that's over three seconds old. That a block mixes just those wheels and one for each attack, the work of pressing and releasing, and the time that it all takes are only tested.
+7. The mixer lists from 64 to 96 wheels for the contacts, however many keys are held, and no block starts with an attack that's over three seconds old. Mixing those wheels and the attacks, the work of pressing and releasing, and the time that it all takes are only tested.
 
 Three more things are proved:
-- An event that sets the sliders, touch or percussion sets just that, and no other event changes them. A key is pressed and released at the touch that's set, and the speaker's switch is moved at its event's own sample.
+- The sliders, touch and percussion are each set by their own events, and no other event changes them. A key is pressed and released at the touch that's set, and the speaker's switch is moved at its event's own sample.
 - Running through a block in silence, which is how a core gets to its part, leaves the keys, mixer, attack and rotors exactly as playing the same events would. Finding each block's events, and refilling the speaker's delay lines, are only tested.
 - A file that the cores write is given its name only after the writing and a sync have succeeded, and never if an earlier sync failed. Links and devices are left to Stet's own save.
 
