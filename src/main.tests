@@ -110,3 +110,53 @@ test "a performance that's read in pieces is the same as one that's read whole" 
     expect run_command("play parlor bad -o a.wav").exit_code == 2
   })
 }
+
+test "a design's comment ends at a lone CR" with scenarios {
+  with_tool(() => {
+    (gears, wheels) = ("gears 46 64 71 85 88 104", "wheels 2 4 8 16 32 64 128 256")
+    write_file("mixed", "{gears}\n{wheels}\r\n# baroque\rpitch 415")
+    write_file("lf", "{gears}\n{wheels}\npitch 415\n")
+    baroque = run_command("tune mixed")
+    expect baroque.stdout.lines().last() == "worst error -41.316 cents at C1, mean 12.019"
+    expect baroque.exit_code == 0 and baroque == run_command("tune lf")
+
+    write_file("cr", "# my drawer\r{gears} # brass\r{wheels}\rshaft 1500\r")
+    write_file("lf", "{gears}\n{wheels}\nshaft 1500\n")
+    faster = run_command("tune cr")
+    expect faster.stdout.lines().last() == "worst error -56.273 cents at D#1, mean 14.417"
+    expect faster.exit_code == 0 and faster == run_command("tune lf")
+  })
+}
+
+test "a performance with CR endings is played in full" with scenarios {
+  with_tool(() => {
+    write_file("six", "gears 46 64 71 85 88 104\nwheels 2 4 8 16 32 64 128 256\n")
+    write_file("cr", "0 play 1 C4 # first\r1 play 1 D4\r2 play 1 E4\r")
+    write_file("lf", "0 play 1 C4 # first\n1 play 1 D4\n2 play 1 E4\n")
+    ran = run_command("play six cr -o cr.wav")
+    expect ran.stdout.lines().last() == "worst error -40.528 cents at C#8, mean 11.560"
+    expect ran.exit_code == 0 and ran == run_command("play six lf -o lf.wav")
+    expect read_file_bytes("cr.wav")?.size == 625_196
+    expect read_file_bytes("cr.wav") == read_file_bytes("lf.wav")
+  })
+}
+
+test "a mistake's line number counts LF, CR LF and CR" with scenarios {
+  with_tool(() => {
+    write_file("bad", "# tune\r0 play 1 C4\r\n\r1 play 1 H4\n")
+    expect run_command("play parlor bad -o a.wav")
+      == refusal(1, "bad:4: expected a note from C2 to C7, such as F#4 or Bb3, but found \"H4\"")
+    write_file("bad", "gears 64 88\n\rwheels 16\r\r\nshaft 0\r")
+    expect run_command("tune bad")
+      == refusal(1, "bad:5: expected 1 to 60000 whole turns a minute, but found \"0\"")
+  })
+}
+
+test "a CR isn't a space" with scenarios {
+  with_tool(() => {
+    write_file("bad", "0 play 1 C4\rE4\n")
+    forms = "tempo BPM, BEAT play LENGTH NOTE... or BEAT SETTING VALUE"
+    expect run_command("play parlor bad -o a.wav")
+      == refusal(1, "bad:2: expected {forms}, but found \"E4\"")
+  })
+}
