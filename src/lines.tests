@@ -1,0 +1,57 @@
+// The last five end a line in some other programs, and must not here.
+table Symbol          | spelling: Str {
+  lf                  | "\n"
+  cr                  | "\r"
+  cr_lf               | "\r\n"
+  space               | " "
+  letter              | "é"
+  hash                | "#"
+  form_feed           | "\u{c}"
+  vertical_tab        | "\u{b}"
+  next_line           | "\u{85}"
+  line_separator      | "\u{2028}"
+  paragraph_separator | "\u{2029}"
+}
+
+// The number and the words of each line that has any, worked out the slow way.
+fn plain_lines(text: Str) -> List<(Int, Text)> {
+  var found = List<(Int, Text)>()
+  only_lf = text.replace("\r\n", "\n").replace("\r", "\n")
+  for index, line in only_lf.split('\n').list() {
+    words = line.words().list()
+    comment = words.find_where(word => word.starts_with("#")) else words.size
+    if comment > 0 { found.push((index + 1, words[..comment].join(" "))) }
+  }
+
+  found
+}
+
+fn expect_plain_lines(symbols: [Symbol]) {
+  text = symbols.map(symbol => symbol.spelling).join("")
+  plain = plain_lines(text)
+  var handled = List<Text>()
+  each_line(text, words => handled.push(words.join(" ")))
+  expect handled == plain.map(((_, words)) => words)
+
+  // A line's number only shows in a mistake, so each line is refused in turn.
+  for refused, (number, _) in plain {
+    var count = 0
+    each_line(text, _ => {
+      if count == refused { fail Problem { message: "" } }
+      count += 1
+    }) catch mistake {
+      expect mistake.line == number
+      continue
+    }
+
+    panic("the problem was lost")
+  }
+}
+
+test "any mix of endings gives the lines and numbers that LF does" (symbols: List<Symbol>) {
+  expect_plain_lines(symbols)
+}
+
+test "every text of six endings, letters and comments has the lines that LF gives" {
+  expect_plain_lines(List.filled_by(6, _ => each(Symbol.lf, :cr, :letter, :hash)))
+}
