@@ -8,7 +8,6 @@
 - **How little is "barely"?** Here 61 keys may cost up to 1.3 times as much as one, and they cost about 1.17. To stay within that, two thirds of the wheels are mixed even when they're silent. Skipping them all (`max_left_out` in src/mixer.stet) would make ordinary playing about a sixth quicker, but 61 keys would then cost about 1.6 times as much as one.
 - **Is it still "barely" while the attack rings?** For three seconds, each key that got the attack costs a wheel of its own. 61 such keys cost about 1.5 times as much as one, and may cost up to 1.9. Ten cost about 1.06. Mixing the attack with the contacts' wheels would bring that down, but its decay would then go in steps, and every recording with percussion would change.
 - **Does "held keys" cover keys that are struck again and again?** Here it doesn't, since every move of a contact is work of its own. Struck four times a second, 61 keys cost about twice as much as one, and may cost up to 2.5 times. Ten cost about 1.15 times, and may cost up to 1.4.
-- **Does a carriage return by itself end a line?** Here it's only a space, and lines end with LF or CR LF. So in a file that has only CRs, the first comment hides all that follows, with no message. It could end a line, or be refused.
 
 ## Rules that must always hold
 1. No gears and wheel that I have would bring a pitch closer than the ones chosen for it.
@@ -18,6 +17,7 @@
 5. A key's contacts close one after another, and all open again once I let go.
 6. The speaker never jumps to a new speed.
 7. Holding many keys costs barely more than holding one.
+8. Whichever line endings I save my files with, I get the same tuning, the same sound and the same line number for a mistake.
 
 ## Other rules
 - A tie between gearings goes to the smallest wheel, and then to the smallest gears.

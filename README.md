@@ -16,6 +16,8 @@ Both commands print the tuning. With `-o -`, the sound goes to standard output a
 
 It exits with 1 for an input that it refuses, 2 for a wrong option or a file that can't be read, and 3 if the sound or the tuning can't be written. If the reader of `-o -` stops early, as `| head` does, it ends quietly with 141. A busy two-hour performance, such as the one that test/busy.py writes, is saved in about 0.4 seconds and 5 MB on four cores with AVX-512, or in about twice as long with AVX2. Holding all 61 keys takes about a sixth longer than holding one, or half as long again for the three seconds that their attacks ring. Striking keys costs more than holding them: with all sliders out, percussion on and a chord struck four times a second, 10 keys take about 1.15 times the processor time of one, and 61 about twice. The file is the same on any number of cores.
 
+In both files, a line ends at LF, at CR LF or at a CR that no LF follows, and at nothing else. A file may mix them. A comment ends with its line.
+
 ## The design
 
     # Sizes are in teeth, from 1 to 10000. Each can be used any number of times.
@@ -49,6 +51,7 @@ The numbers are those of the rules in NOTES.md. The proofs are about runs that d
 5. A key's contacts move one at a time, in order and at the pace that it was pressed or released with, until all are closed, or all are open once it's released. No move that's due is left untaken, and the mixer counts just the contacts that are closed. Which wheel a contact is wired to, and turning the counts into sound, are only tested.
 6. After beat 0, a rotor changes only by steps, 1,500 to the second. Each changes its speed by less than a quarter of an rpm, toward the switch's speed and never past it. The speaker is given the angles of those steps. What it makes of them is only tested.
 7. The mixer lists from 64 to 96 wheels for the contacts, however many keys are held, and no block starts with an attack that's over three seconds old. Mixing those wheels and the attacks, the work of pressing and releasing, and the time that it all takes are only tested.
+8. Each line is cut off at its first LF, CR LF or lone CR, and the next starts just after that ending. Numbering the lines, reading their words, and cutting a long performance into pieces are only tested.
 
 Three more things are proved:
 - The sliders, touch and percussion are each set by their own events, and no other event changes them. A key is pressed and released at the touch that's set, and the speaker's switch is moved at its event's own sample.
@@ -63,6 +66,7 @@ Three more things are proved:
 - That the sound falls silent after the last note.
 - That 61 held keys take less than 1.3 times the processor time of one, or 1.9 while their attacks ring. Struck four times a second, 10 have to take less than 1.4 times, and 61 less than 2.5.
 - Reading the two files, the figures in the report and the WAV format.
+- That long files and pipes give the same tuning, sound and line numbers with each kind of line ending.
 - That SIGINT (Ctrl-C), SIGTERM and SIGHUP stop a save, and leave its folder as it was.
 - That a failed run leaves the old file or the whole new one. `stet test --thorough` tries every single fault that its simulations offer, on short files of one, two and five parts.
 

@@ -26,12 +26,18 @@ fn plain_lines(text: Str) -> List<(Int, Text)> {
   found
 }
 
-fn expect_plain_lines(symbols: [Symbol]) {
-  text = symbols.map(symbol => symbol.spelling).join("")
-  plain = plain_lines(text)
+fn spell(symbols: [Symbol]) -> Text { symbols.map(symbol => symbol.spelling).join("") }
+
+fn words_by_line(text: Str) -> List<Text> {
   var handled = List<Text>()
   each_line(text, words => handled.push(words.join(" ")))
-  expect handled == plain.map(((_, words)) => words)
+  handled
+}
+
+fn expect_plain_lines(symbols: [Symbol]) {
+  text = spell(symbols)
+  plain = plain_lines(text)
+  expect words_by_line(text) == plain.map(((_, words)) => words)
 
   // A line's number only shows in a mistake, so each line is refused in turn.
   for refused, (number, _) in plain {
@@ -54,4 +60,18 @@ test "any mix of endings gives the lines and numbers that LF does" (symbols: Lis
 
 test "every text of six endings, letters and comments has the lines that LF gives" {
   expect_plain_lines(List.filled_by(6, _ => each(Symbol.lf, :cr, :letter, :hash)))
+}
+
+// The bound on a piece's size is what keeps a long performance out of memory.
+test "pieces have every line whole, and no more than a line and a chunk" (symbols: List<Symbol>) {
+  text = spell(symbols)
+  chunk_size = each(1..5)
+  var chunks = text.bytes.chunks(chunk_size).map(chunk => copy chunk).reversed()
+  var pieces = List<Text>()
+  each_piece(() => chunks.pop(), piece => pieces.push(piece.utf8() else panic("a letter was cut")))
+  expect pieces.join("") == text
+  expect pieces.flat_map(piece => words_by_line(piece)) == words_by_line(text)
+
+  longest_line = text.split_in(ascii_set("\r\n")).map(line => line.size).max() else 0
+  expect pieces.all(piece => piece.size <= longest_line + chunk_size)
 }

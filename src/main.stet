@@ -3,7 +3,6 @@
 import cli
 import io
 import sockets
-import streams
 import system
 import tasks
 import ./design
@@ -65,11 +64,11 @@ fn load_in_pieces(path: Path) -> Performance? {
     if io.stat(path)?.kind != :file { return none }
     file = io.open(path)
     file.fail_if_changed(() => performance.parse_pieces(file.size(), read_piece => {
-      var pieces = streams.LineReader.new_batching(system.no_limit, piece_size)
       var at = 0
-      while pieces.next(() => next_chunk(file, edit at)) {
-        read_piece(pieces.line_with_ending().utf8() else fail file.error(:not_utf8))
-      }
+      lines.each_piece(
+        () => next_chunk(file, edit at),
+        piece => read_piece(piece.utf8() else fail file.error(:not_utf8)),
+      )
     }))
   } catch _ {
     none
