@@ -23,6 +23,13 @@ claim before Tuning.report(shown) { last Tuning.new returned chosen and shown ==
 claim never uses Organ.play_block except [Recording.record_part]
 claim never uses Sound.strike except [Organ.play_block]
 
+// No input of more than 250,000,000 bytes is parsed, and reading stops once it has passed that.
+claim before design.parse(text) { text.size <= 250_000_000 }
+claim before performance.parse(text: text) { text.size <= 250_000_000 }
+claim before performance.parse_pieces(text_size: size) { size <= 250_000_000 }
+claim before io.read_text(_, max_bytes) { max_bytes == 250_000_000 }
+claim before io.File.read_at(_, at, _) { at <= 250_000_000 }
+
 // Builds and plays an electric organ whose tone wheels are geared to one shaft.
 data Options { command: Command }
 
