@@ -18,6 +18,7 @@
 6. The speaker never jumps to a new speed.
 7. Holding many keys costs barely more than holding one.
 8. Whichever line endings I save my files with, I get the same tuning, the same sound and the same line number for a mistake.
+9. No input over the limit of 250,000,000 bytes is played in part or crashes the command.
 
 ## Other rules
 - A tie between gearings goes to the smallest wheel, and then to the smallest gears.
@@ -33,5 +34,6 @@
 - The horn turns at 48 or 400 rpm, and takes about a second to change. The drum turns at 40 or 340 rpm, and takes about four. A `speaker` line at beat 0 has them already at that speed.
 - Sound above three quarters of full scale is limited softly, so a huge chord distorts.
 - The recording ends a quarter of a second after the last event, allowing each release the time to open all nine contacts. One that wouldn't fit in a WAV file (about 6 hours 12 minutes) is refused.
+- The design is read first, so if both inputs are at fault, only the design's fault is reported.
 - The output can't be one of the inputs. To write to a pipe, use `-o -`.
 - A save that's stopped by SIGINT, SIGTERM or SIGHUP leaves nothing behind. SIGKILL, a second Ctrl-C or a power cut may leave a hidden `.NAME.….saving~` file, which the next save of that name removes.

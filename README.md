@@ -18,6 +18,8 @@ It exits with 1 for an input that it refuses, 2 for a wrong option or a file tha
 
 In both files, a line ends at LF, at CR LF or at a CR that no LF follows, and at nothing else. A file may mix them. A comment ends with its line.
 
+Each file may have up to 250,000,000 bytes. A larger one is refused as `too large`, whatever it holds, with no tuning printed and the output left as it was. A regular file is refused at once, and a pipe or a device as soon as it passes the limit.
+
 ## The design
 
     # Sizes are in teeth, from 1 to 10000. Each can be used any number of times.
@@ -52,6 +54,7 @@ The numbers are those of the rules in NOTES.md. The proofs are about runs that d
 6. After beat 0, a rotor changes only by steps, 1,500 to the second. Each changes its speed by less than a quarter of an rpm, toward the switch's speed and never past it. The speaker is given the angles of those steps. What it makes of them is only tested.
 7. The mixer lists from 64 to 96 wheels for the contacts, however many keys are held, and no block starts with an attack that's over three seconds old. Mixing those wheels and the attacks, the work of pressing and releasing, and the time that it all takes are only tested.
 8. Each line is cut off at its first LF, CR LF or lone CR, and the next starts just after that ending. Numbering the lines, reading their words, and cutting a long performance into pieces are only tested.
+9. A text that's read whole is only parsed if it has at most 250,000,000 bytes. A performance is only read in pieces if its size is within that, and no piece is read from past it, even if the file grows. The refusal itself, and that a file of just that size is accepted, are only tested.
 
 Three more things are proved:
 - The sliders, touch and percussion are each set by their own events, and no other event changes them. A key is pressed and released at the touch that's set, and the speaker's switch is moved at its event's own sample.

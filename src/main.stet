@@ -47,8 +47,15 @@ Play is cli.Cli { out as "-o --out FILE" }
 // Why the command stopped. Each case holds the message for the user.
 type Failure = bad_input(Text) | read_failed(Text) | write_failed(Text)
 
+const max_input_bytes = 250_000_000
+
 fn load<T: Owned>(file: cli.File, parse: fn(Str) -> T fails Mistake) -> T {
-  text = io.read_text(file.path()) catch e { fail Failure.read_failed("{e}") }
+  text = io.read_text(file.path(), max_input_bytes) catch e {
+    if e.reason is not :too_large { fail Failure.read_failed("{e}") }
+    limit = max_input_bytes.with_commas()
+    fail Failure.bad_input("{file.text()}: too large, at more than {limit} bytes")
+  }
+
   parse(text) catch mistake {
     place = if mistake.line is some(line) { "{file.text()}:{line}" } else { "{file.text()}" }
     fail Failure.bad_input("{place}: {mistake.message}")
@@ -58,10 +65,24 @@ fn load<T: Owned>(file: cli.File, parse: fn(Str) -> T fails Mistake) -> T {
 const piece_size = 16 * 1024
 
 fn next_chunk(file: io.File, edit at: Int) -> List<u8>? {
+  // A file may grow while it's read.
+  if at > max_input_bytes { fail file.error(:too_large) }
   var chunk = List.filled(piece_size, u8(0))
   chunk.truncate(file.read_at(at, edit chunk))
   at += chunk.size
   if chunk.is_empty() { none } else { chunk }
+}
+
+fn parse_in_pieces(file: io.File) -> Performance {
+  size = file.size()
+  if size > max_input_bytes { fail file.error(:too_large) }
+  performance.parse_pieces(size, read_piece => {
+    var at = 0
+    lines.each_piece(
+      () => next_chunk(file, edit at),
+      piece => read_piece(piece.utf8() else fail file.error(:not_utf8)),
+    )
+  })
 }
 
 // Reads a performance without holding all of its text. It returns none for anything but a regular
@@ -70,13 +91,7 @@ fn load_in_pieces(path: Path) -> Performance? {
   {
     if io.stat(path)?.kind != :file { return none }
     file = io.open(path)
-    file.fail_if_changed(() => performance.parse_pieces(file.size(), read_piece => {
-      var at = 0
-      lines.each_piece(
-        () => next_chunk(file, edit at),
-        piece => read_piece(piece.utf8() else fail file.error(:not_utf8)),
-      )
-    }))
+    file.fail_if_changed(() => parse_in_pieces(file))
   } catch _ {
     none
   }
@@ -101,8 +116,10 @@ fn save_until_signal(path: Path, recording: Recording) {
 }
 
 fn play(design_file: cli.File, performance_file: cli.File, out: Path?, blocks_per_part: PartSize) {
-  tuning = Tuning(load(design_file, design.parse))
+  // Tuning can take seconds, so both files are read first.
+  plan = load(design_file, design.parse)
   piece = load_in_pieces(performance_file.path()) else load(performance_file, performance.parse)
+  tuning = Tuning(plan)
   if too_high(tuning) is some(pitch) {
     wheel = "{scale.name(pitch)} would sound at {tuning.hertz(pitch).to_fixed(0)} Hz"
     fail Failure.bad_input("{design_file.text()}: {wheel}, which is too high to record")
