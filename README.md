@@ -54,7 +54,7 @@ The numbers are those of the rules in NOTES.md. The proofs are about runs that d
 6. After beat 0, a rotor changes only by steps, 1,500 to the second. Each changes its speed by less than a quarter of an rpm, toward the switch's speed and never past it. The speaker is given the angles of those steps. What it makes of them is only tested.
 7. The mixer lists from 64 to 96 wheels for the contacts, however many keys are held, and no block starts with an attack that's over three seconds old. Mixing those wheels and the attacks, the work of pressing and releasing, and the time that it all takes are only tested.
 8. Each line is cut off at its first LF, CR LF or lone CR, and the next starts just after that ending. Numbering the lines, reading their words, and cutting a long performance into pieces are only tested.
-9. A text that's read whole is only parsed if it has at most 250,000,000 bytes. A performance is only read in pieces if its size is within that, and no piece is read from past it, even if the file grows. The refusal itself, and that a file of just that size is accepted, are only tested.
+9. A text that's read whole is only parsed if it has at most 250,000,000 bytes. A performance is only read in pieces if its size is within that, and no read starts past the limit, even if the file grows. The refusal itself, that it comes without a crash, and that a file of just that size is accepted, are only tested.
 
 Three more things are proved:
 - The sliders, touch and percussion are each set by their own events, and no other event changes them. A key is pressed and released at the touch that's set, and the speaker's switch is moved at its event's own sample.
