@@ -1,5 +1,8 @@
 # Notes
 
+## Open question
+Should the order in which a chord's notes are listed stop mattering? With the percussion on, `C4 E4 G4` and `G4 E4 C4` have always differed by rounding: one step in 65,536, in about two samples a second. So a MIDI file can't give the bytes of both. Ending that would change the bytes of text performances, which are to keep their sound. For now, rule 11 is for notes that are listed in the same order.
+
 ## Rules that must always hold
 1. No gears and wheel that I have would bring a pitch closer than the ones chosen for it. Closeness is by musical interval (cents), and not by the difference in hertz.
 2. A wheel keeps its exact gear ratio, however long I play.
@@ -10,13 +13,16 @@
 7. Holding many keys costs barely more than holding one. 61 held keys may cost 1.3 times as much as one, or 1.9 times while their attacks ring. Struck four times a second, 10 keys may cost 1.4 times as much as one, and 61 may cost 2.5 times.
 8. Whichever line endings I save my files with, I get the same tuning, the same sound and the same line number for a mistake.
 9. No input over the limit of 250,000,000 bytes is played in part or crashes the command.
+10. Every MIDI note goes down and comes up in the very sample where its exact time falls, however many tempo changes come before it.
+11. The same notes and settings at the same samples give the same bytes, from MIDI or from text.
+12. No damaged MIDI file is played in part or crashes the command.
 
 ## Other rules
 - The scale has twelve equal semitones to the octave, from an A that the builder chooses.
 - A tie between gearings goes to the smallest wheel, and then to the smallest gears.
 - `play` refuses a design in which any wheel would sound at 24 kHz or more. `tune` still reports it.
 - The limits on teeth and rpm are what keeps the exact arithmetic within 64 bits.
-- Beats have up to six decimals, and are rounded down to a sample. A note that ends in the sample where it starts is refused.
+- Beats have up to six decimals, and are rounded down to a sample. A note in a text that ends in the sample where it starts is refused.
 - At one instant, settings come first (the last line wins), then releases, and then presses.
 - Notes that overlap on one key hold it down until the last ends. If one starts just as another ends, no contact opens, though it may get a new attack. If the key wasn't all the way down, its next contact then closes at once.
 - Contacts open in the opposite order to how they closed. A key that's released early never closes its last contacts.
@@ -26,6 +32,11 @@
 - The horn turns at 48 or 400 rpm, and takes about a second to change. The drum turns at 40 or 340 rpm, and takes about four. A `speaker` line at beat 0 has them already at that speed.
 - Sound above three quarters of full scale is limited softly, so a huge chord distorts.
 - The recording ends a quarter of a second after the last event, allowing each release the time to open all nine contacts. One that wouldn't fit in a WAV file (about 6 hours 12 minutes) is refused.
-- The design is read first, so if both inputs are at fault, only the design's fault is reported.
+- The design is read first, then the performance and then the `--with` file, and only the first fault is reported. A wheel that's too high is found after all three are read.
+- If only the recording's tail doesn't fit, the mistake has no line. It names the performance if that's too long by itself, and otherwise the `--with` file.
+- A MIDI file's notes are listed in the order of their note-ons, a track at a time, and before those of `--with`.
+- A MIDI event can't be read if it has a number of more than four bytes, a data byte above 127, no status yet in its track, a status of F1 to F6 or F8 to FE, or a tempo that isn't three bytes long.
+- A MIDI header may be longer than six bytes, and may promise any number of tracks in either format, even none.
+- A track's chunk has to be whole, even past its end-of-track event.
 - The output can't be one of the inputs. To write to a pipe, use `-o -`.
 - A save that's stopped by SIGINT, SIGTERM or SIGHUP leaves nothing behind. SIGKILL, a second Ctrl-C or a power cut may leave a hidden `.NAME.….saving~` file, which the next save of that name removes.
