@@ -38,5 +38,6 @@ Should the order in which a chord's notes are listed stop mattering? With the pe
 - A MIDI event can't be read if it has a number of more than four bytes, a data byte above 127, no status yet in its track, a status of F1 to F6 or F8 to FE, or a tempo that isn't three bytes long.
 - A MIDI header may be longer than six bytes, and may promise any number of tracks in either format, even none.
 - A track's chunk has to be whole, even past its end-of-track event.
+- If `--with` or `-o` is given twice, only the last counts.
 - The output can't be one of the inputs. To write to a pipe, use `-o -`.
 - A save that's stopped by SIGINT, SIGTERM or SIGHUP leaves nothing behind. SIGKILL, a second Ctrl-C or a power cut may leave a hidden `.NAME.….saving~` file, which the next save of that name removes.

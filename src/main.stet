@@ -8,7 +8,7 @@ import tasks
 import ./design
 import ./lines { Mistake }
 import ./organ { Organ }
-import ./performance { Performance }
+import ./performance { Draft, Performance }
 import ./recording { PartSize, Recording, max_blocks_per_part, too_high }
 import ./saving
 import ./scale
@@ -27,6 +27,7 @@ claim never uses Sound.strike except [Organ.play_block]
 claim before design.parse(text) { text.size <= 250_000_000 }
 claim before performance.parse(text: text) { text.size <= 250_000_000 }
 claim before performance.parse_pieces(text_size: size) { size <= 250_000_000 }
+claim before Draft.with_lines(text: text) { text.size <= 250_000_000 }
 claim before io.read_text(_, max_bytes) { max_bytes == 250_000_000 }
 claim before io.File.read_at(_, at, _) { at <= 250_000_000 }
 
@@ -38,28 +39,33 @@ type Command =
   | play(design: cli.File, performance: cli.File, Play)  // do that, and record a performance
 
 data Play {
+  added: cli.File?,     // a text performance whose lines are added
   out: cli.FileOrDash,  // the WAV file to write
 }
 
 Options is cli.Cli { command as "COMMAND" }
-Play is cli.Cli { out as "-o --out FILE" }
+Play is cli.Cli { added as "--with FILE", out as "-o --out FILE" }
 
 // Why the command stopped. Each case holds the message for the user.
 type Failure = bad_input(Text) | read_failed(Text) | write_failed(Text)
 
 const max_input_bytes = 250_000_000
 
-fn load<T: Owned>(file: cli.File, parse: fn(Str) -> T fails Mistake) -> T {
-  text = io.read_text(file.path(), max_input_bytes) catch e {
+fn read_text(file: cli.File) -> Text {
+  io.read_text(file.path(), max_input_bytes) catch e {
     if e.reason is not :too_large { fail Failure.read_failed("{e}") }
     limit = max_input_bytes.with_commas()
     fail Failure.bad_input("{file.text()}: too large, at more than {limit} bytes")
   }
+}
 
-  parse(text) catch mistake {
-    place = if mistake.line is some(line) { "{file.text()}:{line}" } else { "{file.text()}" }
-    fail Failure.bad_input("{place}: {mistake.message}")
-  }
+fn load<T: Owned>(file: cli.File, parse: fn(Str) -> T fails Mistake) -> T {
+  parse(read_text(file)) catch Mistake(mistake) { fail mistake_in(file, mistake) }
+}
+
+fn mistake_in(file: cli.File, mistake: Mistake) -> Failure {
+  place = if mistake.line is some(line) { "{file.text()}:{line}" } else { "{file.text()}" }
+  :bad_input("{place}: {mistake.message}")
 }
 
 const piece_size = 16 * 1024
@@ -73,7 +79,7 @@ fn next_chunk(file: io.File, edit at: Int) -> List<u8>? {
   if chunk.is_empty() { none } else { chunk }
 }
 
-fn parse_in_pieces(file: io.File) -> Performance {
+fn parse_in_pieces(file: io.File) -> Draft {
   size = file.size()
   if size > max_input_bytes { fail file.error(:too_large) }
   performance.parse_pieces(size, read_piece => {
@@ -87,7 +93,7 @@ fn parse_in_pieces(file: io.File) -> Performance {
 
 // Reads a performance without holding all of its text. It returns none for anything but a regular
 // file with nothing wrong, and `load` then reads that whole, or says what's wrong.
-fn load_in_pieces(path: Path) -> Performance? {
+fn load_in_pieces(path: Path) -> Draft? {
   {
     if io.stat(path)?.kind != :file { return none }
     file = io.open(path)
@@ -95,6 +101,23 @@ fn load_in_pieces(path: Path) -> Performance? {
   } catch _ {
     none
   }
+}
+
+// Completes the draft that came from `file`, with the lines of `added`.
+fn complete(take draft: Draft, file: cli.File, added: cli.File?) -> Performance {
+  if added is some(added_file) {
+    // A draft that's too long isn't refused yet, since a quicker touch may make it fit.
+    var own_fault: Failure? = none
+    _ = draft.frame_count() catch mistake { own_fault = mistake_in(file, mistake) }
+    complete_with(draft, added_file) catch e { fail own_fault else e }
+  } else {
+    draft.finish() catch mistake { fail mistake_in(file, mistake) }
+  }
+}
+
+fn complete_with(take draft: Draft, added: cli.File) -> Performance {
+  text = read_text(added)
+  draft.with_lines(text).finish() catch mistake { fail mistake_in(added, mistake) }
 }
 
 // How long a slow disk has to finish what it's doing after a signal. A second Ctrl-C doesn't wait.
@@ -115,10 +138,17 @@ fn save_until_signal(path: Path, recording: Recording) {
   if failure is some(e) { fail e }
 }
 
-fn play(design_file: cli.File, performance_file: cli.File, out: Path?, blocks_per_part: PartSize) {
-  // Tuning can take seconds, so both files are read first.
+fn play(
+  design_file: cli.File,
+  performance_file: cli.File,
+  added: cli.File?,
+  out: Path?,
+  blocks_per_part: PartSize,
+) {
+  // Tuning can take seconds, so the files are read first.
   plan = load(design_file, design.parse)
-  piece = load_in_pieces(performance_file.path()) else load(performance_file, performance.parse)
+  draft = load_in_pieces(performance_file.path()) else load(performance_file, performance.parse)
+  piece = complete(draft, performance_file, added)
   tuning = Tuning(plan)
   if too_high(tuning) is some(pitch) {
     wheel = "{scale.name(pitch)} would sound at {tuning.hertz(pitch).to_fixed(0)} Hz"
@@ -127,7 +157,8 @@ fn play(design_file: cli.File, performance_file: cli.File, out: Path?, blocks_pe
 
   recording = Recording(tuning, piece, blocks_per_part)
   if out is some(path) {
-    if io.is_same_file(path, design_file.path()) or io.is_same_file(path, performance_file.path()) {
+    inputs = [some(design_file), some(performance_file), added]
+    if inputs.any(input => input is some(file) and io.is_same_file(path, file.path())) {
       fail Failure.bad_input("the output would overwrite an input")
     }
 
@@ -145,7 +176,7 @@ fn run(command: Command, blocks_per_part: PartSize) {
   match command {
     :tune(design_file) => io.write_stdout(Tuning(load(design_file, design.parse)).report())
     :play(design_file, performance_file, options) =>
-      play(design_file, performance_file, options.out.path(), blocks_per_part)
+      play(design_file, performance_file, options.added, options.out.path(), blocks_per_part)
   }
 }
 

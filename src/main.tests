@@ -5,12 +5,14 @@ import server/scenarios {
 }
 
 const parlor: Str = embed "../examples/parlor.design"
+const six = "gears 46 64 71 85 88 104\nwheels 2 4 8 16 32 64 128 256\n"
+const too_long = "the sound would be too long for a WAV file, which holds about 6 hours 12 minutes"
 
 fn with_tool(scene: fn()) {
   scenarios.run(
     main,
     autostart: false,
-    files: [("parlor", parlor), ("note", "0 play 0.1 A4"), ("rest", "")],
+    files: [("parlor", parlor), ("six", six), ("note", "0 play 0.1 A4"), ("rest", "")],
     scene,
   )
 }
@@ -130,7 +132,6 @@ test "a design's comment ends at a lone CR" with scenarios {
 
 test "a performance with CR endings is played in full" with scenarios {
   with_tool(() => {
-    write_file("six", "gears 46 64 71 85 88 104\nwheels 2 4 8 16 32 64 128 256\n")
     write_file("cr", "0 play 1 C4 # first\r1 play 1 D4\r2 play 1 E4\r")
     write_file("lf", "0 play 1 C4 # first\n1 play 1 D4\n2 play 1 E4\n")
     ran = run_command("play six cr -o cr.wav")
@@ -158,5 +159,45 @@ test "a CR isn't a space" with scenarios {
     forms = "tempo BPM, BEAT play LENGTH NOTE... or BEAT SETTING VALUE"
     expect run_command("play parlor bad -o a.wav")
       == refusal(1, "bad:2: expected {forms}, but found \"E4\"")
+  })
+}
+
+test "--with gives the sound of the two texts joined" with scenarios {
+  with_tool(() => {
+    piece = "tempo 90\n0 sliders 800000000\n0 play 3 C4\n"
+    settings = "0 sliders 008800000\n3 play 1.5 E4\n"
+    write_file("piece", piece)
+    write_file("settings", settings)
+    write_file("joined", piece + settings)
+    expect run_command("play six piece --with settings -o a.wav") == run_command("tune six")
+    expect run_command("play six joined -o b.wav").exit_code == 0
+    expect read_file_bytes("a.wav")?.size == 625_196
+    expect read_file_bytes("a.wav") == read_file_bytes("b.wav")
+  })
+}
+
+test "a --with file is refused by its own name, if the other two have no fault" with scenarios {
+  with_tool(() => {
+    write_file("settings", "# slower\ntempo 60\n")
+    expect run_command("play parlor note --with settings -o a.wav")
+      == refusal(1, "settings:2: only the performance can give the tempo")
+    expect run_command("play parlor note --with x -o a.wav")
+      == refusal(2, "\"x\": no such file or folder")
+    expect run_command("play rest note --with settings -o a.wav")
+      == refusal(1, "rest: no gears are listed")
+
+    write_file("long", "22369 play 0.5 C4")
+    for inputs in [
+      "long --with settings",
+      "long --with x",
+      "long --with note",
+      "note --with long",
+    ] {
+      expect run_command("play parlor {inputs} -o a.wav") == refusal(1, "long: {too_long}")
+    }
+
+    expect read_file_bytes("a.wav") is none
+    expect run_command("play parlor rest --with note -o note")
+      == refusal(1, "the output would overwrite an input")
   })
 }

@@ -171,6 +171,7 @@ test "any playing sounds the same as on the plain organ" (
 test "so does an attack that's held until it has died away" {
   events = events_in(
     performance.parse("0 sliders 000000000\n0 percussion third\n0 play 3.2 C4\n3.2 play 1 C4")
+      .finish()
   )
   expect largest_error(events, 155) < tolerance
 }
@@ -193,7 +194,10 @@ test "once a key is down, it sounds the same whenever it was pressed" (frame: u8
 
 // With the sliders in, only the attack is heard.
 fn attacks(notes: Str) -> List<F32> {
-  play(events_in(performance.parse("0 sliders 000000000\n0 percussion second\n{notes}")), 10)
+  play(
+    events_in(performance.parse("0 sliders 000000000\n0 percussion second\n{notes}").finish()),
+    10,
+  )
 }
 
 test "a key that overlaps an earlier one adds nothing of an attack" {
@@ -205,7 +209,7 @@ test "a key that overlaps an earlier one adds nothing of an attack" {
 }
 
 fn through_speaker(text: Str, block_count: Int) -> List<Stereo> {
-  events = events_in(performance.parse(text))
+  events = events_in(performance.parse(text).finish())
   var organ = Organ(), wheels = tables.wheels_at(0), sound = Sound(), speaker = Speaker()
   var blocks = List.filled(block_count, Stereo {})
   for block, edit out in blocks {

@@ -26,11 +26,14 @@ type Beats = Decimal(6)
 // exactly that.
 type Reader { beats_per_minute: Int? = none, events: Builder }
 
+// A performance that can still be added to, and may be too long to record.
+pub type Draft { beats_per_minute: Int?, timeline: Timeline }
+
 // About the least text that a note takes, with its share of its line.
 const bytes_per_note = 8
 
-pub fn parse(text: Str, tail_frames: Size = default_tail_frames) -> Performance {
-  parse_pieces(text.size, read_piece => read_piece(lines.without_marks(text)), tail_frames)
+pub fn parse(text: Str) -> Draft {
+  parse_pieces(text.size, read_piece => read_piece(lines.without_marks(text)))
 }
 
 // `source` passes on the text in pieces of whole lines. A mistake's line is counted within its
@@ -38,23 +41,43 @@ pub fn parse(text: Str, tail_frames: Size = default_tail_frames) -> Performance 
 pub fn parse_pieces<E>(
   text_size: Size,
   source: fn(fn(Str) fails Mistake) fails E | Mistake,
-  tail_frames: Size = default_tail_frames,
-) -> Performance {
+) -> Draft {
   var reader = Reader { events: Builder(text_size / bytes_per_note) }
   source(piece => lines.each_line(piece, words => reader.read_line(words)))
-  timeline = (take reader.events).finish()
-  Performance { frame_count: length_of(timeline, tail_frames), timeline }
+  reader.finish()
 }
 
-fn length_of(timeline: Timeline, tail_frames: Size) -> FrameCount {
+// Adds lines as if they came at the end, except that they can't set the tempo.
+pub fn Draft.with_lines(take self, text: Str) -> Draft {
+  var reader = Reader { beats_per_minute: @beats_per_minute, events: (take @timeline).reopen() }
+  lines.each_line(lines.without_marks(text), words => {
+    if words[0] == "tempo" {
+      fail Problem { message: "only the performance can give the tempo" }
+    }
+
+    reader.read_line(words)
+  })
+
+  reader.finish()
+}
+
+pub fn Draft.finish(take self, tail_frames: Size = default_tail_frames) -> Performance {
+  Performance { frame_count: @frame_count(tail_frames), timeline: take @timeline }
+}
+
+pub fn Draft.frame_count(self, tail_frames: Size = default_tail_frames) -> FrameCount {
   var end = 0, stagger = default_stagger, cursor = Cursor()
-  timeline.read_until(wav.max_frames + 1, edit cursor, event => {
+  @timeline.read_until(wav.max_frames + 1, edit cursor, event => {
     if event.action is :touch(changed) { stagger = changed }
     travel = if event.action is :release(_) { stagger * (contact_count - 1) } else { 0 }
     end = max(end, event.frame + travel)
   })
 
   FrameCount.of(end + tail_frames) else fail Mistake { line: none, message: too_long }
+}
+
+fn Reader.finish(take self) -> Draft {
+  Draft { beats_per_minute: @beats_per_minute, timeline: (take @events).finish() }
 }
 
 fn Reader.read_line(edit self, words: [Str]) {

@@ -1,7 +1,7 @@
 import ./plain { events_in }
 
 fn timeline(text: Str) -> List<(Int, Action)> {
-  events_in(parse(text)).map(event => (Int(event.frame), event.action))
+  events_in(parse(text).finish()).map(event => (Int(event.frame), event.action))
 }
 
 test "a beat is a second, unless there's a tempo" {
@@ -27,9 +27,9 @@ test "note names" {
 }
 
 test "the sound runs for a quarter of a second after the last contact opens" {
-  expect parse("").frame_count == 12_000
-  expect parse("0 play 1 C4").frame_count == 48_000 + 288 + 12_000
-  expect parse("0 touch 3000\n0 play 1 C4\n2 touch 1").frame_count == 4 * 48_000 + 12_000
+  expect parse("").finish().frame_count == 12_000
+  expect parse("0 play 1 C4").finish().frame_count == 48_000 + 288 + 12_000
+  expect parse("0 touch 3000\n0 play 1 C4\n2 touch 1").finish().frame_count == 4 * 48_000 + 12_000
 }
 
 test "a bad line is refused by its number" {
@@ -60,15 +60,15 @@ test "a bad tempo is refused" {
 }
 
 test "the tail has to fit in the file too" {
-  expect parse("22369 play 0.3 C4").frame_count == 1_073_738_688
-  expect parse("22369 play 0.5 C4") fails Mistake { line: none, .. }
+  expect parse("22369 play 0.3 C4").finish().frame_count == 1_073_738_688
+  expect parse("22369 play 0.5 C4").finish() fails Mistake { line: none, .. }
 }
 
 test "a damaged performance is refused, or is still in order" (position: u8, byte: u8) {
   var text =
     copy "tempo 90\n2 play 1.5 F#4 Bb3 # a\n0 touch 5\n1 sliders 888000000\n3 speaker fast".bytes
   text[Int(position) % text.size] = byte
-  piece = parse(text.utf8_lossy()) catch Mistake(_) { return }
+  piece = parse(text.utf8_lossy()).finish() catch Mistake(_) { return }
   expect events_in(piece).map(event => event.frame).is_sorted()
   expect events_in(piece).all(event => event.frame < piece.frame_count)
 }
@@ -88,4 +88,27 @@ test "spellings of a number of beats" {
 
 test "a beat too large for 64-bit arithmetic still finds its frame" {
   expect timeline("tempo 6000000000\n100000000 touch 1") == [(48_000, :touch(6))]
+}
+
+test "added lines act as if they came at the end" {
+  all = [
+    "tempo 90",
+    "0 touch 1000000000",  // This would be too long, if the last line didn't undo it.
+    "2 play 1 G4 C4",
+    "2 sliders 800000000",
+    "2 play 1 E4",
+    "0 play 2 C4",
+    "2 sliders 008800000",
+    "0 touch 2",
+  ]
+  cut = each(1..=all.size)
+  draft = parse(all[..cut].join("\n")).with_lines("\u{feff}" + all[cut..].join("\r"))
+  expect draft.finish() == parse(all.join("\n")).finish()
+}
+
+test "an added tempo is a mistake, even if nothing comes before it" {
+  expect parse(each("", "tempo 60")).with_lines("# slower\ntempo 60") fails Mistake {
+    line: some(2),
+    ..,
+  }
 }

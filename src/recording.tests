@@ -9,7 +9,7 @@ const parlor_tuning: Tuning = Tuning(design.parse(parlor))
 
 fn file_of(text: Str, blocks_per_part: PartSize) -> List<u8> {
   var file = List<u8>()
-  Recording(parlor_tuning, performance.parse(text), blocks_per_part)
+  Recording(parlor_tuning, performance.parse(text).finish(), blocks_per_part)
     .record(bytes => file.extend(bytes))
   file
 }
@@ -31,7 +31,7 @@ test "no note sticks, in whatever order the lines come" (notes: List<(Beat, Beat
 }
 
 fn is_same_as_plain(text: Str, blocks_per_part: PartSize) -> Bool {
-  piece = performance.parse(text)
+  piece = performance.parse(text).finish()
   file_of(text, blocks_per_part)
     == wav.header(piece.frame_count)
       + plain.record(parlor_tuning, plain.events_in(piece), piece.frame_count)

@@ -11,7 +11,7 @@ const parlor_tuning: Tuning = Tuning(design.parse(parlor))
 with Fs, Disk, FileInfo, FileControl = FakeDisk.new()
 
 fn in_five_parts() -> Recording {
-  Recording(parlor_tuning, performance.parse("0 play 0.1 C4 E4"), 4)
+  Recording(parlor_tuning, performance.parse("0 play 0.1 C4 E4").finish(), 4)
 }
 
 fn in_order(recording: Recording) -> List<u8> {
@@ -22,7 +22,7 @@ fn in_order(recording: Recording) -> List<u8> {
 
 // With no tail and a block to a part, a run is quick enough for every fault to be tried.
 const tiny: Recording =
-  Recording(parlor_tuning, performance.parse("0 play 0.08 C4 E4", tail_frames: 0), 1)
+  Recording(parlor_tuning, performance.parse("0 play 0.08 C4 E4").finish(tail_frames: 0), 1)
 
 const tiny_file: List<u8> = in_order(tiny)
 

@@ -74,6 +74,10 @@ pub fn Builder.finish(take self) -> Timeline {
   Timeline { settings: take @settings, strokes: take @strokes }
 }
 
+pub fn Timeline.reopen(take self) -> Builder {
+  Builder { settings: take @settings, strokes: take @strokes }
+}
+
 // How far a reader has got through a timeline.
 pub type Cursor { settings: Size = 0, strokes: Size = 0 }
 

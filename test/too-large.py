@@ -59,6 +59,7 @@ for command, text in [
     ("tune {}", DESIGN),
     ("play {} piece -o out/old.wav", DESIGN),
     ("play design {} -o out/old.wav", PIECE),
+    ("play design piece --with {} -o out/old.wav", b"0 play 1 E4"),
 ]:
     unpadded = run(command, "/dev/stdin", text)
     assert unpadded[0] == 0
