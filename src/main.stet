@@ -5,8 +5,10 @@ import io
 import sockets
 import system
 import tasks
-import ./design
+import ./arrangement { Tally }
+import ./design { Design }
 import ./lines { Mistake }
+import ./midi
 import ./organ { Organ }
 import ./performance { Draft, Performance }
 import ./recording { PartSize, Recording, max_blocks_per_part, too_high }
@@ -28,7 +30,8 @@ claim before design.parse(text) { text.size <= 250_000_000 }
 claim before performance.parse(text: text) { text.size <= 250_000_000 }
 claim before performance.parse_pieces(text_size: size) { size <= 250_000_000 }
 claim before Draft.with_lines(text: text) { text.size <= 250_000_000 }
-claim before io.read_text(_, max_bytes) { max_bytes == 250_000_000 }
+claim before midi.parse(file) { file.size <= 250_000_000 }
+claim before io.read(_, max_bytes) { max_bytes == 250_000_000 }
 claim before io.File.read_at(_, at, _) { at <= 250_000_000 }
 
 // Builds and plays an electric organ whose tone wheels are geared to one shaft.
@@ -51,16 +54,21 @@ type Failure = bad_input(Text) | read_failed(Text) | write_failed(Text)
 
 const max_input_bytes = 250_000_000
 
-fn read_text(file: cli.File) -> Text {
-  io.read_text(file.path(), max_input_bytes) catch e {
+fn read_bytes(file: cli.File) -> List<u8> {
+  io.read(file.path(), max_input_bytes) catch e {
     if e.reason is not :too_large { fail Failure.read_failed("{e}") }
     limit = max_input_bytes.with_commas()
     fail Failure.bad_input("{file.text()}: too large, at more than {limit} bytes")
   }
 }
 
-fn load<T: Owned>(file: cli.File, parse: fn(Str) -> T fails Mistake) -> T {
-  parse(read_text(file)) catch Mistake(mistake) { fail mistake_in(file, mistake) }
+fn as_text(file: cli.File, take bytes: List<u8>) -> Text {
+  bytes.into_text() else fail Failure.read_failed("{io.error(file.path(), :not_utf8)}")
+}
+
+fn load_design(file: cli.File) -> Design {
+  text = as_text(file, read_bytes(file))
+  design.parse(text) catch mistake { fail mistake_in(file, mistake) }
 }
 
 fn mistake_in(file: cli.File, mistake: Mistake) -> Failure {
@@ -92,15 +100,30 @@ fn parse_in_pieces(file: io.File) -> Draft {
 }
 
 // Reads a performance without holding all of its text. It returns none for anything but a regular
-// file with nothing wrong, and `load` then reads that whole, or says what's wrong.
+// text file with nothing wrong, and `load_draft` then reads that whole, or says what's wrong.
 fn load_in_pieces(path: Path) -> Draft? {
   {
     if io.stat(path)?.kind != :file { return none }
     file = io.open(path)
+    if file.read_exact(0, midi.signature.size) == midi.signature.bytes { return none }
     file.fail_if_changed(() => parse_in_pieces(file))
   } catch _ {
     none
   }
+}
+
+// Only a MIDI file has a tally.
+fn load_draft(file: cli.File) -> (Draft, Tally?) {
+  if load_in_pieces(file.path()) is some(draft) { return (draft, none) }
+  bytes = read_bytes(file)
+  if bytes.starts_with(midi.signature) { return parse_midi(file, bytes) }
+  text = as_text(file, bytes)
+  (performance.parse(text) catch mistake { fail mistake_in(file, mistake) }, none)
+}
+
+fn parse_midi(file: cli.File, bytes: [u8]) -> (Draft, Tally) {
+  song = midi.parse(bytes) catch e { fail Failure.bad_input("{file.text()}: {e.message()}") }
+  performance.from_midi(song) catch mistake { fail mistake_in(file, mistake) }
 }
 
 // Completes the draft that came from `file`, with the lines of `added`.
@@ -116,7 +139,7 @@ fn complete(take draft: Draft, file: cli.File, added: cli.File?) -> Performance 
 }
 
 fn complete_with(take draft: Draft, added: cli.File) -> Performance {
-  text = read_text(added)
+  text = as_text(added, read_bytes(added))
   draft.with_lines(text).finish() catch mistake { fail mistake_in(added, mistake) }
 }
 
@@ -146,8 +169,8 @@ fn play(
   blocks_per_part: PartSize,
 ) {
   // Tuning can take seconds, so the files are read first.
-  plan = load(design_file, design.parse)
-  draft = load_in_pieces(performance_file.path()) else load(performance_file, performance.parse)
+  plan = load_design(design_file)
+  (draft, tally) = load_draft(performance_file)
   piece = complete(draft, performance_file, added)
   tuning = Tuning(plan)
   if too_high(tuning) is some(pitch) {
@@ -155,6 +178,7 @@ fn play(
     fail Failure.bad_input("{design_file.text()}: {wheel}, which is too high to record")
   }
 
+  report = tuning.report() + (tally?.report() else "")
   recording = Recording(tuning, piece, blocks_per_part)
   if out is some(path) {
     inputs = [some(design_file), some(performance_file), added]
@@ -163,10 +187,10 @@ fn play(
     }
 
     save_until_signal(path, recording)
-    io.write_stdout(tuning.report())
+    io.write_stdout(report)
   } else {
     // The sound is written even if the report is lost.
-    reported = Stderr.write(tuning.report())
+    reported = Stderr.write(report)
     io.with_stdout(write => recording.record(write))
     if reported is :failed(reason) { fail Failure.write_failed("standard error: {reason}") }
   }
@@ -174,7 +198,7 @@ fn play(
 
 fn run(command: Command, blocks_per_part: PartSize) {
   match command {
-    :tune(design_file) => io.write_stdout(Tuning(load(design_file, design.parse)).report())
+    :tune(design_file) => io.write_stdout(Tuning(load_design(design_file)).report())
     :play(design_file, performance_file, options) =>
       play(design_file, performance_file, options.added, options.out.path(), blocks_per_part)
   }

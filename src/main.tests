@@ -3,6 +3,7 @@ import server/scenarios {
   CommandResult, check_all_or_nothing, check_concurrent, read_file, read_file_bytes, run_command,
   write_file,
 }
+import ./midi_files { chunk, file_of, hex, triplets }
 
 const parlor: Str = embed "../examples/parlor.design"
 const six = "gears 46 64 71 85 88 104\nwheels 2 4 8 16 32 64 128 256\n"
@@ -199,5 +200,97 @@ test "a --with file is refused by its own name, if the other two have no fault" 
     expect read_file_bytes("a.wav") is none
     expect run_command("play parlor rest --with note -o note")
       == refusal(1, "the output would overwrite an input")
+  })
+}
+
+// Plays the inputs, and expects the very file that the text gives.
+fn expect_like_text(inputs: Str, text: Str, size: Int, tally: Str) {
+  report = run_command("tune six").stdout + "notes: {tally}\n"
+  expect run_command("play six {inputs} -o a.wav") == CommandResult { stdout: report }
+  write_file("text", text)
+  expect run_command("play six text -o b.wav").exit_code == 0
+  expect read_file_bytes("a.wav")?.size == size
+  expect read_file_bytes("a.wav") == read_file_bytes("b.wav")
+}
+
+// A beat is a sample here.
+const triplets_text = """
+  tempo 2880000
+  0 play 8000 C4
+  8000 play 8000 E4
+  16000 play 10666 G4
+  26666 play 64000 C5
+  """
+
+test "a MIDI file of triplets, with a tempo change in another track" with scenarios {
+  with_tool(() => {
+    write_file("song", triplets())
+    expect_like_text("song", triplets_text, 411_860, "4 played, 0 moved, 0 unended, 0 left out")
+  })
+}
+
+test "the beats of --with follow a MIDI file's tempo, past its end too" with scenarios {
+  with_tool(() => {
+    write_file("song", triplets())
+    write_file("settings", "0 percussion third\n1.5 speaker fast\n4 play 1 C3")
+    text = "{triplets_text}\n0 percussion third\n42666 speaker fast\n122666 play 32000 C3"
+    expect_like_text(
+      "song --with settings",
+      text,
+      667_860,
+      "4 played, 0 moved, 0 unended, 0 left out",
+    )
+  })
+}
+
+test "an empty MIDI file gives --with its tempo of 120" with scenarios {
+  with_tool(() => {
+    write_file("song", hex("4d546864 00000006 0000 0001 0060 4d54726b 00000000"))
+    write_file("settings", "1 play 2 C4\n")
+    tally = "0 played, 0 moved, 0 unended, 0 left out"
+    expect_like_text("song --with settings", "tempo 120\n1 play 2 C4", 337_196, tally)
+
+    write_file("settings", "# slower\ntempo 60\n")
+    expect run_command("play six song --with settings -o a.wav")
+      == refusal(1, "settings:2: only the performance can give the tempo")
+  })
+}
+
+test "an untidy MIDI file" with scenarios {
+  with_tool(() => {
+    track =
+      "00901840 002440 00992440 30901800 003e00 004040 004000 302440 002400 606440 002400 60ff2f00"
+    write_file("song", hex("4d546864 00000006 0000 0001 0060 4d54726b 00000028 {track}"))
+    write_file("settings", "0 percussion second")
+    text = "0 percussion second\n0 play 0.25 C2\n0 play 0.5 C2\n0.5 play 0.5 C2\n1 play 0.5 E6"
+    expect_like_text(
+      "song --with settings",
+      text,
+      337_196,
+      "4 played, 2 moved, 1 unended, 2 left out",
+    )
+  })
+}
+
+test "a MIDI file that's refused leaves the output as it was" with scenarios {
+  (song, message) = each(
+    (
+      chunk("MThd", hex("0002 0001 0060")) + chunk("MTrk", []),
+      "unsupported MIDI file: its format is 2, and not 0 or 1",
+    ),
+    (
+      chunk("MThd", hex("0001 0002 0060")) + chunk("MTrk", []),
+      "damaged MIDI file: track 2 of 2 is missing",
+    ),
+    (hex("4d546864"), "damaged MIDI file: it's cut short"),
+    (file_of(["00903c40 603c00", "00903c"]), "damaged MIDI file: track 2 ends inside an event"),
+    (file_of(["00903c40 ffffff7f3c00"]), too_long),
+  )
+  with_tool(() => {
+    write_file("song", song)
+    write_file("a.wav", "old")
+    expect run_command("play six song -o a.wav") == refusal(1, "song: {message}")
+    expect run_command("play six song --with six -o -") == refusal(1, "song: {message}")
+    expect read_file("a.wav") == "old"
   })
 }

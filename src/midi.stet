@@ -21,6 +21,13 @@ pub data Song {
 // Each case says what's wrong.
 pub type Refusal = unsupported(Text) | damaged(Text)
 
+pub fn Refusal.message(self) -> Text {
+  match self {
+    :unsupported(reason) => "unsupported MIDI file: {reason}"
+    :damaged(reason) => "damaged MIDI file: {reason}"
+  }
+}
+
 pub const signature = "MThd"
 
 pub fn parse(file: [u8]) -> Song {

@@ -1,10 +1,13 @@
 // Reads a performance, and puts its events in order. README.md has the format.
+import ./arrangement { Tally, arrange }
 import ./frames
 import ./keyboard { Key, Stagger, contact_count }
 import ./lines { Mistake, Problem, expected }
+import ./midi { Song }
 import ./percussion { Harmonic }
 import ./rotor { Switch }
 import ./sliders { Sliders }
+import ./tempo { TempoMap }
 import ./timeline { Action, Builder, Cursor, Timeline }
 import ./wav { FrameCount }
 
@@ -22,12 +25,15 @@ const too_long = "the sound would be too long for a WAV file, which holds about 
 
 type Beats = Decimal(6)
 
+// How long the beats take.
+type Pace = seconds | per_minute(Int) | mapped(TempoMap)
+
 // Beats are counted in millionths, so a note that's written to end where another starts does
 // exactly that.
-type Reader { beats_per_minute: Int? = none, events: Builder }
+type Reader { pace: Pace = :seconds, events: Builder }
 
 // A performance that can still be added to, and may be too long to record.
-pub type Draft { beats_per_minute: Int?, timeline: Timeline }
+pub type Draft { pace: Pace, timeline: Timeline }
 
 // About the least text that a note takes, with its share of its line.
 const bytes_per_note = 8
@@ -47,9 +53,15 @@ pub fn parse_pieces<E>(
   reader.finish()
 }
 
+pub fn from_midi(song: Song) -> (Draft, Tally) {
+  map = TempoMap(song.ticks_per_quarter, song.tempo_changes)
+  (timeline, tally) = arrange(song, map) catch _ { fail Mistake { line: none, message: too_long } }
+  (Draft { pace: :mapped(map), timeline }, tally)
+}
+
 // Adds lines as if they came at the end, except that they can't set the tempo.
 pub fn Draft.with_lines(take self, text: Str) -> Draft {
-  var reader = Reader { beats_per_minute: @beats_per_minute, events: (take @timeline).reopen() }
+  var reader = Reader { pace: take @pace, events: (take @timeline).reopen() }
   lines.each_line(lines.without_marks(text), words => {
     if words[0] == "tempo" {
       fail Problem { message: "only the performance can give the tempo" }
@@ -77,7 +89,7 @@ pub fn Draft.frame_count(self, tail_frames: Size = default_tail_frames) -> Frame
 }
 
 fn Reader.finish(take self) -> Draft {
-  Draft { beats_per_minute: @beats_per_minute, timeline: (take @events).finish() }
+  Draft { pace: take @pace, timeline: (take @events).finish() }
 }
 
 fn Reader.read_line(edit self, words: [Str]) {
@@ -94,13 +106,13 @@ fn Reader.read_line(edit self, words: [Str]) {
 }
 
 fn Reader.set_tempo(edit self, word: Str) {
-  if @beats_per_minute is not none or not @events.is_empty() {
+  if @pace is not :seconds or not @events.is_empty() {
     fail Problem { message: "the tempo can only be given once, before anything else" }
   }
 
   beats = parse_beats(word)
   if beats == 0 { fail expected("a tempo above 0", word) }
-  @beats_per_minute = beats
+  @pace = :per_minute(beats)
 }
 
 fn Reader.add(edit self, beat: Str, action: Action) {
@@ -119,12 +131,21 @@ fn Reader.add_notes(edit self, beat: Str, length: Str, notes: [Str]) {
 
 // The frame in which a time falls.
 fn Reader.frame_at(self, beats: i128) -> FrameCount {
-  (over, under) = (beats * 60 * frames.per_second, @beats_per_minute else 60_000_000)
+  frame = match @pace {
+    :seconds => steady_frame_at(beats, 60_000_000)
+    :per_minute(beats_per_minute) => steady_frame_at(beats, beats_per_minute)
+    :mapped(map) => map.frame_at_beats(beats)
+  }
 
-  // Dividing is much quicker in 64 bits.
-  frame = if Int.of(over) is some(small) { i128(small / under) } else { over / under }
   if frame > wav.max_frames { fail Problem { message: too_long } }
   Int(frame)
+}
+
+fn steady_frame_at(beats: i128, beats_per_minute: Int) -> i128 {
+  (over, under) = (beats * 60 * frames.per_second, beats_per_minute)
+
+  // Dividing is much quicker in 64 bits.
+  if Int.of(over) is some(small) { i128(small / under) } else { over / under }
 }
 
 fn parse_beats(word: Str) -> Int {

@@ -1,0 +1,31 @@
+import ./midi_files { file_of }
+
+fn arranged(tracks: [Str]) -> (Timeline, Tally) {
+  song = midi.parse(file_of(tracks))
+  arrange(song, TempoMap(song.ticks_per_quarter, song.tempo_changes))
+}
+
+test "a note outside the keyboard is moved in by the fewest octaves" {
+  expect [0, 35, 36, 60, 96, 97, 108, 127].map(number => Int(key_for(u8(number))))
+    == [0, 11, 0, 24, 60, 49, 60, 55]
+}
+
+test "a note that's never ended lasts until the latest event in any track" {
+  (timeline, tally) = arranged(["00903c40 10ff2f00", each("60b00000", "60ff0100", "60893c00"), ""])
+  expect timeline == arranged(["00903c40 603c00"]).0 and tally == Tally { played: 1, unended: 1 }
+}
+
+test "a note that's left out is neither moved nor unended, and may be as late as it likes" {
+  left_out = each(
+    "991040 011000",
+    "991040 01c000",
+    "901040 001000",
+    "901040",
+    "ff5103000001 00901040 011000",
+  )
+  (timeline, tally) = arranged(["00903c40 603c00", "ffffff7f{left_out}"])
+  expect timeline == arranged(["00903c40 603c00"]).0 and tally == Tally { played: 1, left_out: 1 }
+}
+
+expect Tally { played: 1812, moved: 14, left_out: 96 }.report()
+  == "notes: 1812 played, 14 moved, 0 unended, 96 left out\n"
