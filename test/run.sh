@@ -19,3 +19,13 @@ code=0
 "$PROGRAM" play "$examples/parlor.design" "$examples/grace.performance" -o - > piped.wav 2> /dev/full || code=$?
 test $code = 3
 cmp saved.wav piped.wav
+
+# A MIDI file is known by its first bytes, even in a pipe, and its count of notes follows the tuning.
+echo 'notes: 87 played, 1 moved, 0 unended, 0 left out' >> tuning
+settings=$examples/joy.settings
+"$PROGRAM" play "$examples/parlor.design" "$examples/joy.mid" --with "$settings" -o saved.wav > report
+cmp tuning report
+cat "$examples/joy.mid" |
+  "$PROGRAM" play "$examples/parlor.design" /dev/stdin --with "$settings" -o - > piped.wav 2> report
+cmp saved.wav piped.wav
+cmp tuning report
