@@ -77,6 +77,20 @@ for command, text in [
     expect_refusal(command, "sparse")
     expect_refusal(command, "/dev/zero")
 
+# The same goes for a MIDI file, whose one track comes after an unknown chunk.
+header = bytes.fromhex("4d546864 00000006 0000 0001 0060")
+track = bytes.fromhex("4d54726b 00000007 00903c40 603c00")
+spare = LIMIT - len(header + track) - 8
+largest = header + b"JUNK" + spare.to_bytes(4, "big") + bytes(spare) + track
+command = "play design {} -o out/old.wav"
+unpadded = run(command, "/dev/stdin", header + track)
+assert unpadded[0] == 0
+Path("padded").write_bytes(largest)
+assert run(command, "padded") == run(command, "/dev/stdin", largest) == unpadded
+Path("padded").write_bytes(largest + b"\0")
+expect_refusal(command, "padded")
+expect_refusal(command, "/dev/stdin", largest + b"\0")
+
 # A file is refused at once, and not after the gears are chosen, which takes most of a minute here.
 before = cpu_seconds()
 expect_refusal("play slow-to-tune {} -o -", "sparse")

@@ -1,0 +1,98 @@
+#!/usr/bin/env python3
+"""Untidy MIDI files give the same bytes as the text that a plain model makes of them, and the
+model's count of notes."""
+import os
+import random
+import struct
+import subprocess
+from fractions import Fraction
+from pathlib import Path
+
+DESIGN = Path(__file__).parent.parent / "examples" / "parlor.design"
+NAMES = "C C# D D# E F F# G G# A A# B".split()
+TEMPO = b"\xff\x51\x03"
+SKIPPED = [b"\xb0\x7b\x00", b"\xc0\x3c", b"\xe1\x00\x40", b"\xf0\x02\x7e\xf7", b"\xff\x01\x01\n"]
+pick = random.choice
+
+
+def random_track():
+    """Returns each event's tick and bytes."""
+    events, tick = [], 0
+    numbers = random.sample(range(128), 3) + [24, 36]
+    for _ in range(pick([0, 10, 60])):
+        tick += pick([0, 0, 0, 1, 2, 7])
+        status = pick([0x80, 0x90, 0x90]) + pick([0, 0, 0, 9, 15])
+        note = bytes([status, pick(numbers), pick([0, 1, 127])])
+        tempo = TEMPO + pick([1, 30, random.randint(1, 400_000)]).to_bytes(3, "big")
+        events.append((tick, pick([note, note, note, note, tempo, pick(SKIPPED)])))
+    return events
+
+
+def encode(tracks, per_quarter):
+    file = b"MThd" + struct.pack(">IHHH", 6, 1, len(tracks), per_quarter)
+    for track in tracks:
+        body, before, status = b"", 0, None
+        for tick, event in track:
+            body += bytes([tick - before]) + (event[1:] if event[0] == status else event)
+            before, status = tick, event[0] if event[0] < 0xF0 else status
+        file += b"MTrk" + struct.pack(">I", len(body)) + body
+    return file
+
+
+def sample_at(tracks, per_quarter, place):
+    tempos = {t: int.from_bytes(e[3:], "big") for t, e in sum(tracks, []) if e.startswith(TEMPO)}
+    tempo, microseconds = 500_000, 0
+    for tick in range(int(place) + 1):
+        tempo = tempos.get(tick, tempo)
+        microseconds += min(1, place - tick) * Fraction(tempo, per_quarter)
+    return microseconds * 48_000 // 1_000_000
+
+
+def written_notes(track):
+    """Returns each note's channel, number, first tick, and last tick or None."""
+    notes = []
+    for tick, event in track:
+        kind, key = event[0] // 16, [event[0] % 16 + 1, event[1]]
+        still_open = [note for note in notes if note[:2] == key and note[3] is None]
+        if kind == 9 and event[2] > 0:
+            notes.append([*key, tick, None])
+        elif kind in (8, 9) and still_open:
+            still_open[0][3] = tick
+    return notes
+
+
+def model(tracks, per_quarter):
+    """Returns a text in which a beat is a sample, and the report's last line."""
+    last = max([tick for tick, _ in sum(tracks, [])], default=0)
+    text, played, moved, unended, left_out = "tempo 2880000\n", 0, 0, 0, 0
+    for channel, number, start, end in sum(map(written_notes, tracks), []):
+        down = sample_at(tracks, per_quarter, start)
+        up = sample_at(tracks, per_quarter, last if end is None else end)
+        if channel == 10 or down == up:
+            left_out += 1
+            continue
+        key = min(range(36 + number % 12, 97, 12), key=lambda key: abs(key - number))
+        text += f"{down} play {up - down} {NAMES[key % 12]}{key // 12 - 1}\n"
+        played, moved, unended = played + 1, moved + (key != number), unended + (end is None)
+    return text, f"notes: {played} played, {moved} moved, {unended} unended, {left_out} left out\n"
+
+
+def play(*inputs):
+    command = [os.environ["PROGRAM"], "play", DESIGN, *inputs, "-o", "-"]
+    ran = subprocess.run(command, capture_output=True, check=True)
+    return ran.stdout, ran.stderr.decode()
+
+
+for seed in range(200):
+    random.seed(seed)
+    tracks, per_quarter = [random_track() for _ in range(pick([1, 2, 5]))], pick([3, 7, 96, 480])
+    beat = f"{random.uniform(0, 5):.6f}"
+    text, count = model(tracks, per_quarter)
+    settings = "0 percussion third\n{} sliders 468000035\n"
+    switched = sample_at(tracks, per_quarter, Fraction(beat) * per_quarter)
+
+    Path("song").write_bytes(encode(tracks, per_quarter))
+    Path("settings").write_text(settings.format(beat))
+    Path("text").write_text(text + settings.format(switched))
+    sound, tuning = play("text")
+    assert play("song", "--with", "settings") == (sound, tuning + count), seed
