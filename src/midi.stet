@@ -31,6 +31,9 @@ pub fn Refusal.message(self) -> Text {
 pub const signature = "MThd"
 
 pub fn parse(file: [u8]) -> Song {
+  claim never panics
+  claim terminates
+
   var chunks = cursor.new(file)
   {
     (_, header) = read_chunk(edit chunks)
@@ -81,12 +84,19 @@ fn next_track(edit chunks: Cursor) -> [u8]? {
 }
 
 fn Song.add_track(edit self, track: [u8]) {
+  require track.size < 1 << 32
+
   var events = cursor.new(track), tick = 0
   var running_status: u8? = none
 
   // Where the open notes are in the song, with the earliest first.
   var open = Map<(Channel, DataByte), Deque<Size>>()
   while not events.is_at_end() {
+    invariant 0 <= tick <= (track.size - events.remaining()) * (1 << 28)
+    invariant every _, waiting in open {
+      every at in waiting { at < @notes.size }
+    }
+
     tick += read_number(edit events)
     match read_event(edit events, edit running_status) {
       :note_on(channel, number) => {

@@ -1,6 +1,8 @@
 // Turns a place in a MIDI file into a frame. Time is added up exactly, and only rounded at the end.
 import ./frames
 
+part proofs/tempo
+
 // Ticks from the start. A track has under 2^32 bytes, and each of its events waits under 2^28.
 pub type Tick = Int where 0 <= it <= 1 << 60
 pub type TicksPerQuarter = Int where 1 <= it <= 0x7fff
@@ -20,23 +22,64 @@ type Stretch { tick: Tick, tempo: Tempo, time: i128 }
 
 fn Stretch.time_at(self, tick: Tick) -> i128 { @time + i128(tick - @tick) * @tempo }
 
-pub type TempoMap { ticks_per_quarter: TicksPerQuarter, stretches: List<Stretch> }
-
-// The changes are in the file's order, and of those at one tick, the last wins.
-pub fn TempoMap.new(ticks_per_quarter: TicksPerQuarter, take changes: List<Change>) -> TempoMap {
-  changes.sort_by_int(change => change.tick)
-  var stretches: List<Stretch> = [Stretch { tick: 0, tempo: starting_tempo, time: 0 }]
-  for change in changes {
-    time = stretches[stretches.size - 1].time_at(change.tick)
-    stretches.push(Stretch { tick: change.tick, tempo: change.tempo, time })
+pub type TempoMap {
+  pub readonly ticks_per_quarter: TicksPerQuarter,
+  pub readonly changes: ProofOnly<List<Change>>,
+  stretches: List<Stretch>,
+}
+  claim are_exact(@stretches, @changes)
+  claim every tick: Tick {
+    if @stretches.last() is some(last) and tick >= last.tick {
+      tempo_at(@changes, tick) == last.tempo
+    }
   }
 
-  TempoMap { ticks_per_quarter, stretches }
+// The changes are in the file's order, and of those at one tick, the last wins.
+pub fn TempoMap.new(ticks_per_quarter: TicksPerQuarter, changes: [Change]) -> TempoMap {
+  claim result.ticks_per_quarter == ticks_per_quarter and result.changes == changes
+
+  var order = List.filled_by(changes.size, at => Int(at))
+  prove every at in 0..changes.size { order[at] == at and order.has(at) }
+  order.sort_by_int(at => changes[at].tick)
+  prove every at in order { 0 <= at < changes.size }
+  prove every at in 0..changes.size { order.has(at) }
+  prove is_in_order(order, changes)
+
+  var stretches: List<Stretch> = [Stretch { tick: 0, tempo: starting_tempo, time: 0 }]
+  for done, at in order {
+    invariant stretches.size == done + 1 and are_exact(stretches, changes)
+    invariant stretches[done].tick == if done == 0 { 0 } else { changes[order[done - 1]].tick }
+    invariant stretches[done].tempo
+      == if done == 0 { starting_tempo } else { changes[order[done - 1]].tempo }
+
+    (last, change) = (stretches[done], changes[at])
+    prove every tick in last.tick..change.tick { tempo_at(changes, tick) == last.tempo } by {
+      last_change_holds(order, changes, done, tick)
+    }
+
+    proof time_is_steady(changes, last.tick, change.tick, last.tempo)
+    stretches.push(Stretch {
+      tick: change.tick,
+      tempo: change.tempo,
+      time: last.time_at(change.tick),
+    })
+  }
+
+  prove every tick: Tick {
+    if tick >= stretches[order.size].tick { tempo_at(changes, tick) == stretches[order.size].tempo }
+  } by {
+    last_change_holds(order, changes, order.size, tick)
+  }
+
+  TempoMap { ticks_per_quarter, changes: proof_only(changes), stretches }
 }
 
 // The frame in which a tick falls, or a time that's some millionths of a tick past it.
 pub fn TempoMap.frame_at(self, tick: Tick, past: Millionths = 0) -> i128 {
+  claim result == @exact_frame(tick, past)
+
   stretch = @stretches[@stretches.partition_point(each => each.tick <= tick) - 1]
+  proof time_is_steady(@changes, stretch.tick, tick, stretch.tempo)
   time = stretch.time_at(tick) * million + past * stretch.tempo
   time * frames.per_second / (@ticks_per_quarter * million * million)
 }
@@ -44,6 +87,8 @@ pub fn TempoMap.frame_at(self, tick: Tick, past: Millionths = 0) -> i128 {
 // The same for a text's beats, which are in millionths of a quarter note.
 pub fn TempoMap.frame_at_beats(self, beats: i128) -> i128 {
   require 0 <= beats < 1 << 64
+  claim result
+    == @exact_frame(beats * @ticks_per_quarter / 1_000_000, beats * @ticks_per_quarter % 1_000_000)
 
   ticks = beats * @ticks_per_quarter
   @frame_at(Int(ticks / million), Int(ticks % million))
