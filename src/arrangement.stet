@@ -17,6 +17,25 @@ pub data TooLong {}
 // The notes keep the file's order, as a text's do, since the order of a chord's attacks decides how
 // their sum is rounded.
 pub fn arrange(song: Song, map: TempoMap) -> (Timeline, Tally) {
+  proved require map.changes == song.tempo_changes
+    and map.ticks_per_quarter == song.ticks_per_quarter
+
+  // The notes that are played are just those that have frames, and are played at those frames.
+  claim before Builder.add_note(_, key, down, up) {
+    last held_frames returned some(frames)
+      and frames == (down, up)
+      and last key_for returned chosen
+      and key == chosen
+  }
+
+  claim after held_frames returned some(_) { Builder.add_note called }
+  claim before held_frames(_, last_tick, used) {
+    last_tick == song.last_tick and identical(used, map)
+  }
+
+  // No note is lost without being counted.
+  claim if succeeds { result.1.played + result.1.left_out == song.notes.size }
+
   var events = Builder(song.notes.size), tally = Tally {}
   for note in song.notes {
     if held_frames(note, song.last_tick, map) is some((down, up)) {
@@ -37,6 +56,17 @@ const drum_channel = 10
 
 // When the note's key goes down and comes up, or none if it's left out.
 fn held_frames(note: Note, last_tick: Tick, map: TempoMap) -> (FrameCount, FrameCount)? {
+  claim {
+    (start, end) = (map.exact_frame(note.down, 0), map.exact_frame(note.up else last_tick, 0))
+    if note.channel == 10 or start == end {
+      succeeds and result is none
+    } else if end > wav.max_frames {
+      fails
+    } else {
+      succeeds and result is some(frames) and frames.0 == start and frames.1 == end
+    }
+  }
+
   if note.channel == drum_channel { return none }
   (down, up) = (map.frame_at(note.down), map.frame_at(note.up else last_tick))
   if up == down { return none }
@@ -49,6 +79,12 @@ const c2 = 36
 const c7 = 96
 
 fn key_for(number: DataByte) -> Key {
+  // It's the same note of the scale, in the nearest octave that the keyboard has.
+  claim result % 12 == number % 12
+  claim every other: Key {
+    if other % 12 == number % 12 { (36 + result - number).abs() <= (36 + other - number).abs() }
+  }
+
   var moved = Int(number)
   while moved < c2 { moved += 12 }
   while moved > c7 { moved -= 12 }

@@ -34,6 +34,9 @@ claim before midi.parse(file) { file.size <= 250_000_000 }
 claim before io.read(_, max_bytes) { max_bytes == 250_000_000 }
 claim before io.File.read_at(_, at, _) { at <= 250_000_000 }
 
+// A MIDI file is only played once all of it has been read without fault.
+claim before performance.from_midi(song) { last midi.parse returned whole and song == whole }
+
 // Builds and plays an electric organ whose tone wheels are geared to one shaft.
 data Options { command: Command }
 
