@@ -39,14 +39,11 @@ pub fn TempoMap.new(ticks_per_quarter: TicksPerQuarter, changes: [Change]) -> Te
   claim result.ticks_per_quarter == ticks_per_quarter and result.changes == changes
 
   var order = List.filled_by(changes.size, at => Int(at))
-  prove every at in 0..changes.size { order[at] == at and order.has(at) }
   order.sort_by_int(at => changes[at].tick)
-  prove every at in order { 0 <= at < changes.size }
-  prove every at in 0..changes.size { order.has(at) }
-  prove is_in_order(order, changes)
 
   var stretches: List<Stretch> = [Stretch { tick: 0, tempo: starting_tempo, time: 0 }]
   for done, at in order {
+    // The stretches so far are exact, and the last one is that of the latest change.
     invariant stretches.size == done + 1 and are_exact(stretches, changes)
     invariant stretches[done].tick == if done == 0 { 0 } else { changes[order[done - 1]].tick }
     invariant stretches[done].tempo

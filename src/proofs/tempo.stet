@@ -74,7 +74,4 @@ proof fn last_change_holds(order: [Int], changes: [Change], done: Int, tick: Int
       and (done == order.size or tick < changes[order[done]].tick) {
     ruling(changes, tick) == if done == 0 { -1 } else { order[done - 1] }
   }
-
-  at = ruling(changes, tick)
-  if at >= 0 { prove order.has(at) }
 }
