@@ -1,10 +1,11 @@
 # Spinning Wheel Parlor Organ
 
-An electric organ, as a command. Tell it which gears and wheels you have, and it gears 96 tone wheels (C1 to B8) to one shaft and prints how far off each pitch is. Give it a performance too, and it records that through a rotating speaker, as a 48 kHz stereo WAV file.
+An electric organ, as a command. Tell it which gears and wheels you have, and it gears 96 tone wheels (C1 to B8) to one shaft and prints how far off each pitch is. Give it a performance too, as text or as a MIDI file, and it records that through a rotating speaker, as a 48 kHz stereo WAV file.
 
     stet build -o tmp/organ
     tmp/organ tune examples/parlor.design
     tmp/organ play examples/parlor.design examples/grace.performance -o tmp/grace.wav
+    tmp/organ play examples/parlor.design examples/joy.mid --with examples/joy.settings -o tmp/joy.wav
 
 Both commands print the tuning. With `-o -`, the sound goes to standard output and the tuning to standard error.
 
@@ -16,7 +17,7 @@ Both commands print the tuning. With `-o -`, the sound goes to standard output a
 
 It exits with 1 for an input that it refuses, 2 for a wrong option or a file that can't be read, and 3 if the sound or the tuning can't be written. If the reader of `-o -` stops early, as `| head` does, it ends quietly with 141. A busy two-hour performance, such as the one that test/busy.py writes, takes about 5 MB of memory on four cores. The time to save it varies with the machine and the disk, and has been measured at 0.4 to 2.2 seconds. Holding all 61 keys takes about a sixth longer than holding one, or half as long again for the three seconds that their attacks ring. Striking keys costs more than holding them: with all sliders out, percussion on and a chord struck four times a second, 10 keys take about 1.15 times the processor time of one, and 61 about twice. The file is the same on any number of cores.
 
-In both files, a line ends at LF, at CR LF or at a CR that no LF follows, and at nothing else. A file may mix them. A comment ends with its line.
+In a text file, a line ends at LF, at CR LF or at a CR that no LF follows, and at nothing else. A file may mix them. A comment ends with its line.
 
 Each file may have up to 250,000,000 bytes. A larger one is refused as `too large`, whatever it holds, with no tuning printed and the output left as it was. A regular file is refused at once, and a pipe or a device as soon as it passes the limit.
 
@@ -42,6 +43,30 @@ A wheel sounds at shaft / 60 × driver / driven × wheel hertz. The optional lin
 
 Each line after the tempo begins with its beat, and they can come in any order. From left to right, the sliders give the wheels nearest to ½, 1½, 1, 2, 3, 4, 5, 6 and 8 times the key's frequency, and a key's contacts close in that order.
 
+## MIDI files
+
+A performance that begins with `MThd` is a Standard MIDI File, whatever its name, and from a pipe too. examples/joy.mid is eight bars of Bach in triplets, which slow down at the end. For a MIDI file, one more line follows the tuning:
+
+    notes: 87 played, 1 moved, 0 unended, 0 left out
+
+- Only notes and tempos are used. All tracks start together, at a tempo of 120. A tempo applies to every track, and of several at one tick, the last in the file wins. Each time is exact until it's rounded down to a sample.
+- Every channel plays the one keyboard, and note 60 is C4. A note outside C2 to C7 is *moved* in by the fewest octaves.
+- Velocity is ignored, except that a note-on with velocity 0 is a note-off. That ends the earliest open note of its own track, channel and number. An *unended* note lasts until the latest event in any track.
+- Notes on channel 10, the drums, are *left out*, and so is one that ends in the sample where it starts. They don't count as moved or unended, or toward the recording's length.
+
+Formats 0 and 1 are played. Another format, or SMPTE timing, is refused as `unsupported`. A file is refused as `damaged` if it's cut short, lacks a promised track, has an event that can't be read, or has a tempo or ticks-to-a-quarter of 0. A MIDI file is read whole, and one at the size limit can take 15 seconds and 3.7 GB of memory.
+
+## Adding settings
+
+`--with FILE` adds the lines of a text performance, to choose the settings or add notes. These are from examples/joy.settings:
+
+    0 sliders 608400000
+    0 percussion second
+    19 speaker fast
+    21 play 3 B4 D5
+
+With a MIDI file, its beats are that file's quarter notes, and follow every tempo change. The last tempo holds past the end. With a text performance, its lines act as if they came at the end of that one. It can't have a `tempo` line.
+
 ## What's proved
 
 The numbers are those of the rules in NOTES.md. The proofs are about runs that don't panic, and each item ends with where its proof stops.
@@ -54,9 +79,13 @@ The numbers are those of the rules in NOTES.md. The proofs are about runs that d
 6. After beat 0, a rotor changes only by steps, 1,500 to the second. Each changes its speed by less than a quarter of an rpm, toward the switch's speed and never past it. The speaker is given the angles of those steps. What it makes of them is only tested.
 7. The mixer lists from 64 to 96 wheels for the contacts, however many keys are held, and no block starts with an attack that's over three seconds old. Mixing those wheels and the attacks, the work of pressing and releasing, and the time that it all takes are only tested.
 8. Each line is cut off at its first LF, CR LF or lone CR, and the next starts just after that ending. Numbering the lines, reading their words, and cutting a long performance into pieces are only tested.
-9. A text that's read whole is only parsed if it has at most 250,000,000 bytes. A performance is only read in pieces if its size is within that, and no read starts past the limit, even if the file grows. The refusal itself, that it comes without a crash, and that a file of just that size is accepted, are only tested.
+9. A MIDI file, or a text that's read whole, is only parsed if it has at most 250,000,000 bytes. A performance is only read in pieces if its size is within that, and no read starts past the limit, even if the file grows. The refusal itself, that it comes without a crash, and that a file of just that size is accepted, are only tested.
+10. A MIDI note's two samples are its exact times rounded down, where every tick before them counts at its own tempo, however many changes there are and in whatever order. The note is added to the performance at those samples, unless it's a drum or the two are equal. Reading the ticks and tempos from the file, pairing each note-off with its note, and putting the notes in order of time are only tested.
+11. That MIDI and text give the same bytes is only tested. The text has to list its notes in the MIDI file's order (see the question in NOTES.md).
+12. The MIDI reader comes to an end and never panics, whatever the bytes, and a file's notes are only used once it has accepted that file. Which files it refuses, and that the output is then left alone, are only tested.
 
-Three more things are proved:
+Four more things are proved:
+- The key that's chosen for a MIDI note's number is the same note of the scale, in the nearest octave that the keyboard has.
 - The sliders, touch and percussion are each set by their own events, and no other event changes them. A key is pressed and released at the touch that's set, and the speaker's switch is moved at its event's own sample.
 - Running through a block in silence, which is how a core gets to its part, leaves the keys, mixer, attack and rotors exactly as playing the same events would. Finding each block's events, and refilling the speaker's delay lines, are only tested.
 - A file that the cores write is given its name only after the writing and a sync have succeeded, and never if an earlier sync failed. Links and devices are left to Stet's own save.
@@ -68,7 +97,8 @@ Three more things are proved:
 - That the built program writes the same file on 1, 2, 3, 4, 7 and 16 cores, whether it's saved, saved through a link or sent to standard output.
 - That the sound falls silent after the last note.
 - That 61 held keys take less than 1.3 times the processor time of one, or 1.9 while their attacks ring. Struck four times a second, 10 have to take less than 1.4 times, and 61 less than 2.5.
-- Reading the two files, the figures in the report and the WAV format.
+- Reading the text files, adding the lines of `--with`, the figures in the report and the WAV format.
+- That 200 untidy MIDI files give the sound and the count of notes that a plain model does (test/midi-model.py).
 - That long files and pipes give the same tuning, sound and line numbers with each kind of line ending.
 - That SIGINT (Ctrl-C), SIGTERM and SIGHUP stop a save, and leave its folder as it was.
 - That a failed run leaves the old file or the whole new one. `stet test --thorough` tries every single fault that its simulations offer, on short files of one, two and five parts.
