@@ -1,8 +1,5 @@
 # Notes
 
-## Open question
-Should the order in which a chord's notes are listed stop mattering? With the percussion on, `C4 E4 G4` and `G4 E4 C4` have always differed by rounding: one step in 65,536, in about two samples a second. So a MIDI file can't give the bytes of both. Ending that would change the bytes of text performances, which are to keep their sound. For now, rule 11 is for notes that are listed in the same order.
-
 ## Rules that must always hold
 1. No gears and wheel that I have would bring a pitch closer than the ones chosen for it. Closeness is by musical interval (cents), and not by the difference in hertz.
 2. A wheel keeps its exact gear ratio, however long I play.
@@ -14,7 +11,7 @@ Should the order in which a chord's notes are listed stop mattering? With the pe
 8. Whichever line endings I save my files with, I get the same tuning, the same sound and the same line number for a mistake.
 9. No input over the limit of 250,000,000 bytes is played in part or crashes the command.
 10. Every MIDI note goes down and comes up in the very sample where its exact time falls, however many tempo changes come before it.
-11. The same notes and settings at the same samples give the same bytes, from MIDI or from text.
+11. The same notes and settings at the same samples give the same bytes, from MIDI or from text, if both list their notes in the same order. In another order, rounding may differ.
 12. No damaged MIDI file is played in part or crashes the command.
 
 ## Other rules

@@ -81,7 +81,7 @@ The numbers are those of the rules in NOTES.md. The proofs are about runs that d
 8. Each line is cut off at its first LF, CR LF or lone CR, and the next starts just after that ending. Numbering the lines, reading their words, and cutting a long performance into pieces are only tested.
 9. A MIDI file, or a text that's read whole, is only parsed if it has at most 250,000,000 bytes. A performance is only read in pieces if its size is within that, and no read starts past the limit, even if the file grows. The refusal itself, that it comes without a crash, and that a file of just that size is accepted, are only tested.
 10. A MIDI note's two samples are its exact times rounded down, where every tick before them counts at its own tempo, however many changes there are and in whatever order. The note is added to the performance at those samples, unless it's a drum or the two are equal. Reading the ticks and tempos from the file, pairing each note-off with its note, taking each note just once, and putting the notes in order of time are only tested.
-11. That MIDI and text give the same bytes is only tested. The text has to list its notes in the MIDI file's order (see the question in NOTES.md).
+11. That MIDI and text give the same bytes is only tested. The text has to list its notes in the MIDI file's order.
 12. The MIDI reader comes to an end and never panics, whatever the bytes, and a file's notes are only used once it has accepted that file. Which files it refuses, and that the output is then left alone, are only tested.
 
 Four more things are proved:
