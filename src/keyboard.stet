@@ -1,7 +1,10 @@
-// The keys, their staggered contacts, and the rule for the percussive attack.
+// The keys, their staggered contacts, the sustain pedal, and the rule for the percussive attack.
 //
 // A key pushes a stack of contacts, one for each slider. They close in order as it goes down, and
 // open in the opposite order as it comes up. It can turn back part of the way.
+//
+// A key is held while a finger is on it, and down while it's held or the pedal sustains it. Its
+// contacts go by whether it's down, and the attack only by which keys are held.
 import ./mixer { Mixer }
 import ./wheels { Tone }
 
@@ -19,8 +22,11 @@ pub data Move { frame: Size, contact: Contact, closes: Bool }
 
 pub type Depth = Int where 0 <= it <= contact_count
 
+pub type Pedal = up | down
+
 type KeyState {
-  fingers: Size = 0,  // Two voices may hold the same key.
+  fingers: Size = 0,           // Two voices may hold the same key.
+  is_sustained: Bool = false,  // Only the pedal keeps it down.
   pressed_at: Size = 0,
   closed: Depth = 0,  // The contacts below this one are closed.
   next_move: Size = 0,
@@ -29,8 +35,10 @@ type KeyState {
 
 fn KeyState.is_held(self) -> Bool { @fingers > 0 }
 
+fn KeyState.is_down(self) -> Bool { @is_held() or @is_sustained }
+
 fn KeyState.is_at_rest(self) -> Bool {
-  @closed == if @is_held() { contact_count } else { 0 }
+  @closed == if @is_down() { contact_count } else { 0 }
 }
 
 spec fn KeyState.is_due(self, until: Size) -> Bool { not @is_at_rest() and @next_move < until }
@@ -71,7 +79,7 @@ fn KeyState.step(edit self, until: Size) -> Move? {
     }
   }
 
-  closes = @is_held()
+  closes = @is_down()
   if @is_at_rest() or @next_move >= until { return none }
 
   move = Move { frame: @next_move, contact: if closes { @closed } else { @closed - 1 }, closes }
@@ -98,7 +106,12 @@ fn KeyState.travel(edit self, key: Key, until: Size, edit mixer: Mixer, on_move:
 type KeySet = u64
 
 // It has its own clock, which only runs forward. Keys are pressed and released at the frame `now`.
-pub type Keyboard { keys: [KeyState; key_count], moving: KeySet = 0, pub readonly now: Size = 0 }
+pub type Keyboard {
+  keys: [KeyState; key_count],
+  moving: KeySet = 0,
+  pedal: Pedal = :up,
+  pub readonly now: Size = 0,
+}
   claim every state in @keys { state.pressed_at <= @now }
   claim every key in 0..key_count { @keys[key].is_at_rest() or (@moving >> key) & 1 == 1 }
   claim @moving >> key_count == 0
@@ -128,12 +141,17 @@ pub fn Keyboard.press(edit self, key: Key, stagger: Stagger) -> Bool {
   if state.fingers > 1 { return false }
 
   state.pressed_at = @now
-  state.start_moving(@now, stagger)
-  @moving |= u64(1) << key
+  if state.is_sustained {
+    state.is_sustained = false
+  } else {
+    state.start_moving(@now, stagger)
+    @moving |= u64(1) << key
+  }
+
   not is_legato
 }
 
-// Takes a finger off the key, which comes up if that was the last.
+// Takes a finger off the key, which comes up if that was the last and the pedal is up.
 pub fn Keyboard.release(edit self, key: Key, stagger: Stagger) {
   require @is_held(key)
   claim @keys[key].fingers == old @keys[key].fingers - 1
@@ -147,8 +165,27 @@ pub fn Keyboard.release(edit self, key: Key, stagger: Stagger) {
   edit state = @keys[key]
   state.fingers -= 1
   if state.is_held() { return }
-  state.start_moving(@now, stagger)
-  @moving |= u64(1) << key
+  if @pedal is :down {
+    state.is_sustained = true
+  } else {
+    state.start_moving(@now, stagger)
+    @moving |= u64(1) << key
+  }
+}
+
+// Lifting the pedal lets the keys that it sustained come up.
+pub fn Keyboard.move_pedal(edit self, pedal: Pedal, stagger: Stagger) {
+  if pedal == @pedal { return }
+  @pedal = pedal
+  if pedal is :down { return }
+
+  for key in 0..key_count {
+    edit state = @keys[key]
+    if not state.is_sustained { continue }
+    state.is_sustained = false
+    state.start_moving(@now, stagger)
+    @moving |= u64(1) << key
+  }
 }
 
 pub fn Keyboard.is_held(self, key: Key) -> Bool { @keys[key].is_held() }
