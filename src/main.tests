@@ -204,8 +204,9 @@ test "a --with file is refused by its own name, if the other two have no fault" 
 }
 
 // Plays the inputs, and expects the very file that the text gives.
-fn expect_like_text(inputs: Str, text: Str, size: Int, tally: Str) {
-  report = run_command("tune six").stdout + "notes: {tally}\n"
+fn expect_like_text(inputs: Str, text: Str, size: Int, tally: Str? = none) {
+  var report = run_command("tune six").stdout
+  if tally is some(counts) { report += "notes: {counts}\n" }
   expect run_command("play six {inputs} -o a.wav") == CommandResult { stdout: report }
   write_file("text", text)
   expect run_command("play six text -o b.wav").exit_code == 0
@@ -292,5 +293,49 @@ test "a MIDI file that's refused leaves the output as it was" with scenarios {
     expect run_command("play six song -o a.wav") == refusal(1, "song: {message}")
     expect run_command("play six song --with six -o -") == refusal(1, "song: {message}")
     expect read_file("a.wav") == "old"
+  })
+}
+
+test "pedaled notes sound like longer ones" with scenarios {
+  (piece, text, size) = each(
+    (
+      "0 pedal down\n0 play 0.25 C3\n0.5 play 0.25 G3\n1 play 2 E4\n2 pedal up\n",
+      "0 play 2 C3\n0.5 play 1.5 G3\n1 play 2 E4",
+      625_196,
+    ),
+    (
+      """
+        tempo 120
+        0 pedal down
+        0 play 1 C3
+        1 play 1 E4
+        2 pedal up
+        2 pedal down
+        2 play 1 F3
+        3.5 pedal down
+        4 pedal up
+        """,
+      "tempo 120\n0 play 2 C3\n1 play 1 E4\n2 play 2 F3",
+      433_196,
+    ),
+    (
+      "0 touch 200\n0 pedal down\n0 play 0.01 C4\n1 pedal up\n1 touch 40\n",
+      "0 touch 200\n0 play 1 C4\n1 touch 40",
+      247_724,
+    ),
+  )
+  with_tool(() => {
+    write_file("piece", piece)
+    expect_like_text("piece", text, size)
+  })
+}
+
+test "the pedal is only down or up" with scenarios {
+  with_tool(() => {
+    write_file("bad", "0 pedal down\n0 play 1 C4\n2 pedal half\n")
+    for inputs in ["bad", "note --with bad"] {
+      expect run_command("play six {inputs} -o a.wav")
+        == refusal(1, "bad:3: expected down or up, but found \"half\"")
+    }
   })
 }

@@ -169,6 +169,7 @@ fn Organ.apply(edit self, event: Event, on_change: fn(Change)) -> Tone? {
     :percussion(harmonic) => @percussion.harmonic = harmonic
     :speaker(switch) => @rotors.move_switch(switch, event.frame)
     :release(key) => if @release(key) is some(tone) { on_change(:damp(tone)) }
+    :pedal(pedal) => @keyboard.move_pedal(pedal, @stagger)
     :press(key) => return @press(key)
   }
 

@@ -2,7 +2,7 @@
 // The sound is taken before the speaker, which has a plain version of its own.
 import math { tau }
 import ./design
-import ./keyboard { Key }
+import ./keyboard { Key, Pedal }
 import ./percussion { Harmonic }
 import ./plain { events_in }
 import ./sliders { Sliders }
@@ -16,6 +16,8 @@ const parlor_tuning: tuning.Tuning = tuning.Tuning(design.parse(parlor))
 
 type PlainKey {
   fingers: Int = 0,
+  touched_at: Int = 0,
+  is_down: Bool = false,
   closed: Int = 0,
   moved_at: Int = 0,
   stagger: Int = 1,
@@ -26,6 +28,7 @@ type PlainOrgan {
   keys: Map<Int, PlainKey> = Map(),
   positions: Sliders = [8, 8, 8, 0, 0, 0, 0, 0, 0],
   stagger: Int = 36,
+  pedal: Pedal = :up,
   attack: F64? = none,  // which harmonic
 }
 
@@ -38,16 +41,23 @@ fn PlainOrgan.apply(edit self, action: Action, frame: Int) {
     :percussion(:third) => @attack = 3.0
     :speaker(_) => {}
     :release(key) => @add_fingers(key, -1, frame)
+    :pedal(pedal) => @pedal = pedal
     :press(key) => @add_fingers(key, 1, frame)
+  }
+
+  for _, edit state in @keys {
+    turns = if state.is_down { state.fingers == 0 and @pedal is :up } else { state.fingers > 0 }
+    if turns {
+      state = PlainKey { ..state, is_down: not state.is_down, moved_at: frame, stagger: @stagger }
+    }
   }
 }
 
 fn PlainOrgan.add_fingers(edit self, key: Int, change: Int, frame: Int) {
-  earlier_keys = @keys.count((_, other) => other.fingers > 0 and other.moved_at < frame)
+  earlier_keys = @keys.count((_, other) => other.fingers > 0 and other.touched_at < frame)
   edit state = @keys.get_or_insert(key, PlainKey {})
   if state.fingers == 0 or state.fingers + change == 0 {
-    state.moved_at = frame
-    state.stagger = @stagger
+    state.touched_at = frame
     state.attack = if change > 0 and earlier_keys == 0 { @attack } else { none }
   }
 
@@ -60,15 +70,11 @@ fn PlainOrgan.play_frame(edit self, frame: Int) -> F64 {
   var sum = 0.0
   for key, edit state in @keys {
     if (frame - state.moved_at) % state.stagger == 0 {
-      state.closed = if state.fingers > 0 {
-        min(state.closed + 1, 9)
-      } else {
-        max(state.closed - 1, 0)
-      }
+      state.closed = if state.is_down { min(state.closed + 1, 9) } else { max(state.closed - 1, 0) }
     }
 
     if state.attack is some(harmonic) {
-      seconds = F64(frame - state.moved_at) / 48_000.0
+      seconds = F64(frame - state.touched_at) / 48_000.0
       sum += 3.0 * (-seconds / 0.2).exp() * plain_wheel(key, harmonic, frame)
     }
 
@@ -103,6 +109,7 @@ type Small = Int where 1 <= it <= 200
 type Step =
   | toggle(SomeKey)
   | press(SomeKey)
+  | pedal(Pedal)
   | sliders(Sliders)
   | touch(Small)
   | percussion(Harmonic)
@@ -115,6 +122,7 @@ fn events_of(steps: [(u8?, Step)]) -> List<Event> {
     action: Action = match step {
       :toggle(chosen) if fingers[chosen.key] > 0 => :release(chosen.key)
       :toggle(chosen) | :press(chosen) => :press(chosen.key)
+      :pedal(pedal) => :pedal(pedal)
       :sliders(positions) => :sliders(positions)
       :touch(stagger) => :touch(stagger)
       :percussion(harmonic) => :percussion(harmonic)
@@ -206,6 +214,11 @@ test "a key that overlaps an earlier one adds nothing of an attack" {
   expect attacks("0 play 0.1 C4\n0.0001 play 1 E4") == alone
   expect attacks("0 play 0.1 C4\n0.0999 play 1 E4\n0.15 play 1 C4") == alone
   expect attacks("0 play 0.1 C4\n0.1 play 1 E4")[4800..].any(sample => sample > 0.09)
+}
+
+test "the pedal changes nothing about the attacks" {
+  notes = "0 play 0.05 C4\n0.1 play 0.02 E4\n0.15 play 0.02 C4"
+  expect attacks("0 pedal down\n{notes}\n1 pedal up") == attacks(notes)
 }
 
 fn through_speaker(text: Str, block_count: Int) -> List<Stereo> {

@@ -1,7 +1,7 @@
 // Reads a performance, and puts its events in order. README.md has the format.
 import ./arrangement { Tally, arrange }
 import ./frames
-import ./keyboard { Key, Stagger, contact_count }
+import ./keyboard { Key, Pedal, Stagger, contact_count }
 import ./lines { Mistake, Problem, expected }
 import ./midi { Song }
 import ./percussion { Harmonic }
@@ -81,7 +81,12 @@ pub fn Draft.frame_count(self, tail_frames: Size = default_tail_frames) -> Frame
   var end = 0, stagger = default_stagger, cursor = Cursor()
   @timeline.read_until(wav.max_frames + 1, edit cursor, event => {
     if event.action is :touch(changed) { stagger = changed }
-    travel = if event.action is :release(_) { stagger * (contact_count - 1) } else { 0 }
+    travel = if event.action is :release(_) | :pedal(:up) {
+      stagger * (contact_count - 1)
+    } else {
+      0
+    }
+
     end = max(end, event.frame + travel)
   })
 
@@ -96,6 +101,7 @@ fn Reader.read_line(edit self, words: [Str]) {
   match words {
     ["tempo", word] => @set_tempo(word)
     [beat, "play", length, _, ..] => @add_notes(beat, length, words[3..])
+    [beat, "pedal", word] => @add_pedal_move(beat, parse_pedal(word))
     [beat, "sliders", word] => @add(beat, :sliders(parse_sliders(word)))
     [beat, "touch", word] => @add(beat, :touch(parse_touch(word)))
     [beat, "percussion", word] => @add(beat, :percussion(parse_harmonic(word)))
@@ -117,6 +123,10 @@ fn Reader.set_tempo(edit self, word: Str) {
 
 fn Reader.add(edit self, beat: Str, action: Action) {
   @events.add_setting(@frame_at(parse_beats(beat)), action)
+}
+
+fn Reader.add_pedal_move(edit self, beat: Str, pedal: Pedal) {
+  @events.add_pedal_move(@frame_at(parse_beats(beat)), pedal)
 }
 
 fn Reader.add_notes(edit self, beat: Str, length: Str, notes: [Str]) {
@@ -185,6 +195,8 @@ fn parse_key(word: Str) -> Key? {
 
   Key.of(12 * ((try octave.to_digit(10)) - 2) + natural + accidental)
 }
+
+fn parse_pedal(word: Str) -> Pedal { Pedal.from_name(word) else fail expected("down or up", word) }
 
 fn parse_sliders(word: Str) -> Sliders {
   if word.size != contact_count or not word.bytes.all(digit => digit is '0'..='8') {

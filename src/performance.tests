@@ -20,6 +20,19 @@ test "at one instant, settings come first, then releases, and then presses" {
   ]
 }
 
+test "pedal moves come between the releases and the presses, in the order written" {
+  expect timeline("1 play 1 D2\n1 pedal down\n1 pedal up\n1 pedal up\n0 play 1 C2\n1 touch 2") == [
+    (0, :press(0)),
+    (48_000, :touch(12)),
+    (48_000, :release(0)),
+    (48_000, :pedal(:down)),
+    (48_000, :pedal(:up)),
+    (48_000, :pedal(:up)),
+    (48_000, :press(2)),
+    (96_000, :release(2)),
+  ]
+}
+
 test "note names" {
   expect parse_key("C2") == 0 and parse_key("C7") == 60 and parse_key("B#1") == 0
   expect parse_key("F#4") == 30 and parse_key("Gb4") == 30 and parse_key("Cb4") == 23
@@ -30,6 +43,13 @@ test "the sound runs for a quarter of a second after the last contact opens" {
   expect parse("").finish().frame_count == 12_000
   expect parse("0 play 1 C4").finish().frame_count == 48_000 + 288 + 12_000
   expect parse("0 touch 3000\n0 play 1 C4\n2 touch 1").finish().frame_count == 4 * 48_000 + 12_000
+}
+
+test "toward the length, an up counts like a release, and a down like a setting" {
+  expect parse("1 pedal up").finish().frame_count == 48_000 + 288 + 12_000
+  pedaled = "0 touch 3000\n0 pedal down\n2 pedal up\n2 touch 1"
+  expect parse(pedaled).finish().frame_count == 2 * 48_000 + 48 + 12_000
+  expect parse("{pedaled}\n0 play 1 C4").finish().frame_count == 4 * 48_000 + 12_000
 }
 
 test "a bad line is refused by its number" {
@@ -47,6 +67,11 @@ test "a bad line is refused by its number" {
     "0 touch 0",
     "0 speaker off",
     "0 percussion fourth",
+    "0 pedal",
+    "0 pedal half",
+    "0 pedal Down",
+    "0 pedal up down",
+    "30000 pedal up",
     "0 wobble 3",
     "tempo 90",
     "30000 play 1 C4",
@@ -57,6 +82,7 @@ test "a bad line is refused by its number" {
 
 test "a bad tempo is refused" {
   expect parse(each("tempo 0", "tempo -3", "tempo x", "tempo 9\ntempo 9")) fails Mistake { .. }
+  expect parse("0 pedal up\ntempo 9") fails Mistake { line: some(2), .. }
 }
 
 test "the tail has to fit in the file too" {

@@ -48,6 +48,7 @@ pub fn record(tuning: Tuning, events: [Event], frame_count: Int) -> List<u8> {
 
 type Key {
   fingers: Int = 0,
+  is_down: Bool = false,
   pressed_at: Int = 0,
   closed: Int = 0,
   next_move: Int = 0,
@@ -61,6 +62,7 @@ type Organ {
   closed: [[Int; 9]; 96] = [[0; 9]; 96],
   positions: Sliders = [8, 8, 8, 0, 0, 0, 0, 0, 0],
   stagger: Int = 36,
+  is_pedal_down: Bool = false,
   harmonic: Harmonic = :off,
   ringing: List<(Int, Int)> = [],  // each key and its wheel
   struck_at: Int = 0,
@@ -119,7 +121,15 @@ fn Organ.apply(edit self, event: Event) {
     :percussion(harmonic) => @harmonic = harmonic
     :speaker(_) => {}
     :release(key) => @release(key, now)
+    :pedal(pedal) => @is_pedal_down = pedal is :down
     :press(key) => @press(key, now)
+  }
+
+  for edit key in @keys {
+    is_down = key.fingers > 0 or (key.is_down and @is_pedal_down)
+    if is_down != key.is_down {
+      key = Key { ..key, is_down, next_move: now, stagger: @stagger }
+    }
   }
 }
 
@@ -127,7 +137,7 @@ fn Organ.press(edit self, key: Int, now: Int) {
   is_legato = @keys.any(other => other.fingers > 0 and other.pressed_at < now)
   @keys[key].fingers += 1
   if @keys[key].fingers > 1 { return }
-  @keys[key] = Key { ..@keys[key], pressed_at: now, next_move: now, stagger: @stagger }
+  @keys[key].pressed_at = now
   if is_legato or @harmonic is :off { return }
 
   pitch = wheel_for(key, if @harmonic is :second { 3 } else { 4 })
@@ -140,7 +150,6 @@ fn Organ.press(edit self, key: Int, now: Int) {
 fn Organ.release(edit self, key: Int, now: Int) {
   @keys[key].fingers -= 1
   if @keys[key].fingers > 0 { return }
-  @keys[key] = Key { ..@keys[key], next_move: now, stagger: @stagger }
   index = @ringing.find_where(note => note.0 == key) else return
   (_, pitch) = @ringing.swap_remove(index)
   @add_to_attack(pitch, -attack_level, now)
@@ -148,7 +157,7 @@ fn Organ.release(edit self, key: Int, now: Int) {
 
 fn Organ.move_contacts(edit self, until: Int) {
   for key in 0..61 {
-    (rest, change) = if @keys[key].fingers > 0 { (9, 1) } else { (0, -1) }
+    (rest, change) = if @keys[key].is_down { (9, 1) } else { (0, -1) }
     while @keys[key].closed != rest and @keys[key].next_move < until {
       contact = min(@keys[key].closed, @keys[key].closed + change)
       pitch = wheel_for(key, contact)

@@ -51,11 +51,12 @@ test "so is every key at once, which is loud enough to be limited" {
 fn any_line() -> Text {
   // A beat is a frame. Some lines fall on the edge of a row or a block.
   beat = sim.one_of([0, 1024 * Sim.below(6), 32 * Sim.below(200), Sim.below(6000)])
-  match Sim.below(8) {
+  match Sim.below(10) {
     0 => "{beat} sliders {List.filled_by(9, _ => "{Sim.below(9)}").join("")}"
     1 => "{beat} touch {1 + Sim.below(40)}"
     2 => "{beat} percussion {sim.one_of(["off", "second", "third"])}"
     3 => "{beat} speaker {sim.one_of(["stop", "slow", "fast"])}"
+    4 | 5 => "{beat} pedal {sim.one_of(["down", "up"])}"
     else => {
       keys = List.filled_by(1 + Sim.below(4), _ => scale.name(12 + 5 * Sim.below(13)))
       "{beat} play {sim.one_of([1024, 1 + Sim.below(3000)])} {keys.join(" ")}"

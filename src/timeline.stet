@@ -1,6 +1,6 @@
-// A performance's events, in order. At one frame, settings come first, then releases, and then
-// presses, and each of those keeps the order that it was added in.
-import ./keyboard { Key, Stagger }
+// A performance's events, in order. At one frame, settings come first, then releases, then pedal
+// moves, and then presses, and each of those keeps the order that it was added in.
+import ./keyboard { Key, Pedal, Stagger }
 import ./percussion { Harmonic }
 import ./rotor { Switch }
 import ./sliders { Sliders }
@@ -12,21 +12,27 @@ pub type Action =
   | percussion(Harmonic)
   | speaker(Switch)
   | release(Key)
+  | pedal(Pedal)
   | press(Key)
 
 pub data Event { frame: Size, action: Action }
 
-// A press or a release. Nearly all events are these, so they're kept apart, in five bytes each.
+// A release, a pedal move or a press. Nearly all events are these, so they're kept apart, in five
+// bytes each.
 type Stroke { frame: u32, code: u8 }
 
-// A stroke's code is its key, plus this for a press.
-const press_bit = 64
+// Each kind of stroke has a range of codes, in that order. Its key, or the pedal's position, is
+// added to the start of the range.
+const codes_per_kind = 64
+const first_pedal_code = codes_per_kind
+const first_press_code = 2 * codes_per_kind
 
-fn Stroke.place(self) -> Int { 2 * Int(@frame) + @code / press_bit }
+fn Stroke.place(self) -> Int { 3 * Int(@frame) + @code / codes_per_kind }
 
-fn Stroke.event(self) -> Event {
-  key = Int(@code % press_bit)
-  Event { frame: @frame, action: if @code < press_bit { :release(key) } else { :press(key) } }
+fn Stroke.action(self) -> Action {
+  which = Int(@code % codes_per_kind)
+  if @code < first_pedal_code { return :release(which) }
+  if @code < first_press_code { :pedal(Pedal.all[which]) } else { :press(which) }
 }
 
 // Takes events in any order.
@@ -46,8 +52,12 @@ pub fn Builder.add_setting(edit self, frame: FrameCount, action: Action) {
 }
 
 pub fn Builder.add_note(edit self, key: Key, down: FrameCount, up: FrameCount) {
-  @add_stroke(Stroke { frame: u32(down), code: u8(key + press_bit) })
+  @add_stroke(Stroke { frame: u32(down), code: u8(first_press_code + key) })
   @add_stroke(Stroke { frame: u32(up), code: u8(key) })
+}
+
+pub fn Builder.add_pedal_move(edit self, frame: FrameCount, pedal: Pedal) {
+  @add_stroke(Stroke { frame: u32(frame), code: u8(first_pedal_code + Int(pedal)) })
 }
 
 // Music is mostly written in order, so a stroke usually belongs within a few places of the end.
@@ -88,7 +98,7 @@ pub inline fn Timeline.read_until(self, end: Size, edit cursor: Cursor, on_event
   loop {
     pause = min(end, @settings.get(cursor.settings)?.frame else end)
     while @strokes.get(cursor.strokes) is some(stroke) and stroke.frame < pause {
-      on_event(stroke.event())
+      on_event(Event { frame: stroke.frame, action: stroke.action() })
       cursor.strokes += 1
     }
 

@@ -3,7 +3,8 @@ import sim
 fn rank(action: Action) -> Int {
   match action {
     :release(_) => 1
-    :press(_) => 2
+    :pedal(_) => 2
+    :press(_) => 3
     else => 0
   }
 }
@@ -18,6 +19,10 @@ test "events come out as a plain stable sort leaves them, however far out of ord
     if Sim.below(4) == 0 {
       builder.add_setting(frame, :touch(i + 1))
       added.push(Event { frame, action: :touch(i + 1) })
+    } else if Sim.below(4) == 0 {
+      pedal = sim.one_of(Pedal.all)
+      builder.add_pedal_move(frame, pedal)
+      added.push(Event { frame, action: :pedal(pedal) })
     } else {
       (key, up) = (Sim.below(61), frame + 1 + Sim.below(3))
       builder.add_note(key, frame, up)
