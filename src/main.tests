@@ -330,6 +330,15 @@ test "pedaled notes sound like longer ones" with scenarios {
   })
 }
 
+test "a pedal that --with leaves down comes up at the last event" with scenarios {
+  with_tool(() => {
+    write_file("piece", "0 play 0.5 C4\n1 play 0.5 C4 G4\n")
+    write_file("settings", "0 pedal down\n2.5 speaker fast\n")
+    text = "0 play 2.5 C4\n1 play 1.5 G4\n2.5 speaker fast"
+    expect_like_text("piece --with settings", text, 529_196)
+  })
+}
+
 test "the pedal is only down or up" with scenarios {
   with_tool(() => {
     write_file("bad", "0 pedal down\n0 play 1 C4\n2 pedal half\n")

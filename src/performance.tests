@@ -52,6 +52,13 @@ test "toward the length, an up counts like a release, and a down like a setting"
   expect parse("{pedaled}\n0 play 1 C4").finish().frame_count == 4 * 48_000 + 12_000
 }
 
+test "a pedal that's left down comes up at the last event, whatever that is" {
+  last = each("1 play 1 C4", "2 touch 40", "2 pedal down", "2 pedal up\n2 pedal down")
+  text = "{last}\n0.5 pedal down\n0 pedal up\n0 play 1 E4\n1.5 speaker fast"
+  expect timeline(text) == timeline("{text}\n2 pedal up")
+  expect parse(text).frame_count() == parse("{text}\n2 pedal up").frame_count()
+}
+
 test "a bad line is refused by its number" {
   line = each(
     "play 1 C4",
@@ -88,6 +95,7 @@ test "a bad tempo is refused" {
 test "the tail has to fit in the file too" {
   expect parse("22369 play 0.3 C4").finish().frame_count == 1_073_738_688
   expect parse("22369 play 0.5 C4").finish() fails Mistake { line: none, .. }
+  expect parse("0 pedal down\n22369 touch 500").finish() fails Mistake { line: none, .. }
 }
 
 test "a damaged performance is refused, or is still in order" (position: u8, byte: u8) {
@@ -130,6 +138,17 @@ test "added lines act as if they came at the end" {
   cut = each(1..=all.size)
   draft = parse(all[..cut].join("\n")).with_lines("\u{feff}" + all[cut..].join("\r"))
   expect draft.finish() == parse(all.join("\n")).finish()
+}
+
+test "so do added pedal moves, and a pedal that's left down waits for the added lines" {
+  all = [
+    "0 pedal down", "0 play 1 C4", "2 touch 9", "2 pedal up", "2 pedal down", "3 play 1 E4",
+    "1 pedal up",
+  ]
+  end = each(1..=all.size)
+  cut = each(0..=end)
+  draft = parse(all[..cut].join("\n")).with_lines(all[cut..end].join("\n"))
+  expect draft.finish() == parse(all[..end].join("\n")).finish()
 }
 
 test "an added tempo is a mistake, even if nothing comes before it" {

@@ -1,5 +1,6 @@
 import sim
 import ./design
+import ./keyboard { Pedal }
 import ./performance
 import ./plain
 import ./scale
@@ -18,12 +19,17 @@ type Beat = Int where 0 <= it <= 8
 type Note = c | e
 
 // A beat is a quarter of a block here, so notes often meet, overlap and fall on a block's edge.
-test "no note sticks, in whatever order the lines come" (notes: List<(Beat, Beat, Note, Beat)>) {
+test "no note sticks, in whatever order the lines come" (
+  notes: List<(Beat, Beat, Note, Beat)>,
+  moves: List<(Beat, Pedal)>,
+) {
   var text = "tempo 11250\n0 sliders 888888888\n0 percussion second\n1 speaker fast\n"
   for (start, length, note, touch) in notes {
     text.add("{start} play {length + 1} {note.name.upper_ascii()}4\n")
     text.add("{start} touch {1 + 40 * touch}\n")
   }
+
+  for (beat, pedal) in moves { text.add("{2 * beat} pedal {pedal.name}\n") }
 
   samples = copy file_of(text, 3)[wav.header_size..]
   expect samples.any(byte => byte != 0) == (notes.size > 0)

@@ -40,5 +40,14 @@ test "events come out as a plain stable sort leaves them, however far out of ord
     })
   }
 
-  expect found == added.sorted_by(event => (event.frame, rank(event.action)))
+  var wanted = added.sorted_by(event => (event.frame, rank(event.action))), is_down = false
+  for event in wanted {
+    if event.action is :pedal(pedal) { is_down = pedal is :down }
+  }
+
+  if is_down {
+    wanted.push(Event { frame: wanted[wanted.size - 1].frame, action: :pedal(:up) })
+  }
+
+  expect found == wanted
 }
