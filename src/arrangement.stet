@@ -1,6 +1,6 @@
-// Fits a MIDI file's notes to the one keyboard, and counts what that took.
+// Fits a MIDI file's notes and pedal moves to the one keyboard, and counts what that took.
 import ./keyboard { Key }
-import ./midi { DataByte, Note, Song }
+import ./midi { DataByte, Note, PedalMove, Song }
 import ./tempo { TempoMap, Tick }
 import ./timeline { Builder, Timeline }
 import ./wav { FrameCount }
@@ -11,7 +11,7 @@ pub fn Tally.report(self) -> Text {
   "notes: {@played} played, {@moved} moved, {@unended} unended, {@left_out} left out\n"
 }
 
-// A note that's to be played ends later than a WAV file can.
+// A note or a pedal move that's to be played goes past the end of the longest WAV file.
 pub data TooLong {}
 
 // The notes keep the file's order, as a text's do, since the order of a chord's attacks decides how
@@ -36,7 +36,7 @@ pub fn arrange(song: Song, map: TempoMap) -> (Timeline, Tally) {
   // No note is lost without being counted.
   claim if succeeds { result.1.played + result.1.left_out == song.notes.size }
 
-  var events = Builder(song.notes.size), tally = Tally {}
+  var events = Builder(song.notes.size + song.pedal_moves.size), tally = Tally {}
   for note in song.notes {
     if held_frames(note, song.last_tick, map) is some((down, up)) {
       key = key_for(note.number)
@@ -47,6 +47,10 @@ pub fn arrange(song: Song, map: TempoMap) -> (Timeline, Tally) {
     } else {
       tally.left_out += 1
     }
+  }
+
+  for move in song.pedal_moves {
+    if pedal_frame(move, map) is some(frame) { events.add_pedal_move(frame, move.pedal) }
   }
 
   (events.finish(), tally)
@@ -72,6 +76,14 @@ fn held_frames(note: Note, last_tick: Tick, map: TempoMap) -> (FrameCount, Frame
   if up == down { return none }
   if up > wav.max_frames { fail TooLong {} }
   (Int(down), Int(up))
+}
+
+// When the pedal moves, or none if the move is skipped.
+fn pedal_frame(move: PedalMove, map: TempoMap) -> FrameCount? {
+  if move.channel == drum_channel { return none }
+  frame = map.frame_at(move.tick)
+  if frame > wav.max_frames { fail TooLong {} }
+  Int(frame)
 }
 
 // The numbers of the keyboard's ends.

@@ -1,8 +1,16 @@
 import ./midi_files { file_of }
+import ./timeline { Action, Cursor }
 
 fn arranged(tracks: [Str]) -> (Timeline, Tally) {
   song = midi.parse(file_of(tracks))
   arrange(song, TempoMap(song.ticks_per_quarter, song.tempo_changes))
+}
+
+fn events_of(tracks: [Str]) -> List<(Int, Action)> {
+  var events = List<(Int, Action)>(), cursor = Cursor()
+  arranged(tracks).0
+    .read_until(1 << 40, edit cursor, event => events.push((event.frame, event.action)))
+  events
 }
 
 test "a note outside the keyboard is moved in by the fewest octaves" {
@@ -25,6 +33,21 @@ test "a note that's left out is neither moved nor unended, and may be as late as
   )
   (timeline, tally) = arranged(["00903c40 603c00", "ffffff7f{left_out}"])
   expect timeline == arranged(["00903c40 603c00"]).0 and tally == Tally { played: 1, left_out: 1 }
+}
+
+test "a pedal move on the drums' channel is skipped uncounted, however late it is" {
+  expect arranged(["00903c40 603c00", "00b9407f ffffff7f4000"]) == arranged(["00903c40 603c00"])
+}
+
+test "a pedal that's left down doesn't wait for what isn't played" {
+  later = each("60ff2f00", "60992440 602400", "60b00700", "60903c40 003c00")
+  expect events_of(["00b0407f 00903c40 603c00 {later}"])
+    == [(0, :pedal(:down)), (0, :press(24)), (24_000, :release(24)), (24_000, :pedal(:up))]
+}
+
+test "pedal moves in one sample are taken a track at a time" {
+  expect events_of(["00ff5103000001 02b0407f", "01b14000"])
+    == [(0, :pedal(:down)), (0, :pedal(:up))]
 }
 
 expect Tally { played: 1812, moved: 14, left_out: 96 }.report()

@@ -286,6 +286,7 @@ test "a MIDI file that's refused leaves the output as it was" with scenarios {
     (hex("4d546864"), "damaged MIDI file: it's cut short"),
     (file_of(["00903c40 603c00", "00903c"]), "damaged MIDI file: track 2 ends inside an event"),
     (file_of(["00903c40 ffffff7f3c00"]), too_long),
+    (file_of(["ffffff7fb04000"]), too_long),
   )
   with_tool(() => {
     write_file("song", song)
@@ -346,5 +347,26 @@ test "the pedal is only down or up" with scenarios {
       expect run_command("play six {inputs} -o a.wav")
         == refusal(1, "bad:3: expected down or up, but found \"half\"")
     }
+  })
+}
+
+// Channel 2 holds the pedal for two beats, and channel 10 tries to lift it after one.
+const pedaled = ["00903040 183000 484040 184000 00ff2f00", "00b14040 60b94000 60b1403f 00ff2f00"]
+
+test "one channel's pedal sustains another's notes" with scenarios {
+  with_tool(() => {
+    write_file("song", file_of(pedaled))
+    tally = "2 played, 0 moved, 0 unended, 0 left out"
+    expect_like_text("song", "0 play 1 C3\n0.5 play 0.5 E4", 241_196, tally)
+  })
+}
+
+test "the pedal moves of --with come after a MIDI file's" with scenarios {
+  with_tool(() => {
+    write_file("song", file_of(pedaled))
+    write_file("settings", "0 pedal up")
+    tally = "2 played, 0 moved, 0 unended, 0 left out"
+    text = "0 play 0.125 C3\n0.5 play 0.125 E4\n1 pedal up"
+    expect_like_text("song --with settings", text, 241_196, tally)
   })
 }

@@ -1,5 +1,6 @@
-// Reads a Standard MIDI File's notes and tempos, as they're written.
+// Reads a Standard MIDI File's notes, pedal moves and tempos, as they're written.
 import cursor { Cursor }
+import ./keyboard { Pedal }
 import ./tempo { Change, Tempo, Tick, TicksPerQuarter }
 
 pub type DataByte = u8 where it < 128
@@ -10,10 +11,13 @@ pub type Channel = u8 where 1 <= it <= 16
 // `up` is none if it's never ended.
 pub data Note { channel: Channel, number: DataByte, down: Tick, up: Tick? }
 
+pub data PedalMove { channel: Channel, tick: Tick, pedal: Pedal }
+
 // Its lists are in the file's order.
 pub data Song {
   ticks_per_quarter: TicksPerQuarter,
   notes: List<Note> = [],
+  pedal_moves: List<PedalMove> = [],
   tempo_changes: List<Change> = [],
   last_tick: Tick = 0,  // of any event
 }
@@ -107,6 +111,7 @@ fn Song.add_track(edit self, track: [u8]) {
           and waiting.pop_front() is some(at) {
         @notes[at].up = tick
       }
+      :pedal(channel, pedal) => @pedal_moves.push(PedalMove { channel, tick, pedal })
       :tempo(tempo) => @tempo_changes.push(Change { tick, tempo })
       :end_of_track => break
       :other => {}
@@ -119,6 +124,7 @@ fn Song.add_track(edit self, track: [u8]) {
 type Event =
   | note_on(Channel, DataByte)
   | note_off(Channel, DataByte)
+  | pedal(Channel, Pedal)
   | tempo(Tempo)
   | end_of_track
   | other
@@ -151,6 +157,8 @@ fn read_event(edit events: Cursor, edit running_status: u8?) -> Event {
   }
 }
 
+const sustain_controller = 64
+
 // Reads the rest of a channel's message, after its first data byte.
 fn read_message(edit events: Cursor, status: u8, first: DataByte) -> Event {
   (kind, channel) = (status / 16, status % 16 + 1)
@@ -158,6 +166,8 @@ fn read_message(edit events: Cursor, status: u8, first: DataByte) -> Event {
   match (kind, read_data(edit events)) {
     (0x8, _) | (0x9, 0) => :note_off(channel, first)
     (0x9, _) => :note_on(channel, first)
+    (0xb, value) if first == sustain_controller =>
+      :pedal(channel, if value >= 64 { :down } else { :up })
     else => :other
   }
 }

@@ -33,6 +33,16 @@ test "other messages are skipped, but take their time" {
   expect notes(["00903c40 01{between} ffffff7f803c00"]) == [(0, some(0x1000_0001))]
 }
 
+test "controller 64 is the pedal, which is down from 64 on" {
+  expect parse(file_of(["01b04040 01403f 013f7f 00417f 00a04040", "00bf407f 004000"])).pedal_moves
+    == [
+      PedalMove { channel: 1, tick: 1, pedal: :down },
+      PedalMove { channel: 1, tick: 2, pedal: :up },
+      PedalMove { channel: 16, tick: 0, pedal: :down },
+      PedalMove { channel: 16, tick: 0, pedal: :up },
+    ]
+}
+
 test "a track ends at its end-of-track event" {
   song = parse(file_of(["05ff2f00 01903c40 00ff5103000000 ff", "03c000"]))
   expect song == Song { ticks_per_quarter: 96, last_tick: 5 }

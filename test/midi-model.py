@@ -24,7 +24,8 @@ def random_track():
         status = pick([0x80, 0x90, 0x90]) + pick([0, 0, 0, 9, 15])
         note = bytes([status, pick(numbers), pick([0, 1, 127])])
         tempo = TEMPO + pick([1, 30, random.randint(1, 400_000)]).to_bytes(3, "big")
-        events.append((tick, pick([note, note, note, note, tempo, pick(SKIPPED)])))
+        pedal = bytes([0xB0 + pick([0, 1, 9, 15]), 64, pick([0, 63, 64, 127])])
+        events.append((tick, pick([note, note, note, note, pedal, tempo, pick(SKIPPED)])))
     return events
 
 
@@ -74,6 +75,10 @@ def model(tracks, per_quarter):
         key = min(range(36 + number % 12, 97, 12), key=lambda key: abs(key - number))
         text += f"{down} play {up - down} {NAMES[key % 12]}{key // 12 - 1}\n"
         played, moved, unended = played + 1, moved + (key != number), unended + (end is None)
+    for tick, event in sum(tracks, []):
+        if event[0] // 16 == 0xB and event[0] % 16 + 1 != 10 and event[1] == 64:
+            position = "down" if event[2] >= 64 else "up"
+            text += f"{sample_at(tracks, per_quarter, tick)} pedal {position}\n"
     return text, f"notes: {played} played, {moved} moved, {unended} unended, {left_out} left out\n"
 
 
