@@ -33,6 +33,14 @@ pub fn arrange(song: Song, map: TempoMap) -> (Timeline, Tally) {
     last_tick == song.last_tick and identical(used, map)
   }
 
+  // So are the pedal moves.
+  claim before Builder.add_pedal_move(_, at, pedal) {
+    last pedal_frame(move, _) returned some(frame) and at == frame and pedal == move.pedal
+  }
+
+  claim after pedal_frame returned some(_) { Builder.add_pedal_move called }
+  claim before pedal_frame(_, used) { identical(used, map) }
+
   // No note is lost without being counted.
   claim if succeeds { result.1.played + result.1.left_out == song.notes.size }
 
@@ -80,6 +88,17 @@ fn held_frames(note: Note, last_tick: Tick, map: TempoMap) -> (FrameCount, Frame
 
 // When the pedal moves, or none if the move is skipped.
 fn pedal_frame(move: PedalMove, map: TempoMap) -> FrameCount? {
+  claim {
+    exact = map.exact_frame(move.tick, 0)
+    if move.channel == 10 {
+      succeeds and result is none
+    } else if exact > wav.max_frames {
+      fails
+    } else {
+      succeeds and result is some(frame) and frame == exact
+    }
+  }
+
   if move.channel == drum_channel { return none }
   frame = map.frame_at(move.tick)
   if frame > wav.max_frames { fail TooLong {} }

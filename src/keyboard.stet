@@ -46,10 +46,18 @@ spec fn KeyState.is_due(self, until: Size) -> Bool { not @is_at_rest() and @next
 // The key has gone some of its way, with one contact's move in each `stagger`, and has made no move
 // that belongs at the frame `until` or later.
 spec fn KeyState.has_traveled(self, before: KeyState, until: Size) -> Bool {
-  moves = if @fingers > 0 { @closed - before.closed } else { before.closed - @closed }
+  moves = if @is_down() { @closed - before.closed } else { before.closed - @closed }
   self == KeyState { ..before, closed: @closed, next_move: @next_move }
     and @next_move == before.next_move + moves * @stagger
     and (moves == 0 or (moves > 0 and @next_move - @stagger < until))
+}
+
+spec fn KeyState.after_lift(self, now: Size, stagger: Stagger) -> KeyState {
+  if @is_sustained {
+    KeyState { ..self, is_sustained: false, next_move: now, stagger }
+  } else {
+    self
+  }
 }
 
 fn KeyState.start_moving(edit self, now: Size, stagger: Stagger) {
@@ -59,16 +67,17 @@ fn KeyState.start_moving(edit self, now: Size, stagger: Stagger) {
 
 // Moves the next contact, if one is due before the frame `until`.
 fn KeyState.step(edit self, until: Size) -> Move? {
-  // It keeps on until a held key has all of its contacts closed, or a released key has none.
+  // It keeps on until a held or sustained key has all of its contacts closed, or any other has
+  // none.
   claim (result is none)
-    == (old @next_move >= until or old @closed == if @fingers > 0 { 9 } else { 0 })
+    == (old @next_move >= until or old @closed == if @fingers > 0 or @is_sustained { 9 } else { 0 })
   claim if result is none { self == old self }
 
   // Just one contact moves, the next in order, and the one after it has to wait.
   claim if result is some(move) {
     move.frame == old @next_move
       and @next_move == move.frame + @stagger
-      and move.closes == (@fingers > 0)
+      and move.closes == (@fingers > 0 or @is_sustained)
   }
 
   claim if result is some(move) {
@@ -109,13 +118,16 @@ type KeySet = u64
 pub type Keyboard {
   keys: [KeyState; key_count],
   moving: KeySet = 0,
-  pedal: Pedal = :up,
+  pub readonly pedal: Pedal = :up,
   pub readonly now: Size = 0,
 }
   claim every state in @keys { state.pressed_at <= @now }
   claim every key in 0..key_count { @keys[key].is_at_rest() or (@moving >> key) & 1 == 1 }
   claim @moving >> key_count == 0
   claim every key in 0..key_count { not @keys[key].is_due(@now) }
+  claim every key in 0..key_count {
+    if @keys[key].is_sustained { @pedal is :down and @keys[key].fingers == 0 }
+  }
 
 pub fn Keyboard.new() -> Keyboard { Keyboard { keys: [KeyState {}; key_count] } }
 
@@ -125,12 +137,8 @@ pub fn Keyboard.press(edit self, key: Key, stagger: Stagger) -> Bool {
   claim @held_since(key) == ((old self).held_since(key) else @now)
   claim @keys[key].fingers == old @keys[key].fingers + 1
   claim @now == old @now and @depth(key) == (old self).depth(key)
-  claim if (old self).held_since(key) is none {
-    @sets_off(key, stagger)
-  } else {
-    @keeps_pace(old self, key)
-  }
-
+  claim @pedal == old @pedal
+  claim if (old self).is_down(key) { @keeps_pace(old self, key) } else { @sets_off(key, stagger) }
   claim every other in 0..key_count {
     if other != key { @keys[other] == old @keys[other] }
   }
@@ -157,7 +165,8 @@ pub fn Keyboard.release(edit self, key: Key, stagger: Stagger) {
   claim @keys[key].fingers == old @keys[key].fingers - 1
   claim @keys[key].pressed_at == old @keys[key].pressed_at
   claim @now == old @now and @depth(key) == (old self).depth(key)
-  claim if @held_since(key) is none { @sets_off(key, stagger) } else { @keeps_pace(old self, key) }
+  claim @pedal == old @pedal and @is_down(key) == (@fingers_on(key) > 0 or @pedal is :down)
+  claim if @is_down(key) { @keeps_pace(old self, key) } else { @sets_off(key, stagger) }
   claim every other in 0..key_count {
     if other != key { @keys[other] == old @keys[other] }
   }
@@ -175,11 +184,33 @@ pub fn Keyboard.release(edit self, key: Key, stagger: Stagger) {
 
 // Lifting the pedal lets the keys that it sustained come up.
 pub fn Keyboard.move_pedal(edit self, pedal: Pedal, stagger: Stagger) {
+  claim @pedal == pedal and @now == old @now
+  claim every key in 0..key_count {
+    before = old @keys[key]
+    @keys[key] == if pedal is :up { before.after_lift(@now, stagger) } else { before }
+  }
+
+  // It never cuts off a key that's held.
+  claim every key in 0..key_count {
+    if old @keys[key].fingers > 0 { @keys[key] == old @keys[key] }
+  }
+
   if pedal == @pedal { return }
   @pedal = pedal
   if pedal is :down { return }
 
   for key in 0..key_count {
+    invariant every other in 0..key_count {
+      before = old @keys[other]
+      @keys[other] == if other < key { before.after_lift(@now, stagger) } else { before }
+    }
+
+    invariant every other in 0..key_count {
+      @keys[other].is_at_rest() or (@moving >> other) & 1 == 1
+    }
+
+    invariant @moving >> key_count == 0
+
     edit state = @keys[key]
     if not state.is_sustained { continue }
     state.is_sustained = false
@@ -228,12 +259,16 @@ pub fn Keyboard.advance_to(edit self, frame: Size, edit mixer: Mixer, on_move: f
 
 pub spec fn Keyboard.fingers_on(self, key: Key) -> Int { @keys[key].fingers }
 
-// When the key went down, or none if it's been released.
+pub spec fn Keyboard.is_down(self, key: Key) -> Bool {
+  @keys[key].fingers > 0 or @keys[key].is_sustained
+}
+
+// When the key was pressed, or none if it's been released.
 pub spec fn Keyboard.held_since(self, key: Key) -> Int? {
   if @keys[key].fingers > 0 { @keys[key].pressed_at } else { none }
 }
 
-// Every key that went down before this frame has been released.
+// Every key that was pressed before this frame has been released.
 pub spec fn Keyboard.holds_none_before(self, frame: Size) -> Bool {
   every key in 0..key_count {
     if @held_since(key) is some(since) { since >= frame }
@@ -266,14 +301,15 @@ spec fn Keyboard.keeps_pace(self, before: Keyboard, key: Key) -> Bool {
 // rest aren't visited again, however long they're held.
 pub spec fn Keyboard.has_advanced(self, before: Keyboard, frame: Size) -> Bool {
   if frame == before.now { return self == before }
-  @now == frame and every key in 0..key_count {
+  @now == frame and @pedal == before.pedal and every key in 0..key_count {
     @keys[key].has_traveled(before.keys[key], frame)
       and ((@moving >> key) & 1 == 0) == @keys[key].is_at_rest()
   }
 }
 
 // The harm that the rule prevents: a stuck note. Wherever a key was, all of its contacts are open
-// once eight staggers have passed since it came up. This is only here to be proved.
+// once eight staggers have passed since it was let go with the pedal up. This is only here to be
+// proved.
 pub fn released_key_opens(
   edit keyboard: Keyboard,
   edit mixer: Mixer,
@@ -287,7 +323,28 @@ pub fn released_key_opens(
 
   keyboard.release(key, stagger)
   keyboard.advance_to(later, edit mixer, (_, _) => {})
-  keyboard.is_held(key) or keyboard.keys[key].closed == 0
+  keyboard.is_held(key) or keyboard.pedal is :down or keyboard.keys[key].closed == 0
+}
+
+// Nor does a note stick under the pedal. Lifting that opens all the contacts of a key that it kept
+// down, even if it goes straight down again. This is only here to be proved.
+pub fn lifted_pedal_opens(
+  edit keyboard: Keyboard,
+  edit mixer: Mixer,
+  key: Key,
+  stagger: Stagger,
+  next: Pedal,
+  later: Size,
+) -> Bool {
+  require later > keyboard.now + 8 * stagger
+  proved require keyboard.agrees_with(mixer)
+  claim result
+
+  was_down = keyboard.keys[key].is_down()
+  keyboard.move_pedal(:up, stagger)
+  keyboard.move_pedal(next, stagger)
+  keyboard.advance_to(later, edit mixer, (_, _) => {})
+  not was_down or keyboard.is_held(key) or keyboard.keys[key].closed == 0
 }
 
 // The harm that the rule prevents: while a key is held, no later key gets the attack, even after
@@ -316,4 +373,6 @@ pub proof fn advancing_ends_one_way(before: Keyboard, frame: Size, a: Keyboard, 
 
   prove every key in 0..key_count { a.keys[key] == b.keys[key] }
   prove every key in 0..key_count { (a.moving >> key) & 1 == (b.moving >> key) & 1 }
+  prove a.moving == b.moving
+  prove a.keys == b.keys
 }

@@ -24,7 +24,7 @@ pub type Organ {
 }
   // The mixer counts just the contacts that are closed, so none sticks or is lost.
   claim @keyboard.agrees_with(@mixer)
-  // An attack only rings on a key that's still down, and never while an earlier key is.
+  // An attack only rings on a key that's still held, and never while an earlier key is.
   claim every key: Key {
     if @percussion.is_ringing(key) {
       @keyboard.held_since(key) == @percussion.struck_at
@@ -37,7 +37,7 @@ pub type Organ {
   }
 
 pub fn Organ.new() -> Organ {
-  claim result.is_at(0)
+  claim result.is_at(0) and result.keyboard.pedal is :up
 
   Organ {
     keyboard: Keyboard(),
@@ -147,6 +147,14 @@ fn Organ.apply(edit self, event: Event, on_change: fn(Change)) -> Tone? {
       == Int(event.action == :press(key)) - Int(event.action == :release(key))
   }
 
+  // A key is down while it's held, and then for just as long as the pedal stays down.
+  claim @keyboard.pedal == if event.action is :pedal(moved) { moved } else { old @keyboard.pedal }
+  claim every key: Key {
+    @keyboard.is_down(key)
+      == (@keyboard.fingers_on(key) > 0
+        or (@keyboard.pedal is :down and (old @keyboard).is_down(key)))
+  }
+
   // Each setting is changed by its own events, and by no others.
   claim @stagger == if event.action is :touch(stagger) { stagger } else { old @stagger }
   claim @mixer.positions
@@ -157,6 +165,7 @@ fn Organ.apply(edit self, event: Event, on_change: fn(Change)) -> Tone? {
   // A key moves at the touch that's set, and the speaker's switch moves when it's told to.
   claim before Keyboard.press(stagger: pace) { pace == old @stagger }
   claim before Keyboard.release(stagger: pace) { pace == old @stagger }
+  claim before Keyboard.move_pedal(stagger: pace) { pace == old @stagger }
   claim before Rotors.move_switch(switch: moved, frame: at) {
     event.action == :speaker(moved) and at == event.frame
   }
