@@ -43,22 +43,36 @@ A wheel sounds at shaft / 60 × driver / driven × wheel hertz. The optional lin
 
 Each line after the tempo begins with its beat, and they can come in any order. From left to right, the sliders give the wheels nearest to ½, 1½, 1, 2, 3, 4, 5, 6 and 8 times the key's frequency, and a key's contacts close in that order.
 
+## The sustain pedal
+
+    0 pedal down           # down or up. It starts up
+    0 play 0.25 C3 G3 E4   # this chord sounds until beat 4
+    4 pedal up             # up and then down clears it
+    4 pedal down
+    4 play 0.25 F3 A3 F4   # and keeps this one until beat 8
+    8 pedal up
+
+There's one pedal, for the whole keyboard. A key that you let go of while it's down goes on sounding: its contacts finish closing, and start to open when the pedal comes up, at the touch that's set then. Playing that key again meanwhile doesn't disturb them, and lifting the pedal does nothing to a key that you're holding. The percussion goes by your fingers alone, so an attack stops when you let go, and sustained keys don't keep the next from getting one.
+
+At one instant, pedal moves come after releases and before presses. Each counts, in the order written, with those of `--with` last. A pedal that's left down comes up at the last release, setting or pedal move.
+
 ## MIDI files
 
 A performance that begins with `MThd` is a Standard MIDI File, whatever its name, and from a pipe too. examples/joy.mid is eight bars of Bach in triplets, which slow down at the end. For a MIDI file, one more line follows the tuning:
 
     notes: 87 played, 1 moved, 0 unended, 0 left out
 
-- Only notes and tempos are used. All tracks start together, at a tempo of 120. A tempo applies to every track, and of several at one tick, the last in the file wins. Each time is exact until it's rounded down to a sample.
+- Only notes, the sustain pedal and tempos are used. All tracks start together, at a tempo of 120. A tempo applies to every track, and of several at one tick, the last in the file wins. Each time is exact until it's rounded down to a sample.
 - Every channel plays the one keyboard, and note 60 is C4. A note outside C2 to C7 is *moved* in by the fewest octaves.
 - Velocity is ignored, except that a note-on with velocity 0 is a note-off. That ends the earliest open note of its own track, channel and number. An *unended* note lasts until the latest event in any track.
+- Controller 64 is the pedal, which is down at 64 or more and up below that. All channels share the one pedal, so any of them can sustain or clear another's notes. Channel 10's pedal moves are skipped.
 - Notes on channel 10, the drums, are *left out*, and so is one that ends in the sample where it starts. They don't count as moved or unended, or toward the recording's length.
 
-Formats 0 and 1 are played. Another format, or SMPTE timing, is refused as `unsupported`. A file is refused as `damaged` if it's cut short, lacks a promised track, has an event that can't be read, or has a tempo or ticks-to-a-quarter of 0. A MIDI file is read whole, and one at the size limit can take 15 seconds and 3.7 GB of memory.
+Formats 0 and 1 are played. Another format, or SMPTE timing, is refused as `unsupported`. A file is refused as `damaged` if it's cut short, lacks a promised track, has an event that can't be read, or has a tempo or ticks-to-a-quarter of 0. A MIDI file is read whole, and one at the size limit can take about 20 seconds and 3.7 GB of memory.
 
 ## Adding settings
 
-`--with FILE` adds the lines of a text performance, to choose the settings or add notes. These are from examples/joy.settings:
+`--with FILE` adds the lines of a text performance, to choose the settings or add notes and pedal moves. These are from examples/joy.settings:
 
     0 sliders 608400000
     0 percussion second
@@ -74,28 +88,29 @@ The numbers are those of the rules in NOTES.md. The proofs are about runs that d
 1. Each pitch gets a gearing that's in stock, and none in stock is a smaller interval from the exact pitch, with no rounding. Those are the gearings that the report and the recording are given. Reading the design, and which gearing wins a tie, are only tested.
 2. At the start of every block of sound (1,024 samples), in every part of the file, each wheel's phase is exactly what its gear ratio gives for the time since the recording began. The block is put at that time's place in its part, and the parts follow one another with no gap or overlap. Turning phases into samples, and that each part is written once and whole, are only tested.
 3. Whatever is played, the shaft turns by the same amount in each block, and no wheel is restarted or regeared. That a key's sound follows its wheel is only tested.
-4. A key starts an attack exactly when it goes down with the percussion on and no earlier key held. Those attacks, and no others, are handed to the code that makes the sound. A key only counts as ringing while it's down and no earlier key is. The attack's pitch, level, decay and cutoff in the sound are only tested.
-5. A key's contacts move one at a time, in order and at the pace that it was pressed or released with, until all are closed, or all are open once it's released. No move that's due is left untaken, and the mixer counts just the contacts that are closed. Which wheel a contact is wired to, and turning the counts into sound, are only tested.
+4. A key starts an attack exactly when it's pressed with the percussion on and no earlier key held by a finger, whatever the pedal does. Those attacks, and no others, are handed to the code that makes the sound. A key only counts as ringing while it's held and no earlier key is. The attack's pitch, level, decay and cutoff in the sound are only tested.
+5. A key's contacts move one at a time, in order and at the pace that they set off with, until all are closed, or all are open once it's released and the pedal is up. The pedal sustains just the keys that are let go while it's down, and neither that nor playing them again disturbs their contacts. Lifting it starts those opening at once, even if it goes straight down again, and changes no other key. No move that's due is left untaken, and the mixer counts just the contacts that are closed. The order of events at one instant, lifting a pedal that's left down, which wheel a contact is wired to, and turning the counts into sound, are only tested.
 6. After beat 0, a rotor changes only by steps, 1,500 to the second. Each changes its speed by less than a quarter of an rpm, toward the switch's speed and never past it. The speaker is given the angles of those steps. What it makes of them is only tested.
 7. The mixer lists from 64 to 96 wheels for the contacts, however many keys are held, and no block starts with an attack that's over three seconds old. Mixing those wheels and the attacks, the work of pressing and releasing, and the time that it all takes are only tested.
 8. Each line is cut off at its first LF, CR LF or lone CR, and the next starts just after that ending. Numbering the lines, reading their words, and cutting a long performance into pieces are only tested.
 9. A MIDI file, or a text that's read whole, is only parsed if it has at most 250,000,000 bytes. A performance is only read in pieces if its size is within that, and no read starts past the limit, even if the file grows. The refusal itself, that it comes without a crash, and that a file of just that size is accepted, are only tested.
-10. A MIDI note's two samples are its exact times rounded down, where every tick before them counts at its own tempo, however many changes there are and in whatever order. The note is added to the performance at those samples, unless it's a drum or the two are equal. Reading the ticks and tempos from the file, pairing each note-off with its note, taking each note just once, and putting the notes in order of time are only tested.
+10. A MIDI note's two samples are its exact times rounded down, where every tick before them counts at its own tempo, however many changes there are and in whatever order. The note is added to the performance at those samples, unless it's a drum or the two are equal. A pedal move is added at its exact sample too, unless it's on channel 10. Reading the ticks, tempos and pedal moves from the file, pairing each note-off with its note, taking each note and move just once, and putting them in order of time are only tested.
 11. That MIDI and text give the same bytes is only tested. The text has to list its notes in the MIDI file's order.
 12. The MIDI reader comes to an end and never panics, whatever the bytes, and a file's notes are only used once it has accepted that file. Which files it refuses, and that the output is then left alone, are only tested.
+13. That a performance with no pedal moves keeps its bytes is only tested, by the two-hour performance's checksum.
 
 Four more things are proved:
 - The key that's chosen for a MIDI note's number is the same note of the scale, in the nearest octave that the keyboard has.
-- The sliders, touch and percussion are each set by their own events, and no other event changes them. A key is pressed and released at the touch that's set, and the speaker's switch is moved at its event's own sample.
+- The sliders, touch, percussion and pedal are each set by their own events, and no other event changes them. A key is pressed and released, and the pedal is lifted, at the touch that's set, and the speaker's switch is moved at its event's own sample.
 - Running through a block in silence, which is how a core gets to its part, leaves the keys, mixer, attack and rotors exactly as playing the same events would. Finding each block's events, and refilling the speaker's delay lines, are only tested.
 - A file that the cores write is given its name only after the writing and a sync have succeeded, and never if an earlier sync failed. Links and devices are left to Stet's own save.
 
 ## What's only tested
 
-- The sound itself. The wheels, contacts, sliders and attack are compared, sample by sample, with a plain organ that computes every sine, and the speaker with a plain speaker. One script checks a wheel's phase at the end of a six-hour recording.
+- The sound itself. The wheels, contacts, pedal, sliders and attack are compared, sample by sample, with a plain organ that computes every sine, and the speaker with a plain speaker. One script checks a wheel's phase at the end of a six-hour recording.
 - That the fast code, working in parts, writes exactly the bytes of a plain recorder (src/plain.tests), and that the two-hour performance's file hasn't changed.
 - That the built program writes the same file on 1, 2, 3, 4, 7 and 16 cores, whether it's saved, saved through a link or sent to standard output.
-- That the sound falls silent after the last note.
+- That the sound falls silent after the last note, however the pedal is left, and the recording's length.
 - That 61 held keys take less than 1.3 times the processor time of one, or 1.9 while their attacks ring. Struck four times a second, 10 have to take less than 1.4 times, and 61 less than 2.5.
 - Reading the text files, adding the lines of `--with`, the figures in the report and the WAV format.
 - That 200 untidy MIDI files give the sound and the count of notes that a plain model does (test/midi-model.py).

@@ -1,6 +1,6 @@
 #!/usr/bin/env python3
 """A MIDI file of the largest size is played in full, though it has millions of tempo changes and of
-open notes on one key."""
+open notes on one key, or of pedal moves."""
 import os
 import subprocess
 from pathlib import Path
@@ -9,13 +9,21 @@ DESIGN = Path(__file__).parent.parent / "examples" / "parlor.design"
 NOTE_ON_AND_TEMPO = bytes.fromhex("00903c40 01ff510307a120")
 NOTE_OFF = bytes.fromhex("003c00")
 COUNT = (250_000_000 - 22) // len(NOTE_ON_AND_TEMPO + NOTE_OFF)
+PEDALED_NOTE = bytes.fromhex("00b04000 00407f 00903c40 013c00")
+PEDALED_COUNT = (250_000_000 - 22) // len(PEDALED_NOTE)
 
-# With 24,000 ticks to a quarter note, each tick is a sample.
-header = bytes.fromhex("4d546864 00000006 0000 0001 5dc0")
-track = NOTE_ON_AND_TEMPO * COUNT + NOTE_OFF * COUNT
-song = header + b"MTrk" + len(track).to_bytes(4, "big") + track
-command = [os.environ["PROGRAM"], "play", DESIGN, "/dev/stdin", "-o", "-"]
-ran = subprocess.run(command, input=song, capture_output=True, check=True)
 
-assert ran.stderr.decode().endswith(f"notes: {COUNT} played, 0 moved, 0 unended, 0 left out\n")
-assert len(ran.stdout) == 44 + 4 * (COUNT + 288 + 12_000)
+def check(track, count):
+    """The track has that many notes, and lasts that many ticks."""
+    # With 24,000 ticks to a quarter note, each tick is a sample.
+    header = bytes.fromhex("4d546864 00000006 0000 0001 5dc0")
+    song = header + b"MTrk" + len(track).to_bytes(4, "big") + track
+    command = [os.environ["PROGRAM"], "play", DESIGN, "/dev/stdin", "-o", "-"]
+    ran = subprocess.run(command, input=song, capture_output=True, check=True)
+
+    assert ran.stderr.decode().endswith(f"notes: {count} played, 0 moved, 0 unended, 0 left out\n")
+    assert len(ran.stdout) == 44 + 4 * (count + 288 + 12_000)
+
+
+check(NOTE_ON_AND_TEMPO * COUNT + NOTE_OFF * COUNT, COUNT)
+check(PEDALED_NOTE * PEDALED_COUNT, PEDALED_COUNT)
