@@ -83,27 +83,32 @@ With a MIDI file, its beats are that file's quarter notes, and follow every temp
 
 ## What's proved
 
-The numbers are those of the rules in NOTES.md. The proofs are about runs that don't panic, and each item ends with where its proof stops.
+Three gaps are shared by several rules:
+- The proofs cover how the organ acts on each note, pedal move and setting that reaches it. Getting them there is only tested: reading them from your files, storing them, and handing each over once, in order and at its own sample.
+- The proofs follow the wheels, contacts, attacks and rotors. Turning those into sound is only tested.
+- The proofs don't rule out running out of memory. Apart from rule 12, they don't rule out a crash either.
 
-1. Each pitch gets a gearing that's in stock, and none in stock is a smaller interval from the exact pitch, with no rounding. Those are the gearings that the report and the recording are given. Reading the design, and which gearing wins a tie, are only tested.
-2. At the start of every block of sound (1,024 samples), in every part of the file, each wheel's phase is exactly what its gear ratio gives for the time since the recording began. The block is put at that time's place in its part, and the parts follow one another with no gap or overlap. Turning phases into samples, and that each part is written once and whole, are only tested.
-3. Whatever is played, the shaft turns by the same amount in each block, and no wheel is restarted or regeared. That a key's sound follows its wheel is only tested.
-4. A key starts an attack exactly when it's pressed with the percussion on and no earlier key held by a finger, whatever the pedal does. Those attacks, and no others, are handed to the code that makes the sound. A key only counts as ringing while it's held and no earlier key is. The attack's pitch, level, decay and cutoff in the sound are only tested.
-5. A key's contacts move one at a time, in order and at the pace that they set off with, until all are closed, or all are open once it's released and the pedal is up. The pedal sustains just the keys that are let go while it's down, and neither that nor playing them again disturbs their contacts. Lifting it starts those opening at once, even if it goes straight down again, and changes no other key. No move that's due is left untaken, and the mixer counts just the contacts that are closed. The order of events at one instant, lifting a pedal that's left down, which wheel a contact is wired to, and turning the counts into sound, are only tested.
-6. After beat 0, a rotor changes only by steps, 1,500 to the second. Each changes its speed by less than a quarter of an rpm, toward the switch's speed and never past it. The speaker is given the angles of those steps. What it makes of them is only tested.
-7. The mixer lists from 64 to 96 wheels for the contacts, however many keys are held, and no block starts with an attack that's over three seconds old. Mixing those wheels and the attacks, the work of pressing and releasing, and the time that it all takes are only tested.
-8. Each line is cut off at its first LF, CR LF or lone CR, and the next starts just after that ending. Numbering the lines, reading their words, and cutting a long performance into pieces are only tested.
-9. A MIDI file, or a text that's read whole, is only parsed if it has at most 250,000,000 bytes. A performance is only read in pieces if its size is within that, and no read starts past the limit, even if the file grows. The refusal itself, that it comes without a crash, and that a file of just that size is accepted, are only tested.
-10. A MIDI note's two samples are its exact times rounded down, where every tick before them counts at its own tempo, however many changes there are and in whatever order. The note is added to the performance at those samples, unless it's a drum or the two are equal. A pedal move is added at its exact sample too, unless it's on channel 10. Reading the ticks, tempos and pedal moves from the file, pairing each note-off with its note, taking each note and move just once, and putting them in order of time are only tested.
+The numbers are those of the rules in NOTES.md.
+
+1. Each pitch gets a gearing that's in stock, and none in stock is closer, with no rounding. The report and the recording are given those gearings. Which one wins a tie is only tested.
+2. However long you play, each wheel is exactly where its gear ratio puts it, at the start of every block of 1,024 samples. The cores record the file in parts, which have each block in its place and leave no gap or overlap. Writing the parts out is only tested.
+3. Nothing that you play restarts a wheel, or changes its speed.
+4. A key starts an attack exactly when it's pressed with the percussion on and no earlier key held by a finger, whatever the pedal does. The attack's pitch, level and decay, and that its sound stops when you let go, are only tested.
+5. A key's contacts close one at a time, in order and at a steady pace. Once you've let go of it and the pedal is up, they all open. The pedal sustains just the keys that you let go of while it's down, and playing one again doesn't disturb its contacts. Lifting the pedal starts those keys opening at once, even if it goes straight down again, and changes no other key. Lifting a pedal that's left down, and which wheel each contact sounds, are only tested.
+6. After beat 0, the speaker's horn and drum change speed only in steps of less than a quarter of an rpm, 1,500 to the second. Each step goes toward the switch's speed, and never past it.
+7. What many keys cost is only tested. What's proved is that the list of wheels to mix has from 64 to 96, however many keys are held, and that an attack is dropped after three seconds.
+8. A line is cut off at its first LF, CR LF or lone CR, and the next starts just after that. That each ending gives the same tuning, sound and line numbers is only tested.
+9. A file that's read whole is only parsed if it has at most 250,000,000 bytes. One that's read in pieces is only begun if it's within that size, and no read starts past the limit, even if the file grows. That a larger input is refused, and not played in part, and that one of just that size is accepted, are only tested.
+10. The samples that are worked out for a MIDI note's start and end, and for a pedal move, are their exact times rounded down, however many tempo changes there are. Only channel 10, and a note that ends in the sample where it starts, are skipped. That the rest then sound at those samples is only tested.
 11. That MIDI and text give the same bytes is only tested. The text has to list its notes in the MIDI file's order.
-12. The MIDI reader comes to an end and never panics, whatever the bytes, and a file's notes are only used once it has accepted that file. Which files it refuses, and that the output is then left alone, are only tested.
+12. Parsing a MIDI file comes to an end without a crash, whatever its bytes, and its notes are only used once it's been accepted. Which files are refused, that the output is then left alone, and that an accepted file plays without a crash, are only tested.
 13. That a performance with no pedal moves keeps its bytes is only tested, by the two-hour performance's checksum.
 
 Four more things are proved:
-- The key that's chosen for a MIDI note's number is the same note of the scale, in the nearest octave that the keyboard has.
-- The sliders, touch, percussion and pedal are each set by their own events, and no other event changes them. A key is pressed and released, and the pedal is lifted, at the touch that's set, and the speaker's switch is moved at its event's own sample.
-- Running through a block in silence, which is how a core gets to its part, leaves the keys, mixer, attack and rotors exactly as playing the same events would. Finding each block's events, and refilling the speaker's delay lines, are only tested.
-- A file that the cores write is given its name only after the writing and a sync have succeeded, and never if an earlier sync failed. Links and devices are left to Stet's own save.
+- Any MIDI note number is matched with the same note of the scale, in the nearest octave that the keyboard has. That each note is then played on its own number's key is only tested.
+- The sliders, touch, percussion and pedal are each set by their own events, and nothing else that's played changes them. A key is pressed and released, and the pedal is lifted, at the touch that's set. The speaker's switch acts within 32 samples of its time.
+- A core gets to its part of the file by running through the earlier events in silence. That leaves the keys, settings, attacks and rotors exactly as playing them would. That the parts' sound joins up is only tested.
+- A saved file gets its name only after a sync to the disk has succeeded, and never if one of the syncs made during the writing has failed. That a failed write stops the save, that the last sync comes after the last write, and saving through a link, are only tested.
 
 ## What's only tested
 
