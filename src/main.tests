@@ -203,6 +203,36 @@ test "a --with file is refused by its own name, if the other two have no fault" 
   })
 }
 
+test "an option that's given twice is refused, and no file is written" with scenarios {
+  (options, name) = each(
+    ("--with a --with b -o a", "--with"),
+    ("--with a --with b -o new", "--with"),
+    ("--with=a -o - --with a", "--with"),
+    ("-o a -o new", "-o"),
+    ("-o new -onew", "-o"),
+    ("--out new -o -", "-o"),
+    ("-o new --out new", "--out"),
+    ("--out=a --out=new", "--out"),
+  )
+  with_tool(() => {
+    write_file("piece", "0 play 1 C4\n")
+    write_file("a", "0 sliders 008000000\n")
+    write_file("b", "1 play 1 E4\n")
+    ran = run_command("play six piece {options}")
+    expect ran.exit_code == 2 and ran.stdout == ""
+    expect ran.stderr.contains("{name} was given twice")
+    expect read_file("a") == "0 sliders 008000000\n" and read_file_bytes("new") is none
+  })
+}
+
+test "--with is used when it's given once" with scenarios {
+  with_tool(() => {
+    write_file("piece", "0 play 1 C4\n")
+    write_file("a", "0 sliders 008000000\n")
+    expect_like_text("piece --with a", "0 play 1 C4\n0 sliders 008000000", 241_196)
+  })
+}
+
 // Plays the inputs, and expects the very file that the text gives.
 fn expect_like_text(inputs: Str, text: Str, size: Int, tally: Str? = none) {
   var report = run_command("tune six").stdout
