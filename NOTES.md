@@ -17,6 +17,7 @@ Should the pedal let a key's percussive attack ring on? The pedal is only said t
 11. The same notes and settings at the same samples give the same bytes, from MIDI or from text, if both list their notes in the same order. In another order, rounding may differ.
 12. No damaged MIDI file is played in part or crashes the command.
 13. A performance with no pedal moves gives the same bytes as it did before the organ had a pedal.
+14. No file that I name as an input is silently ignored or overwritten.
 
 ## Other rules
 - The scale has twelve equal semitones to the octave, from an A that the builder chooses.
@@ -41,6 +42,5 @@ Should the pedal let a key's percussive attack ring on? The pedal is only said t
 - A MIDI event can't be read if it has a number of more than four bytes, a data byte above 127, no status yet in its track, a status of F1 to F6 or F8 to FE, or a tempo that isn't three bytes long.
 - A MIDI header may be longer than six bytes, and may promise any number of tracks in either format, even none.
 - A track's chunk has to be whole, even past its end-of-track event.
-- If `--with` or `-o` is given twice, only the last counts.
 - The output can't be one of the inputs. To write to a pipe, use `-o -`.
 - A save that's stopped by SIGINT, SIGTERM or SIGHUP leaves nothing behind. SIGKILL, a second Ctrl-C or a power cut may leave a hidden `.NAME.….saving~` file, which the next save of that name removes.

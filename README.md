@@ -15,7 +15,7 @@ Both commands print the tuning. With `-o -`, the sound goes to standard output a
     ...
     worst error -0.707 cents at G#1, mean 0.293
 
-It exits with 1 for an input that it refuses, 2 for a wrong option or a file that can't be read, and 3 if the sound or the tuning can't be written. If the reader of `-o -` stops early, as `| head` does, it ends quietly with 141. A busy two-hour performance, such as the one that test/busy.py writes, takes about 5 MB of memory on four cores. The time to save it varies with the machine and the disk, and has been measured at 0.4 to 2.2 seconds. Holding all 61 keys takes about a sixth longer than holding one, or half as long again for the three seconds that their attacks ring. Striking keys costs more than holding them: with all sliders out, percussion on and a chord struck four times a second, 10 keys take about 1.15 times the processor time of one, and 61 about twice. The file is the same on any number of cores.
+It exits with 1 for an input that it refuses, 2 for a wrong option or a file that can't be read, and 3 if the sound or the tuning can't be written. Giving `--with` twice, or the output twice (`-o` or `--out`), is a wrong option, even with the same name. If the reader of `-o -` stops early, as `| head` does, it ends quietly with 141. A busy two-hour performance, such as the one that test/busy.py writes, takes about 5 MB of memory on four cores. The time to save it varies with the machine and the disk, and has been measured at 0.4 to 2.2 seconds. Holding all 61 keys takes about a sixth longer than holding one, or half as long again for the three seconds that their attacks ring. Striking keys costs more than holding them: with all sliders out, percussion on and a chord struck four times a second, 10 keys take about 1.15 times the processor time of one, and 61 about twice. The file is the same on any number of cores.
 
 In a text file, a line ends at LF, at CR LF or at a CR that no LF follows, and at nothing else. A file may mix them. A comment ends with its line.
 
@@ -103,6 +103,7 @@ The numbers are those of the rules in NOTES.md.
 11. That MIDI and text give the same bytes is only tested. The text has to list its notes in the MIDI file's order.
 12. Parsing a MIDI file comes to an end without a crash, whatever its bytes, and its notes are only used once it's been accepted. Which files are refused, that the output is then left alone, and that an accepted file plays without a crash, are only tested.
 13. That a performance with no pedal moves keeps its bytes is only tested, by the two-hour performance's checksum.
+14. That no input is ignored or overwritten is only tested.
 
 Four more things are proved:
 - Any MIDI note number is matched with the same note of the scale, in the nearest octave that the keyboard has. That each note is then played on its own number's key is only tested.

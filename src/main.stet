@@ -213,7 +213,7 @@ fn report_error(exit_code: u8, message: Str) -> u8 {
 
 // Tests pass small parts, so that a short file has several.
 fn main_with(blocks_per_part: PartSize) -> u8 {
-  options = cli.read<Options>("organ") catch e { return cli.report(e) }
+  options = cli.read<Options>("organ", reject_repeats: true) catch e { return cli.report(e) }
   run(options.command, blocks_per_part) catch failure {
     return match failure {
       Failure(:bad_input(message)) => report_error(1, message)

@@ -208,9 +208,9 @@ test "an option that's given twice is refused, and no file is written" with scen
     ("--with a --with b -o a", "--with"),
     ("--with a --with b -o new", "--with"),
     ("--with=a -o - --with a", "--with"),
-    ("-o a -o new", "-o"),
-    ("-o new -onew", "-o"),
-    ("--out new -o -", "-o"),
+    ("-o a -o new", "--out"),
+    ("-o new -onew", "--out"),
+    ("--out new -o -", "--out"),
     ("-o new --out new", "--out"),
     ("--out=a --out=new", "--out"),
   )
