@@ -400,3 +400,25 @@ test "the pedal moves of --with come after a MIDI file's" with scenarios {
     expect_like_text("song --with settings", text, 241_196, tally)
   })
 }
+
+const joy: [u8] = embed "../examples/joy.mid"
+
+fn joy_with(at: Size, patch: [u8]) -> List<u8> {
+  concat([joy[..at], patch, joy[at + patch.size..]])
+}
+
+test "a MIDI file that understates its tracks, or the last one's length, is damaged"
+    with scenarios {
+  song = each(
+    joy_with(10, hex("0002")),       // the number of tracks
+    joy_with(652, hex("00000000")),  // the last track's length
+    hex("4d546864 00000006 0001 0000 0060 00 4d54726b 00000000"),
+    hex("4d546864 00000006 0000 0001 0060 4d54726b 00000000 00"),
+  )
+  with_tool(() => {
+    write_file("song", song)
+    ran = run_command("play six song -o a.wav")
+    expect ran.exit_code == 1 and ran.stdout == "" and read_file_bytes("a.wav") is none
+    expect ran.stderr.starts_with("organ: song: damaged MIDI file: ")
+  })
+}
