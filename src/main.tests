@@ -3,7 +3,7 @@ import server/scenarios {
   CommandResult, check_all_or_nothing, check_concurrent, read_file, read_file_bytes, run_command,
   write_file,
 }
-import ./midi_files { chunk, file_of, hex, triplets }
+import ./midi_files { chunk, file_of, hex, patched, triplets }
 
 const parlor: Str = embed "../examples/parlor.design"
 const six = "gears 46 64 71 85 88 104\nwheels 2 4 8 16 32 64 128 256\n"
@@ -403,15 +403,11 @@ test "the pedal moves of --with come after a MIDI file's" with scenarios {
 
 const joy: [u8] = embed "../examples/joy.mid"
 
-fn joy_with(at: Size, patch: [u8]) -> List<u8> {
-  concat([joy[..at], patch, joy[at + patch.size..]])
-}
-
 test "a MIDI file that understates its tracks, or the last one's length, is damaged"
     with scenarios {
   song = each(
-    joy_with(10, hex("0002")),       // the number of tracks
-    joy_with(652, hex("00000000")),  // the last track's length
+    patched(joy, 10, hex("0002")),       // the number of tracks
+    patched(joy, 652, hex("00000000")),  // the last track's length
     hex("4d546864 00000006 0001 0000 0060 00 4d54726b 00000000"),
     hex("4d546864 00000006 0000 0001 0060 4d54726b 00000000 00"),
   )

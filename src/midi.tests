@@ -1,4 +1,4 @@
-import ./midi_files { chunk, file_of, hex, triplets }
+import ./midi_files { chunk, file_of, hex, patched, triplets }
 
 fn notes(tracks: [Str]) -> List<(Int, Int?)> {
   parse(file_of(tracks)).notes.map(note => (Int(note.down), note.up.map(up => Int(up))))
@@ -74,6 +74,36 @@ test "a header that's refused" {
 test "a file that's cut anywhere is damaged" {
   file = triplets()
   expect parse(file[..each(4..file.size)]) fails :damaged(_)
+}
+
+type NoteCount = Int where 0 <= it <= 3
+data Track { notes: NoteCount, has_end: Bool }
+type Tracks = List<Track> where it.size <= 3
+
+fn Track.in_hex(self) -> Text {
+  "01903c40 01803c40".repeat(@notes) + if @has_end { "01ff2f00" } else { "" }
+}
+
+test "a wrong byte in a count, a length or a track's name is refused, or loses nothing" (
+  tracks: Tracks,
+) {
+  bodies = tracks.map(track => track.in_hex())
+  file = file_of(bodies)
+  whole = parse(file)
+
+  // The header's length and its number of tracks, and then each track's name and length.
+  var places: List<Int> = [4, 5, 6, 7, 10, 11]
+  for at in 0..file.size {
+    if file[at..].starts_with("MTrk") { places += List.filled_by(8, offset => at + offset) }
+  }
+
+  for at in places {
+    // These go past the size of any track and the next together.
+    for byte in 0..80 {
+      song = parse(patched(file, at, [u8(byte)])) catch :damaged(_) { continue }
+      expect song == whole
+    }
+  }
 }
 
 test "an event that can't be read within its track" {

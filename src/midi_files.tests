@@ -7,6 +7,10 @@ pub fn hex(text: Str) -> List<u8> {
 
 pub fn chunk(kind: Str, body: [u8]) -> List<u8> { concat([kind, u32(body.size).be_bytes(), body]) }
 
+pub fn patched(file: [u8], at: Size, patch: [u8]) -> List<u8> {
+  concat([file[..at], patch, file[at + patch.size..]])
+}
+
 // A file of format 1, with 96 ticks to a quarter note. Each track is in hex.
 pub fn file_of(tracks: [Str]) -> List<u8> {
   header = chunk("MThd", hex("0001 {tracks.size.hex(4)} 0060"))
