@@ -68,7 +68,9 @@ A performance that begins with `MThd` is a Standard MIDI File, whatever its name
 - Controller 64 is the pedal, which is down at 64 or more and up below that. All channels share the one pedal, so any of them can sustain or clear another's notes. Channel 10's pedal moves are skipped.
 - Notes on channel 10, the drums, are *left out*, and so is one that ends in the sample where it starts. They don't count as moved or unended, or toward the recording's length.
 
-Formats 0 and 1 are played. Another format, or SMPTE timing, is refused as `unsupported`. A file is refused as `damaged` if it's cut short, lacks a promised track, has an event that can't be read, or has a tempo or ticks-to-a-quarter of 0. A MIDI file is read whole, and one at the size limit can take about 20 seconds and 3.7 GB of memory.
+Formats 0 and 1 are played. Another format, or SMPTE timing, is refused as `unsupported`. A file is refused as `damaged` if it's cut short, lacks a promised track, has an event that can't be read, or has a tempo or ticks-to-a-quarter of 0. It's also `damaged` if the bytes `MTrk` come anywhere after the last promised track (or after the header, if that promises none), or if that track has no end-of-track event and any byte follows it. Other trailing bytes, such as padding, are skipped. Damage that leaves a valid file, such as a changed note number, can't be noticed.
+
+A MIDI file is read whole, and one at the size limit can take about 20 seconds and 3.7 GB of memory.
 
 ## Adding settings
 

@@ -33,6 +33,7 @@ pub fn Refusal.message(self) -> Text {
 }
 
 pub const signature = "MThd"
+const track_kind = "MTrk"
 
 pub fn parse(file: [u8]) -> Song {
   claim never panics
@@ -46,10 +47,19 @@ pub fn parse(file: [u8]) -> Song {
     for number in 1..=track_count {
       track = next_track(edit chunks)
         else fail Refusal.damaged("track {number} of {track_count} is missing")
-      song.add_track(track) catch e {
+      has_end = song.add_track(track) catch e {
         problem = if e is Fault(fault) { fault.message } else { "ends inside an event" }
         fail Refusal.damaged("track {number} {problem}")
       }
+
+      // If the last track's length is too small, what follows may be the rest of its events.
+      if number == track_count and not has_end and not chunks.is_at_end() {
+        fail Refusal.damaged("track {number} has no end-of-track event, and more bytes follow it")
+      }
+    }
+
+    if chunks.rest.contains(track_kind) {
+      fail Refusal.damaged("it has more tracks than the {track_count} that its header promises")
     }
 
     song
@@ -81,16 +91,17 @@ fn parse_header(header: [u8]) -> (Int, TicksPerQuarter) {
 fn next_track(edit chunks: Cursor) -> [u8]? {
   while not chunks.is_at_end() {
     (kind, body) = read_chunk(edit chunks)
-    if kind == "MTrk".bytes { return body }
+    if kind == track_kind.bytes { return body }
   }
 
   none
 }
 
-fn Song.add_track(edit self, track: [u8]) {
+// Returns whether the track has an end-of-track event.
+fn Song.add_track(edit self, track: [u8]) -> Bool {
   require track.size < 1 << 32
 
-  var events = cursor.new(track), tick = 0
+  var events = cursor.new(track), tick = 0, has_end = false
   var running_status: u8? = none
 
   // Where the open notes are in the song, with the earliest first.
@@ -113,12 +124,16 @@ fn Song.add_track(edit self, track: [u8]) {
       }
       :pedal(channel, pedal) => @pedal_moves.push(PedalMove { channel, tick, pedal })
       :tempo(tempo) => @tempo_changes.push(Change { tick, tempo })
-      :end_of_track => break
+      :end_of_track => {
+        has_end = true
+        break
+      }
       :other => {}
     }
   }
 
   @last_tick = max(@last_tick, tick)
+  has_end
 }
 
 type Event =

@@ -48,15 +48,33 @@ test "a track ends at its end-of-track event" {
   expect song == Song { ticks_per_quarter: 96, last_tick: 5 }
 }
 
-test "a long header, unknown chunks and whatever follows the last track are skipped" {
+test "a long header, unknown chunks and padding are skipped" {
   file = concat([
     chunk("MThd", hex("0001 0002 0060 ffff")),
     chunk("XFIH", "MTrk"),
     triplets()[14..],
-    chunk("MTrk", hex("00903c40")),
+    chunk("XFKM", hex("00903c40")),
     "MTr",
   ])
   expect parse(file) == parse(triplets())
+}
+
+test "MTrk can't come anywhere after the last promised track" {
+  after = each(chunk("MTrk", hex("00903c40")), chunk("XFKM", "an MTrk"), hex("1a 4d54726b"))
+  expect parse(triplets() + after) fails :damaged(
+    "it has more tracks than the 2 that its header promises"
+  )
+  expect parse(file_of([]) + after) fails :damaged(_)
+}
+
+test "only the last track needs an end-of-track event, and only if a byte follows it" {
+  after = each(hex("00"), chunk("XFKM", []))
+  expect parse(file_of(["00ff2f00", "00ff0103ff2f00"]) + after) fails :damaged(
+    "track 2 has no end-of-track event, and more bytes follow it"
+  )
+  for file in [file_of([]), file_of(["00903c40", "00ff2f00 00"])] {
+    expect parse(file + after) == parse(file)
+  }
 }
 
 test "a header that's refused" {
