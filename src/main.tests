@@ -418,3 +418,14 @@ test "a MIDI file that understates its tracks, or the last one's length, is dama
     expect ran.stderr.starts_with("organ: song: damaged MIDI file: ")
   })
 }
+
+const one_played = "1 played, 0 moved, 0 unended, 0 left out"
+
+test "a pedal that's left down holds to a MIDI file's end, unless --with lifts it" with scenarios {
+  with_tool(() => {
+    write_file("song", file_of(["00b0407f 00903c40 183c00 8568ff2f00"]) + hex("1a1a1a"))
+    expect_like_text("song", "0 play 4 C4", 817_196, one_played)
+    write_file("settings", "2 pedal up")
+    expect_like_text("song --with settings", "0 play 1 C4", 241_196, one_played)
+  })
+}
