@@ -121,7 +121,7 @@ Four more things are proved:
 - That the sound falls silent after the last note, however the pedal is left, and the recording's length.
 - That 61 held keys take less than 1.3 times the processor time of one, or 1.9 while their attacks ring. Struck four times a second, 10 have to take less than 1.4 times, and 61 less than 2.5.
 - Reading the text files, adding the lines of `--with`, the figures in the report and the WAV format.
-- That 200 untidy MIDI files give the sound and the count of notes that a plain model does (test/midi-model.py).
+- That 400 untidy MIDI files give the sound and the count of notes that a plain model does (test/midi-model.py).
 - That long files and pipes give the same tuning, sound and line numbers with each kind of line ending.
 - That SIGINT (Ctrl-C), SIGTERM and SIGHUP stop a save, and leave its folder as it was.
 - That a failed run leaves the old file or the whole new one. `stet test --thorough` tries every single fault that its simulations offer, on short files of one, two and five parts.

@@ -11,6 +11,7 @@ from pathlib import Path
 DESIGN = Path(__file__).parent.parent / "examples" / "parlor.design"
 NAMES = "C C# D D# E F F# G G# A A# B".split()
 TEMPO = b"\xff\x51\x03"
+END_OF_TRACK = b"\xff\x2f\x00"
 SKIPPED = [b"\xb0\x7b\x00", b"\xc0\x3c", b"\xe1\x00\x40", b"\xf0\x02\x7e\xf7", b"\xff\x01\x01\n"]
 pick = random.choice
 
@@ -27,6 +28,14 @@ def random_track():
         pedal = bytes([0xB0 + pick([0, 1, 9, 15]), 64, pick([0, 63, 64, 127])])
         events.append((tick, pick([note, note, note, note, pedal, tempo, pick(SKIPPED)])))
     return events
+
+
+def with_ending(track):
+    """Ends every note, since an unended one hides where the pedal comes up, and then waits."""
+    tick = track[-1][0] if track else 0
+    unended = [note for note in written_notes(track) if note[3] is None]
+    offs = [(tick, bytes([0x80 + channel - 1, number, 0])) for channel, number, *_ in unended]
+    return track + offs + [(tick + pick([0, 7, 40]), pick([END_OF_TRACK, pick(SKIPPED)]))]
 
 
 def encode(tracks, per_quarter):
@@ -62,8 +71,22 @@ def written_notes(track):
     return notes
 
 
-def model(tracks, per_quarter):
-    """Returns a text in which a beat is a sample, and the report's last line."""
+def pedal_moves(tracks):
+    """Returns the tick and the position of each move that counts."""
+    moves = []
+    for tick, event in sum(tracks, []):
+        if event[0] // 16 == 0xB and event[0] % 16 + 1 != 10 and event[1] == 64:
+            moves.append((tick, "down" if event[2] >= 64 else "up"))
+    return moves
+
+
+def spell(lines):
+    return "".join(f"{beat} {words}\n" for beat, words in lines)
+
+
+def model(tracks, per_quarter, added):
+    """Returns a text in which a beat is a sample, and the report's last line. `added` has the beat
+    and the other words of each line of --with."""
     last = max([tick for tick, _ in sum(tracks, [])], default=0)
     text, played, moved, unended, left_out = "tempo 2880000\n", 0, 0, 0, 0
     for channel, number, start, end in sum(map(written_notes, tracks), []):
@@ -75,10 +98,16 @@ def model(tracks, per_quarter):
         key = min(range(36 + number % 12, 97, 12), key=lambda key: abs(key - number))
         text += f"{down} play {up - down} {NAMES[key % 12]}{key // 12 - 1}\n"
         played, moved, unended = played + 1, moved + (key != number), unended + (end is None)
-    for tick, event in sum(tracks, []):
-        if event[0] // 16 == 0xB and event[0] % 16 + 1 != 10 and event[1] == 64:
-            position = "down" if event[2] >= 64 else "up"
-            text += f"{sample_at(tracks, per_quarter, tick)} pedal {position}\n"
+
+    lines = [(tick, f"pedal {position}") for tick, position in pedal_moves(tracks)]
+    lines += [(Fraction(beat) * per_quarter, words) for beat, words in added]
+    lines = [(sample_at(tracks, per_quarter, place), words) for place, words in lines]
+    lines.sort(key=lambda line: line[0])
+
+    # The last lift is written out, so that it isn't left to the program that's being checked.
+    if [words for _, words in lines if words.startswith("pedal")][-1:] == ["pedal down"]:
+        lines.append((max(sample_at(tracks, per_quarter, last), lines[-1][0]), "pedal up"))
+    text += spell(lines)
     return text, f"notes: {played} played, {moved} moved, {unended} unended, {left_out} left out\n"
 
 
@@ -88,16 +117,17 @@ def play(*inputs):
     return ran.stdout, ran.stderr.decode()
 
 
-for seed in range(200):
+for seed in range(400):
     random.seed(seed)
     tracks, per_quarter = [random_track() for _ in range(pick([1, 2, 5]))], pick([3, 7, 96, 480])
-    beat = f"{random.uniform(0, 5):.6f}"
-    text, count = model(tracks, per_quarter)
-    settings = "0 percussion third\n{} sliders 468000035\n"
-    switched = sample_at(tracks, per_quarter, Fraction(beat) * per_quarter)
+    if pick([False, True]):
+        tracks = [with_ending(track) for track in tracks]
+    others = ["sliders 468000035"] + random.sample(["pedal down", "pedal up"], pick([0, 0, 1, 2]))
+    added = [("0", "percussion third")] + [(f"{random.uniform(0, 5):.6f}", w) for w in others]
+    text, count = model(tracks, per_quarter, added)
 
     Path("song").write_bytes(encode(tracks, per_quarter))
-    Path("settings").write_text(settings.format(beat))
-    Path("text").write_text(text + settings.format(switched))
+    Path("settings").write_text(spell(added))
+    Path("text").write_text(text)
     sound, tuning = play("text")
     assert play("song", "--with", "settings") == (sound, tuning + count), seed
