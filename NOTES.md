@@ -14,7 +14,7 @@ Should the pedal let a key's percussive attack ring on? The pedal is only said t
 8. Whichever line endings I save my files with, I get the same tuning, the same sound and the same line number for a mistake.
 9. No input over the limit of 250,000,000 bytes is played in part or crashes the command.
 10. Every MIDI note goes down and comes up in the very sample where its exact time falls, however many tempo changes come before it.
-11. The same notes and settings at the same samples give the same bytes, from MIDI or from text, if both list their notes in the same order. In another order, rounding may differ.
+11. The same notes and settings at the same samples give the same bytes, from MIDI or from text, if both list their notes in the same order. In another order, rounding may differ. If the pedal is left down with a MIDI file, the text has to write out its `up`.
 12. No damaged MIDI file is played in part or crashes the command.
 13. A performance with no pedal moves gives the same bytes as it did before the organ had a pedal.
 14. No file that I name as an input is silently ignored or overwritten.
@@ -29,7 +29,6 @@ Should the pedal let a key's percussive attack ring on? The pedal is only said t
 - Notes that overlap on one key hold it down until the last ends. If one starts just as another ends, no contact opens, though it may get a new attack. If the key wasn't all the way down, its next contact then closes at once.
 - Contacts open in the opposite order to how they closed. A key that's released early with the pedal up never closes its last contacts.
 - The pedal doesn't catch a key whose contacts are already opening. A key that's pressed just as the pedal lets it go acts like a note that starts just as another ends.
-- The last event, where a pedal that's left down comes up, is the latest release, setting or pedal move, including those of `--with`. What a MIDI file has after that, such as drums or the end of a track, doesn't count, which keeps rule 11.
 - A contact that would need a wheel above B8 uses the same note in the top octave.
 - A slider's step is 3 dB, and 0 is silent. Sliders act at once, even on held keys.
 - The attack starts with a key's first contact, doesn't depend on the sliders, falls by a factor of e every 0.2 s, and stops when its key is released. A key that joins in later gets none of it. A change of `percussion` applies to later strikes.
@@ -37,7 +36,7 @@ Should the pedal let a key's percussive attack ring on? The pedal is only said t
 - Sound above three quarters of full scale is limited softly, so a huge chord distorts.
 - The recording ends a quarter of a second after the last event, allowing each release and each `up` of the pedal the time to open all nine contacts, even if it opens none. One that wouldn't fit in a WAV file (about 6 hours 12 minutes) is refused.
 - The design is read first, then the performance and then the `--with` file, and only the first fault is reported. A wheel that's too high is found after all three are read.
-- If only the recording's tail doesn't fit, the mistake has no line. It names the performance if that's too long by itself, and otherwise the `--with` file.
+- If only the recording's tail, or the lift of a pedal that's left down, doesn't fit, the mistake has no line. It names the performance if that's too long by itself, and otherwise the `--with` file.
 - A MIDI file's notes are listed in the order of their note-ons, a track at a time, and before those of `--with`. Its pedal moves within one sample are also taken a track at a time, even if their ticks differ.
 - A MIDI event can't be read if it has a number of more than four bytes, a data byte above 127, no status yet in its track, a status of F1 to F6 or F8 to FE, or a tempo that isn't three bytes long.
 - A MIDI header may be longer than six bytes, and may promise any number of tracks in either format, even none.

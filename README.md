@@ -54,7 +54,7 @@ Each line after the tempo begins with its beat, and they can come in any order. 
 
 There's one pedal, for the whole keyboard. A key that you let go of while it's down goes on sounding: its contacts finish closing, and start to open when the pedal comes up, at the touch that's set then. Playing that key again meanwhile doesn't disturb them, and lifting the pedal does nothing to a key that you're holding. The percussion goes by your fingers alone, so an attack stops when you let go, and sustained keys don't keep the next from getting one.
 
-At one instant, pedal moves come after releases and before presses. Each counts, in the order written, with those of `--with` last. A pedal that's left down comes up at the last release, setting or pedal move.
+At one instant, pedal moves come after releases and before presses. Each counts, in the order written, with those of `--with` last. A pedal that's left down comes up at the last release, setting or pedal move. With a MIDI file, it waits for the latest event of any kind in any track, if that's later, whether the file or `--with` left it down. That lift counts toward the recording's length and its limit like any `up`.
 
 ## MIDI files
 
@@ -102,7 +102,7 @@ The numbers are those of the rules in NOTES.md.
 8. A line is cut off at its first LF, CR LF or lone CR, and the next starts just after that. That each ending gives the same tuning, sound and line numbers is only tested.
 9. A file that's read whole is only parsed if it has at most 250,000,000 bytes. One that's read in pieces is only begun if it's within that size, and no read starts past the limit, even if the file grows. That a larger input is refused, and not played in part, and that one of just that size is accepted, are only tested.
 10. The samples that are worked out for a MIDI note's start and end, and for a pedal move, are their exact times rounded down, however many tempo changes there are. Only channel 10, and a note that ends in the sample where it starts, are skipped. That the rest then sound at those samples is only tested.
-11. That MIDI and text give the same bytes is only tested. The text has to list its notes in the MIDI file's order.
+11. That MIDI and text give the same bytes is only tested. The text has to list its notes in the MIDI file's order, and write out the `up` of a pedal that's left down.
 12. Parsing a MIDI file comes to an end without a crash, whatever its bytes, and its notes are only used once it's been accepted. Which files are refused, that the output is then left alone, and that an accepted file plays without a crash, are only tested.
 13. That a performance with no pedal moves keeps its bytes is only tested, by the two-hour performance's checksum.
 14. That no input is ignored or overwritten is only tested.

@@ -39,12 +39,6 @@ test "a pedal move on the drums' channel is skipped uncounted, however late it i
   expect arranged(["00903c40 603c00", "00b9407f ffffff7f4000"]) == arranged(["00903c40 603c00"])
 }
 
-test "a pedal that's left down doesn't wait for what isn't played" {
-  later = each("60ff2f00", "60992440 602400", "60b00700", "60903c40 003c00")
-  expect events_of(["00b0407f 00903c40 603c00 {later}"])
-    == [(0, :pedal(:down)), (0, :press(24)), (24_000, :release(24)), (24_000, :pedal(:up))]
-}
-
 test "pedal moves in one sample are taken a track at a time" {
   expect events_of(["00ff5103000001 02b0407f", "01b14000"])
     == [(0, :pedal(:down)), (0, :pedal(:up))]

@@ -429,3 +429,18 @@ test "a pedal that's left down holds to a MIDI file's end, unless --with lifts i
     expect_like_text("song --with settings", "0 play 1 C4", 241_196, one_played)
   })
 }
+
+test "a MIDI file's end is only too late if the pedal is left down" with scenarios {
+  with_tool(() => {
+    track = "00903c40 183c00 ffffff7fff2f00"
+    write_file("dry", file_of([track]))
+    write_file("held", file_of(["00b0407f {track}"]))
+    write_file("down", "0 pedal down")
+    write_file("up", "2 pedal up")
+    expect run_command("play six held -o a.wav") == refusal(1, "held: {too_long}")
+    expect run_command("play six held --with note -o a.wav") == refusal(1, "held: {too_long}")
+    expect run_command("play six dry --with down -o a.wav") == refusal(1, "down: {too_long}")
+    expect_like_text("dry", "0 play 0.125 C4", 73_196, one_played)
+    expect_like_text("held --with up", "0 play 1 C4", 241_196, one_played)
+  })
+}

@@ -33,7 +33,11 @@ type Pace = seconds | per_minute(Int) | mapped(TempoMap)
 type Reader { pace: Pace = :seconds, events: Builder }
 
 // A performance that can still be added to, and may be too long to record.
-pub type Draft { pace: Pace, timeline: Timeline }
+pub type Draft {
+  pace: Pace,
+  timeline: Timeline,
+  song_end: i128 = 0,  // the frame of a MIDI file's latest event, even if that isn't played
+}
 
 // About the least text that a note takes, with its share of its line.
 const bytes_per_note = 8
@@ -56,7 +60,8 @@ pub fn parse_pieces<E>(
 pub fn from_midi(song: Song) -> (Draft, Tally) {
   map = TempoMap(song.ticks_per_quarter, song.tempo_changes)
   (timeline, tally) = arrange(song, map) catch _ { fail Mistake { line: none, message: too_long } }
-  (Draft { pace: :mapped(map), timeline }, tally)
+  song_end = map.frame_at(song.last_tick)
+  (Draft { pace: :mapped(map), timeline, song_end }, tally)
 }
 
 // Adds lines as if they came at the end, except that they can't set the tempo.
@@ -70,11 +75,21 @@ pub fn Draft.with_lines(take self, text: Str) -> Draft {
     reader.read_line(words)
   })
 
-  reader.finish()
+  Draft { ..reader.finish(), song_end: @song_end }
 }
 
 pub fn Draft.finish(take self, tail_frames: Size = default_tail_frames) -> Performance {
-  Performance { frame_count: @frame_count(tail_frames), timeline: take @timeline }
+  frame_count = @frame_count(tail_frames)
+  lift = @last_lift() else return Performance { frame_count, timeline: take @timeline }
+  var events = (take @timeline).reopen()
+  events.add_pedal_move(lift, :up)
+  Performance { frame_count, timeline: events.finish() }
+}
+
+// Where a pedal that's left down comes up, or none if it's left up.
+fn Draft.last_lift(self) -> FrameCount? {
+  if not @timeline.leaves_pedal_down() { return none }
+  within_file(max(@song_end, i128(@timeline.last_frame())))
 }
 
 pub fn Draft.frame_count(self, tail_frames: Size = default_tail_frames) -> FrameCount {
@@ -90,7 +105,13 @@ pub fn Draft.frame_count(self, tail_frames: Size = default_tail_frames) -> Frame
     end = max(end, event.frame + travel)
   })
 
-  FrameCount.of(end + tail_frames) else fail Mistake { line: none, message: too_long }
+  if @last_lift() is some(lift) { end = max(end, lift + stagger * (contact_count - 1)) }
+  within_file(end + tail_frames)
+}
+
+fn within_file(frame: i128) -> FrameCount {
+  if frame > wav.max_frames { fail Mistake { line: none, message: too_long } }
+  Int(frame)
 }
 
 fn Reader.finish(take self) -> Draft {

@@ -1,3 +1,4 @@
+import ./midi_files { file_of }
 import ./plain { events_in }
 
 fn timeline(text: Str) -> List<(Int, Action)> {
@@ -57,6 +58,24 @@ test "a pedal that's left down comes up at the last event, whatever that is" {
   text = "{last}\n0.5 pedal down\n0 pedal up\n0 play 1 E4\n1.5 speaker fast"
   expect timeline(text) == timeline("{text}\n2 pedal up")
   expect parse(text).frame_count() == parse("{text}\n2 pedal up").frame_count()
+}
+
+fn midi_draft(tracks: [Str]) -> Draft { from_midi(midi.parse(file_of(tracks))).0 }
+
+test "in a MIDI file, it waits for the latest event of any kind, in any track" {
+  later = each("60ff2f00", "30992440 302400", "60b00700", "60903c40 003c00", "60b94000")
+  tap = "00b0407f 00903c40 183c00"
+  expect midi_draft([tap, later, "00ff2f00"]).finish()
+    == parse("0 pedal down\n0 play 0.125 C4\n0.5 pedal up").finish()
+  expect midi_draft(["{tap} {later}"]).finish()
+    == parse("0 pedal down\n0 play 0.125 C4\n0.625 pedal up").finish()
+}
+
+test "a pedal that added lines leave down waits for the MIDI file's end, or for a later line" {
+  (added, lift) = each(("1 touch 50", 4), ("5 touch 50", 5), ("3 play 3 E4", 6))
+  draft = midi_draft(["00903c40 183c00 8268ff2f00"]).with_lines("0 pedal down\n{added}")
+  expect draft.finish()
+    == parse("tempo 120\n0 play 0.25 C4\n0 pedal down\n{added}\n{lift} pedal up").finish()
 }
 
 test "a bad line is refused by its number" {

@@ -27,10 +27,6 @@ const codes_per_kind = 64
 const first_pedal_code = codes_per_kind
 const first_press_code = 2 * codes_per_kind
 
-fn pedal_stroke(frame: FrameCount, pedal: Pedal) -> Stroke {
-  Stroke { frame: u32(frame), code: u8(first_pedal_code + Int(pedal)) }
-}
-
 fn Stroke.place(self) -> Int { 3 * Int(@frame) + @code / codes_per_kind }
 
 fn Stroke.action(self) -> Action {
@@ -61,7 +57,7 @@ pub fn Builder.add_note(edit self, key: Key, down: FrameCount, up: FrameCount) {
 }
 
 pub fn Builder.add_pedal_move(edit self, frame: FrameCount, pedal: Pedal) {
-  @add_stroke(pedal_stroke(frame, pedal))
+  @add_stroke(Stroke { frame: u32(frame), code: u8(first_pedal_code + Int(pedal)) })
 }
 
 // Music is mostly written in order, so a stroke usually belongs within a few places of the end.
@@ -80,33 +76,24 @@ inline fn Builder.add_stroke(edit self, stroke: Stroke) {
   @strokes[at] = stroke
 }
 
-pub type Timeline {
-  settings: List<Event>,
-  strokes: List<Stroke>,
-  // The pedal was left down, so the last stroke was added to lift it at the last event.
-  has_added_lift: Bool,
-}
+pub type Timeline { settings: List<Event>, strokes: List<Stroke> }
 
 pub fn Builder.finish(take self) -> Timeline {
   if not @is_sorted { @strokes.sort_with((a, b) => a.place() < b.place()) }
   @settings.sort_with((a, b) => a.frame < b.frame)
-  has_added_lift = leaves_pedal_down(@strokes)
-  if has_added_lift {
-    end = max(Int(@strokes[@strokes.size - 1].frame), @settings.last()?.frame else 0)
-    @strokes.push(pedal_stroke(end, :up))
-  }
-
-  Timeline { settings: take @settings, strokes: take @strokes, has_added_lift }
+  Timeline { settings: take @settings, strokes: take @strokes }
 }
 
-fn leaves_pedal_down(strokes: [Stroke]) -> Bool {
-  strokes.last_where(stroke => stroke.action() is :pedal(_))?.action() == :pedal(:down)
-}
-
-// The added lift is taken back, since more events may move the pedal or come later.
 pub fn Timeline.reopen(take self) -> Builder {
-  if @has_added_lift { _ = @strokes.pop() }
   Builder { settings: take @settings, strokes: take @strokes }
+}
+
+pub fn Timeline.leaves_pedal_down(self) -> Bool {
+  @strokes.last_where(stroke => stroke.action() is :pedal(_))?.action() == :pedal(:down)
+}
+
+pub fn Timeline.last_frame(self) -> Int {
+  max(Int(@strokes.last()?.frame else 0), @settings.last()?.frame else 0)
 }
 
 // How far a reader has got through a timeline.

@@ -45,9 +45,7 @@ test "events come out as a plain stable sort leaves them, however far out of ord
     if event.action is :pedal(pedal) { is_down = pedal is :down }
   }
 
-  if is_down {
-    wanted.push(Event { frame: wanted[wanted.size - 1].frame, action: :pedal(:up) })
-  }
-
   expect found == wanted
+  expect timeline.leaves_pedal_down() == is_down
+  expect timeline.last_frame() == (wanted.last()?.frame else 0)
 }
