@@ -444,3 +444,13 @@ test "a MIDI file's end is only too late if the pedal is left down" with scenari
     expect_like_text("held --with up", "0 play 1 C4", 241_196, one_played)
   })
 }
+
+test "an idle track doesn't cancel the pedal, whichever comes first" with scenarios {
+  tap = "00903c40 183c00 00ff2f00"
+  (pedal, idle) = ("00b1407f 8600b14000 00ff2f00", "00b24000 8740b24000 00ff2f00")
+  tracks = each([tap, pedal, idle], [tap, idle, pedal])
+  with_tool(() => {
+    write_file("song", file_of(tracks))
+    expect_like_text("song", "0 play 4 C4", 817_196, one_played)
+  })
+}
