@@ -41,6 +41,12 @@ pub fn arrange(song: Song, map: TempoMap) -> (Timeline, Tally) {
   claim after pedal_frame returned some(_) { Builder.add_pedal_move called }
   claim before pedal_frame(_, used) { identical(used, map) }
 
+  // A channel that never presses the pedal never lifts it.
+  claim before Builder.add_pedal_move(_, _, _) {
+    last pedal_frame(move, _) returned _
+      and any press in song.pedal_moves { press.channel == move.channel and press.pedal is :down }
+  }
+
   // No note is lost without being counted.
   claim if succeeds { result.1.played + result.1.left_out == song.notes.size }
 

@@ -73,10 +73,14 @@ def written_notes(track):
 
 def pedal_moves(tracks):
     """Returns the tick and the position of each move that counts."""
-    moves = []
-    for tick, event in sum(tracks, []):
-        if event[0] // 16 == 0xB and event[0] % 16 + 1 != 10 and event[1] == 64:
-            moves.append((tick, "down" if event[2] >= 64 else "up"))
+    moves, previous = [], {}
+    for tick, event in sorted(sum(tracks, []), key=lambda timed: timed[0]):
+        kind, channel = event[0] // 16, event[0] % 16 + 1
+        if kind == 0xB and channel != 10 and event[1] == 64:
+            position = "down" if event[2] >= 64 else "up"
+            if position == "down" or previous.get(channel) == "down":
+                moves.append((tick, position))
+            previous[channel] = position
     return moves
 
 
