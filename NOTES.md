@@ -18,6 +18,7 @@ Should the pedal let a key's percussive attack ring on? The pedal is only said t
 12. No damaged MIDI file is played in part or crashes the command.
 13. A performance with no pedal moves gives the same bytes as it did before the organ had a pedal.
 14. No file that I name as an input is silently ignored or overwritten.
+15. A MIDI channel that never presses the pedal never lifts it.
 
 ## Other rules
 - The scale has twelve equal semitones to the octave, from an A that the builder chooses.
@@ -37,7 +38,8 @@ Should the pedal let a key's percussive attack ring on? The pedal is only said t
 - The recording ends a quarter of a second after the last event, allowing each release and each `up` of the pedal the time to open all nine contacts, even if it opens none. One that wouldn't fit in a WAV file (about 6 hours 12 minutes) is refused.
 - The design is read first, then the performance and then the `--with` file, and only the first fault is reported. A wheel that's too high is found after all three are read.
 - If only the recording's tail, or the lift of a pedal that's left down, doesn't fit, the mistake has no line. It names the performance if that's too long by itself, and otherwise the `--with` file.
-- A MIDI file's notes are listed in the order of their note-ons, a track at a time, and before those of `--with`. Its pedal moves within one sample are also taken a track at a time, even if their ticks differ.
+- A MIDI file's notes are listed in the order of their note-ons, a track at a time, and before those of `--with`.
+- A MIDI `up` that's skipped is still an event, so an unended note, or a pedal that's left down, lasts at least until then. A `down` in `--with` belongs to no channel, so it doesn't keep an `up` from being skipped.
 - A MIDI event can't be read if it has a number of more than four bytes, a data byte above 127, no status yet in its track, a status of F1 to F6 or F8 to FE, or a tempo that isn't three bytes long.
 - A MIDI header may be longer than six bytes, and may promise any number of tracks in either format, even none.
 - A track's chunk has to be whole, even past its end-of-track event.

@@ -65,7 +65,7 @@ A performance that begins with `MThd` is a Standard MIDI File, whatever its name
 - Only notes, the sustain pedal and tempos are used. All tracks start together, at a tempo of 120. A tempo applies to every track, and of several at one tick, the last in the file wins. Each time is exact until it's rounded down to a sample.
 - Every channel plays the one keyboard, and note 60 is C4. A note outside C2 to C7 is *moved* in by the fewest octaves.
 - Velocity is ignored, except that a note-on with velocity 0 is a note-off. That ends the earliest open note of its own track, channel and number. An *unended* note lasts until the latest event in any track.
-- Controller 64 is the pedal, which is down at 64 or more and up below that. All channels share the one pedal, so any of them can sustain or clear another's notes. Channel 10's pedal moves are skipped.
+- Controller 64 is the pedal, which is down at 64 or more and up below that. Its moves are taken in order of tick, and at one tick in the file's order. Channel 10's are skipped, and so is an `up` unless its own channel's previous move, in any track, was a `down`. A skipped move doesn't count toward the recording's length or its limit. All channels share the one pedal, so one can sustain another's notes, and any `up` that isn't skipped lifts it.
 - Notes on channel 10, the drums, are *left out*, and so is one that ends in the sample where it starts. They don't count as moved or unended, or toward the recording's length.
 
 Formats 0 and 1 are played. Another format, or SMPTE timing, is refused as `unsupported`. A file is refused as `damaged` if it's cut short, lacks a promised track, has an event that can't be read, or has a tempo or ticks-to-a-quarter of 0. It's also `damaged` if the bytes `MTrk` come anywhere after the last promised track (or after the header, if that promises none), or if that track has no end-of-track event and any byte follows it. Other trailing bytes, such as padding, are skipped. Damage that leaves a valid file, such as a changed note number, can't be noticed.
@@ -101,11 +101,12 @@ The numbers are those of the rules in NOTES.md.
 7. What many keys cost is only tested. What's proved is that the list of wheels to mix has from 64 to 96, however many keys are held, and that an attack is dropped after three seconds.
 8. A line is cut off at its first LF, CR LF or lone CR, and the next starts just after that. That each ending gives the same tuning, sound and line numbers is only tested.
 9. A file that's read whole is only parsed if it has at most 250,000,000 bytes. One that's read in pieces is only begun if it's within that size, and no read starts past the limit, even if the file grows. That a larger input is refused, and not played in part, and that one of just that size is accepted, are only tested.
-10. The samples that are worked out for a MIDI note's start and end, and for a pedal move, are their exact times rounded down, however many tempo changes there are. Only channel 10, and a note that ends in the sample where it starts, are skipped. That the rest then sound at those samples is only tested.
+10. The samples that are worked out for a MIDI note's start and end, and for a pedal move, are their exact times rounded down, however many tempo changes there are. Only channel 10, a note that ends in the sample where it starts, and some `up`s of the pedal (rule 15) are skipped. That the rest then sound at those samples is only tested.
 11. That MIDI and text give the same bytes is only tested. The text has to list its notes in the MIDI file's order, and write out the `up` of a pedal that's left down.
 12. Parsing a MIDI file comes to an end without a crash, whatever its bytes, and its notes are only used once it's been accepted. Which files are refused, that the output is then left alone, and that an accepted file plays without a crash, are only tested.
 13. That a performance with no pedal moves keeps its bytes is only tested, by the two-hour performance's checksum.
 14. That no input is ignored or overwritten is only tested.
+15. No pedal move is taken from a MIDI channel that never presses the pedal. The order of the moves, and which `up`s of the other channels are skipped, are only tested.
 
 Four more things are proved:
 - Any MIDI note number is matched with the same note of the scale, in the nearest octave that the keyboard has. That each note is then played on its own number's key is only tested.

@@ -1,5 +1,5 @@
 // Fits a MIDI file's notes and pedal moves to the one keyboard, and counts what that took.
-import ./keyboard { Key }
+import ./keyboard { Key, Pedal }
 import ./midi { DataByte, Note, PedalMove, Song }
 import ./tempo { TempoMap, Tick }
 import ./timeline { Builder, Timeline }
@@ -35,16 +35,15 @@ pub fn arrange(song: Song, map: TempoMap) -> (Timeline, Tally) {
 
   // So are the pedal moves.
   claim before Builder.add_pedal_move(_, at, pedal) {
-    last pedal_frame(move, _) returned some(frame) and at == frame and pedal == move.pedal
+    last pedal_frame(move, _, _) returned some(frame) and at == frame and pedal == move.pedal
   }
 
   claim after pedal_frame returned some(_) { Builder.add_pedal_move called }
-  claim before pedal_frame(_, used) { identical(used, map) }
+  claim before pedal_frame(_, _, used) { identical(used, map) }
 
   // A channel that never presses the pedal never lifts it.
   claim before Builder.add_pedal_move(_, _, _) {
-    last pedal_frame(move, _) returned _
-      and any press in song.pedal_moves { press.channel == move.channel and press.pedal is :down }
+    last pedal_frame(move, _, _) returned _ and presses_pedal(song, move.channel)
   }
 
   // No note is lost without being counted.
@@ -63,11 +62,21 @@ pub fn arrange(song: Song, map: TempoMap) -> (Timeline, Tally) {
     }
   }
 
+  var latest_by_channel = [Pedal.up; 16]
   for move in song.pedal_moves {
-    if pedal_frame(move, map) is some(frame) { events.add_pedal_move(frame, move.pedal) }
+    invariant every at, latest in latest_by_channel {
+      if latest is :down { presses_pedal(song, at + 1) }
+    }
+
+    previous = replace(edit latest_by_channel[move.channel - 1], move.pedal)
+    if pedal_frame(move, previous, map) is some(frame) { events.add_pedal_move(frame, move.pedal) }
   }
 
   (events.finish(), tally)
+}
+
+spec fn presses_pedal(song: Song, channel: Int) -> Bool {
+  any move in song.pedal_moves { move.channel == channel and move.pedal is :down }
 }
 
 const drum_channel = 10
@@ -92,11 +101,11 @@ fn held_frames(note: Note, last_tick: Tick, map: TempoMap) -> (FrameCount, Frame
   (Int(down), Int(up))
 }
 
-// When the pedal moves, or none if the move is skipped.
-fn pedal_frame(move: PedalMove, map: TempoMap) -> FrameCount? {
+// When the pedal moves, or none if the move is skipped. `previous` is its own channel's last move.
+fn pedal_frame(move: PedalMove, previous: Pedal, map: TempoMap) -> FrameCount? {
   claim {
     exact = map.exact_frame(move.tick, 0)
-    if move.channel == 10 {
+    if move.channel == 10 or not (move.pedal is :down or previous is :down) {
       succeeds and result is none
     } else if exact > wav.max_frames {
       fails
@@ -106,6 +115,7 @@ fn pedal_frame(move: PedalMove, map: TempoMap) -> FrameCount? {
   }
 
   if move.channel == drum_channel { return none }
+  if move.pedal is :up and previous is :up { return none }
   frame = map.frame_at(move.tick)
   if frame > wav.max_frames { fail TooLong {} }
   Int(frame)

@@ -39,9 +39,21 @@ test "a pedal move on the drums' channel is skipped uncounted, however late it i
   expect arranged(["00903c40 603c00", "00b9407f ffffff7f4000"]) == arranged(["00903c40 603c00"])
 }
 
-test "pedal moves in one sample are taken a track at a time" {
-  expect events_of(["00ff5103000001 02b0407f", "01b14000"])
-    == [(0, :pedal(:down)), (0, :pedal(:up))]
+test "pedal moves in one sample are taken in order of tick, and then in the file's order" {
+  expect events_of(["00ff5103000001 02b0407f", "00b1407f 014000"])
+    == [(0, :pedal(:down)), (0, :pedal(:up)), (0, :pedal(:down))]
+  expect events_of(["01b0407f", "01b04000"]) == [(250, :pedal(:down)), (250, :pedal(:up))]
+  expect events_of(["01b04000", "01b0407f"]) == [(250, :pedal(:down))]
+}
+
+test "an up counts if its channel's previous move, in any track, was a down" {
+  expect events_of(["02b04000 02b04000", "01b0407f 02bf407f 024000"])
+    == [(250, :pedal(:down)), (500, :pedal(:up)), (750, :pedal(:down)), (1250, :pedal(:up))]
+}
+
+test "an up that's skipped may be as late as it likes" {
+  pedaled = "00b0407f 00903c40 183c00 48b04000"
+  expect arranged([pedaled, "ffffff7f {each("b0", "b1")}4000"]) == arranged([pedaled])
 }
 
 expect Tally { played: 1812, moved: 14, left_out: 96 }.report()

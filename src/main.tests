@@ -316,7 +316,7 @@ test "a MIDI file that's refused leaves the output as it was" with scenarios {
     (hex("4d546864"), "damaged MIDI file: it's cut short"),
     (file_of(["00903c40 603c00", "00903c"]), "damaged MIDI file: track 2 ends inside an event"),
     (file_of(["00903c40 ffffff7f3c00"]), too_long),
-    (file_of(["ffffff7fb04000"]), too_long),
+    (file_of(["00b0407f ffffff7fb04000"]), too_long),
   )
   with_tool(() => {
     write_file("song", song)

@@ -13,7 +13,7 @@ pub data Note { channel: Channel, number: DataByte, down: Tick, up: Tick? }
 
 pub data PedalMove { channel: Channel, tick: Tick, pedal: Pedal }
 
-// Its lists are in the file's order.
+// Its lists are in the file's order, except that pedal moves are in order of tick first.
 pub data Song {
   ticks_per_quarter: TicksPerQuarter,
   notes: List<Note> = [],
@@ -62,6 +62,7 @@ pub fn parse(file: [u8]) -> Song {
       fail Refusal.damaged("it has more tracks than the {track_count} that its header promises")
     }
 
+    song.pedal_moves.sort_by_int(move => move.tick)
     song
   } catch cursor.Error(_) {
     fail Refusal.damaged("it's cut short")

@@ -36,10 +36,10 @@ test "other messages are skipped, but take their time" {
 test "controller 64 is the pedal, which is down from 64 on" {
   expect parse(file_of(["01b04040 01403f 013f7f 00417f 00a04040", "00bf407f 004000"])).pedal_moves
     == [
-      PedalMove { channel: 1, tick: 1, pedal: :down },
-      PedalMove { channel: 1, tick: 2, pedal: :up },
       PedalMove { channel: 16, tick: 0, pedal: :down },
       PedalMove { channel: 16, tick: 0, pedal: :up },
+      PedalMove { channel: 1, tick: 1, pedal: :down },
+      PedalMove { channel: 1, tick: 2, pedal: :up },
     ]
 }
 

@@ -63,7 +63,7 @@ test "a pedal that's left down comes up at the last event, whatever that is" {
 fn midi_draft(tracks: [Str]) -> Draft { from_midi(midi.parse(file_of(tracks))).0 }
 
 test "in a MIDI file, it waits for the latest event of any kind, in any track" {
-  later = each("60ff2f00", "30992440 302400", "60b00700", "60903c40 003c00", "60b94000")
+  later = each("60ff2f00", "30992440 302400", "60b00700", "60903c40 003c00", "60b94000", "60b14000")
   tap = "00b0407f 00903c40 183c00"
   expect midi_draft([tap, later, "00ff2f00"]).finish()
     == parse("0 pedal down\n0 play 0.125 C4\n0.5 pedal up").finish()
