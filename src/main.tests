@@ -163,6 +163,17 @@ test "a CR isn't a space" with scenarios {
   })
 }
 
+test "a refusal quotes only the first 80 characters of what it found" with scenarios {
+  with_tool(() => {
+    start = "Ré".repeat(40)
+    write_file("bad", "0 play 1 C4\n1 play 1 {start}4\n")
+    note = "a note from C2 to C7, such as F#4 or Bb3"
+    expect run_command("play six bad -o a.wav")
+      == refusal(1, "bad:2: expected {note}, but found \"{start}...\"")
+    expect read_file_bytes("a.wav") is none
+  })
+}
+
 test "--with gives the sound of the two texts joined" with scenarios {
   with_tool(() => {
     piece = "tempo 90\n0 sliders 800000000\n0 play 3 C4\n"

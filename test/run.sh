@@ -29,3 +29,11 @@ cat "$examples/joy.mid" |
   "$PROGRAM" play "$examples/parlor.design" /dev/stdin --with "$settings" -o - > piped.wav 2> report
 cmp saved.wav piped.wav
 cmp tuning report
+
+# A refusal quotes 80 characters of a huge line, counted before they're escaped.
+head -c 5000000 /dev/zero > zeros
+code=0
+"$PROGRAM" play "$examples/parlor.design" zeros -o saved.wav 2> message || code=$?
+test $code = 1
+test "$(wc -l < message)" -eq 1
+grep -Eq '^organ: zeros:1: expected [^"]*, but found "(\\x00){80}\.\.\."$' message
