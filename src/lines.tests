@@ -1,3 +1,6 @@
+import ./design
+import ./performance
+
 // The last five end a line in some other programs, and must not here.
 table Symbol          | spelling: Str {
   lf                  | "\n"
@@ -74,4 +77,66 @@ test "pieces have every line whole, and no more than a line and a chunk" (symbol
 
   longest_line = text.split_in(ascii_set("\r\n")).map(line => line.size).max() else 0
   expect pieces.all(piece => piece.size <= longest_line + chunk_size)
+}
+
+// None of these can be part of a valid word, and they take from one to four bytes.
+table Stray | spelling: Str {
+  zero      | "\u{0}"
+  quote     | "\""
+  accent    | "\u{301}"
+  sharp     | "♯"
+  clef      | "𝄞"
+}
+
+// Puts a bad word in place of each of the line's words in turn.
+fn expect_short_quotes(line: Str, bad_word: Str, parse: fn(Str) fails Mistake) {
+  for at in 0..line.words().count() {
+    var words = line.words().list()
+    words[at] = bad_word
+    bad_line = words.join(" ")
+    parse(bad_line) catch mistake {
+      (wording, quoted) = mistake.message.cut('"')
+      expect wording.size < 100
+      expect [bad_word, bad_line[..]].any(found => quoted == "{plain_excerpt(found)}\"")
+      continue
+    }
+
+    panic("it was accepted")
+  }
+}
+
+fn plain_excerpt(found: Str) -> Text {
+  var kept = ""
+  for at, char in found.char_list() {
+    if at == 80 { return "{kept}..." }
+    kept.push_char(char)
+  }
+
+  kept
+}
+
+test "whichever word of a line is bad, and however long, 80 characters are quoted at most" (
+  first: Stray,
+  rest: List<Stray>,
+) {
+  strays = [first] + rest
+  size = each(1, 79, 80, 81, 1000)
+  word = List.filled_by(size, at => strays[at % strays.size].spelling).join("")
+  for line in ["gears 64 88", "wheels 2 4", "shaft 1200", "pitch 440"] {
+    expect_short_quotes(line, word, text => { _ = design.parse(text) })
+  }
+
+  for line in [
+    "tempo 90",
+    "0 play 1 C4 E4",
+    "0 pedal up",
+    "0 sliders 888000000",
+    "0 touch 6",
+    "0 percussion off",
+    "0 speaker fast",
+  ] {
+    expect_short_quotes(line, word, text => { _ = performance.parse(text) })
+    if line.starts_with("tempo") { continue }
+    expect_short_quotes(line, word, text => { _ = performance.parse("").with_lines(text) })
+  }
 }
