@@ -19,6 +19,7 @@ Should the pedal let a key's percussive attack ring on? The pedal is only said t
 13. A performance with no pedal moves gives the same bytes as it did before the organ had a pedal.
 14. No file that I name as an input is silently ignored or overwritten.
 15. A MIDI channel that never presses the pedal never lifts it.
+16. However long a bad line is, its refusal is one short line.
 
 ## Other rules
 - The scale has twelve equal semitones to the octave, from an A that the builder chooses.
@@ -37,6 +38,7 @@ Should the pedal let a key's percussive attack ring on? The pedal is only said t
 - Sound above three quarters of full scale is limited softly, so a huge chord distorts.
 - The recording ends a quarter of a second after the last event, allowing each release and each `up` of the pedal the time to open all nine contacts, even if it opens none. One that wouldn't fit in a WAV file (about 6 hours 12 minutes) is refused.
 - The design is read first, then the performance and then the `--with` file, and only the first fault is reported. A wheel that's too high is found after all three are read.
+- A message that quotes a whole line gives its words with one space between them, and no comment. The 80 characters are counted in that. They don't limit a file's name, or a wrong option.
 - If only the recording's tail, or the lift of a pedal that's left down, doesn't fit, the mistake has no line. It names the performance if that's too long by itself, and otherwise the `--with` file.
 - A MIDI file's notes are listed in the order of their note-ons, a track at a time, and before those of `--with`.
 - A MIDI `up` that's skipped is still an event, so an unended note, or a pedal that's left down, lasts at least until then. A `down` in `--with` belongs to no channel, so it doesn't keep an `up` from being skipped.

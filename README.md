@@ -17,7 +17,7 @@ Both commands print the tuning. With `-o -`, the sound goes to standard output a
 
 It exits with 1 for an input that it refuses, 2 for a wrong option or a file that can't be read, and 3 if the sound or the tuning can't be written. Giving `--with` twice, or the output twice (`-o` or `--out`), is a wrong option, even with the same name. If the reader of `-o -` stops early, as `| head` does, it ends quietly with 141. A busy two-hour performance, such as the one that test/busy.py writes, takes about 5 MB of memory on four cores. The time to save it varies with the machine and the disk, and has been measured at 0.4 to 2.2 seconds. Holding all 61 keys takes about a sixth longer than holding one, or half as long again for the three seconds that their attacks ring. Striking keys costs more than holding them: with all sliders out, percussion on and a chord struck four times a second, 10 keys take about 1.15 times the processor time of one, and 61 about twice. The file is the same on any number of cores.
 
-In a text file, a line ends at LF, at CR LF or at a CR that no LF follows, and at nothing else. A file may mix them. A comment ends with its line.
+In a text file, a line ends at LF, at CR LF or at a CR that no LF follows, and at nothing else. A file may mix them. A comment ends with its line. A message quotes at most the first 80 characters (Unicode code points) of what it found, and then `...` if there were more.
 
 Each file may have up to 250,000,000 bytes. A larger one is refused as `too large`, whatever it holds, with no tuning printed and the output left as it was. A regular file is refused at once, and a pipe or a device as soon as it passes the limit.
 
@@ -107,6 +107,7 @@ The numbers are those of the rules in NOTES.md.
 13. That a performance with no pedal moves keeps its bytes is only tested, by the two-hour performance's checksum.
 14. That no input is ignored or overwritten is only tested.
 15. No pedal move is taken from a MIDI channel that never presses the pedal. The order of the moves, and which `up`s of the other channels are skipped, are only tested.
+16. That a refusal is one short line is only tested.
 
 Four more things are proved:
 - Any MIDI note number is matched with the same note of the scale, in the nearest octave that the keyboard has. That each note is then played on its own number's key is only tested.

@@ -71,6 +71,11 @@ pub fn each_piece<E>(next_chunk: fn() -> List<u8>? fails E, handle: fn([u8]) fai
   handle(piece)
 }
 
+const max_quoted_chars = 80
+
+// Every message that quotes an input is made here, since a line may be as long as its file.
 pub fn expected(what: Str, found: Str) -> Problem {
-  Problem { message: "expected {what}, but found \"{found}\"" }
+  quoted = found.first_chars(max_quoted_chars)
+  ellipsis = if quoted.size < found.size { "..." } else { "" }
+  Problem { message: "expected {what}, but found \"{quoted}{ellipsis}\"" }
 }
