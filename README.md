@@ -83,6 +83,13 @@ A MIDI file is read whole, and one at the size limit can take about 20 seconds a
 
 With a MIDI file, its beats are that file's quarter notes, and follow every tempo change. The last tempo holds past the end. With a text performance, its lines act as if they came at the end of that one. It can't have a `tempo` line.
 
+## What may surprise you
+
+- MIDI's resets, such as "reset all controllers" and "all notes off", are skipped. So the pedal or a note can stay down where a synthesizer would let it go.
+- An empty performance isn't refused, and plays as a quarter of a second of silence. That includes a MIDI file that's cut to nothing, and a pipe from a command that failed.
+- Round the beat of an added triplet up, to `0.333334` and not `0.333333`. Otherwise its note can come a sample before the MIDI file's own, and take their attack.
+- A speaker that's stopped in mid-piece can leave some notes faint, by about 24 dB, depending on where its rotors come to rest.
+
 ## What's proved
 
 Three gaps are shared by several rules:
@@ -108,6 +115,7 @@ The numbers are those of the rules in NOTES.md.
 14. That no input is ignored or overwritten is only tested.
 15. No pedal move is taken from a MIDI channel that never presses the pedal. The order of the moves, and which `up`s of the other channels are skipped, are only tested.
 16. That a refusal is one short line is only tested.
+17. That an attack stops when you let go of its key, even under the pedal, is only tested.
 
 Four more things are proved:
 - Any MIDI note number is matched with the same note of the scale, in the nearest octave that the keyboard has. That each note is then played on its own number's key is only tested.
