@@ -34,6 +34,30 @@ test "tune prints a row for each pitch" with scenarios {
   })
 }
 
+test "a design with a byte order mark and a range, in which gearings tie" with scenarios {
+  with_tool(() => {
+    write_file("tied", "\u{feff}shaft 1650\ngears 1-2\nwheels 2 4 8 16 32 64 128 256\n")
+    ran = run_command("tune tied")
+    rows = ran.stdout.lines()
+    expect ran.exit_code == 0 and rows.size == 98
+    expect rows[4] == "D#1        1       1      2     38.891     55.000  +600.000"
+    expect rows[16] == "D#2        1       1      2     77.782     55.000  -600.000"
+    expect rows[96] == "B8         2       1    128   7902.133   7040.000  -200.000"
+    expect rows[97] == "worst error +600.000 cents at D#1, mean 300.000"
+  })
+}
+
+test "tune reports a wheel that's too high to record" with scenarios {
+  with_tool(() => {
+    write_file("siren", "gears 1\nwheels 1200\n")
+    ran = run_command("tune siren")
+    rows = ran.stdout.lines()
+    expect ran.exit_code == 0 and rows.size == 98
+    expect rows[1] == "C1         1       1   1200     32.703  24000.000  +11423.264"
+    expect rows[97] == "worst error +11423.264 cents at C1, mean 6673.264"
+  })
+}
+
 test "a design that can't be used" with scenarios {
   with_tool(() => {
     write_file("bad", "gears 3\nshaft fast\n")
@@ -62,6 +86,7 @@ test "play refuses before it writes anything" with scenarios {
     write_file("siren", "gears 1\nwheels 1200")
     expect run_command("play siren note -o a.wav")
       == refusal(1, "siren: C1 would sound at 24000 Hz, which is too high to record")
+    expect run_command("play six x -o a.wav") == refusal(2, "\"x\": no such file or folder")
     expect read_file_bytes("a.wav") is none
     for input in ["parlor", "note"] {
       expect run_command("play parlor note -o {input}")
@@ -185,6 +210,26 @@ test "--with gives the sound of the two texts joined" with scenarios {
     expect run_command("play six joined -o b.wav").exit_code == 0
     expect read_file_bytes("a.wav")?.size == 625_196
     expect read_file_bytes("a.wav") == read_file_bytes("b.wav")
+  })
+}
+
+test "the performance and the --with file may each begin with a byte order mark" with scenarios {
+  with_tool(() => {
+    write_file("piece", "\u{feff}tempo 120\n0 play 2 C4\n")
+    write_file("settings", "\u{feff}2 play 1 E4\n")
+    expect_like_text("piece --with settings", "tempo 120\n0 play 2 C4\n2 play 1 E4", 337_196)
+  })
+}
+
+test "a performance that's too long gets the blame, unless --with makes it fit" with scenarios {
+  with_tool(() => {
+    write_file("slow", "0 touch 30000000\n0 play 1 C4\n")
+    write_file("bad", "0 touch quick\n")
+    expect run_command("play six slow --with bad -o a.wav") == refusal(1, "slow: {too_long}")
+    expect read_file_bytes("a.wav") is none
+
+    write_file("quick", "0 touch 6\n")
+    expect_like_text("slow --with quick", "0 play 1 C4", 241_196)
   })
 }
 
