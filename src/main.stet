@@ -10,7 +10,7 @@ import ./design { Design }
 import ./lines { Mistake }
 import ./midi
 import ./organ { Organ }
-import ./performance { Draft, Performance }
+import ./performance { Score, Performance }
 import ./recording { PartSize, Recording, max_blocks_per_part, too_high }
 import ./saving
 import ./scale
@@ -29,7 +29,7 @@ claim never uses Sound.strike except [Organ.play_block]
 claim before design.parse(text) { text.size <= 250_000_000 }
 claim before performance.parse(text: text) { text.size <= 250_000_000 }
 claim before performance.parse_pieces(text_size: size) { size <= 250_000_000 }
-claim before Draft.with_lines(text: text) { text.size <= 250_000_000 }
+claim before Score.with_lines(text: text) { text.size <= 250_000_000 }
 claim before midi.parse(file) { file.size <= 250_000_000 }
 claim before io.read(_, max_bytes) { max_bytes == 250_000_000 }
 claim before io.File.read_at(_, at, _) { at <= 250_000_000 }
@@ -90,7 +90,7 @@ fn next_chunk(file: io.File, edit at: Int) -> List<u8>? {
   if chunk.is_empty() { none } else { chunk }
 }
 
-fn parse_in_pieces(file: io.File) -> Draft {
+fn parse_in_pieces(file: io.File) -> Score {
   size = file.size()
   if size > max_input_bytes { fail file.error(:too_large) }
   performance.parse_pieces(size, read_piece => {
@@ -103,8 +103,8 @@ fn parse_in_pieces(file: io.File) -> Draft {
 }
 
 // Reads a performance without holding all of its text. It returns none for anything but a regular
-// text file with nothing wrong, and `load_draft` then reads that whole, or says what's wrong.
-fn load_in_pieces(path: Path) -> Draft? {
+// text file with nothing wrong, and `load_score` then reads that whole, or says what's wrong.
+fn load_in_pieces(path: Path) -> Score? {
   {
     if io.stat(path)?.kind != :file { return none }
     file = io.open(path)
@@ -116,34 +116,34 @@ fn load_in_pieces(path: Path) -> Draft? {
 }
 
 // Only a MIDI file has a tally.
-fn load_draft(file: cli.File) -> (Draft, Tally?) {
-  if load_in_pieces(file.path()) is some(draft) { return (draft, none) }
+fn load_score(file: cli.File) -> (Score, Tally?) {
+  if load_in_pieces(file.path()) is some(score) { return (score, none) }
   bytes = read_bytes(file)
   if bytes.starts_with(midi.signature) { return parse_midi(file, bytes) }
   text = as_text(file, bytes)
   (performance.parse(text) catch mistake { fail mistake_in(file, mistake) }, none)
 }
 
-fn parse_midi(file: cli.File, bytes: [u8]) -> (Draft, Tally) {
+fn parse_midi(file: cli.File, bytes: [u8]) -> (Score, Tally) {
   song = midi.parse(bytes) catch e { fail Failure.bad_input("{file.text()}: {e.message()}") }
   performance.from_midi(song) catch mistake { fail mistake_in(file, mistake) }
 }
 
-// Completes the draft that came from `file`, with the lines of `added`.
-fn complete(take draft: Draft, file: cli.File, added: cli.File?) -> Performance {
+// Completes the score that came from `file`, with the lines of `added`.
+fn complete(take score: Score, file: cli.File, added: cli.File?) -> Performance {
   if added is some(added_file) {
-    // A draft that's too long isn't refused yet, since a quicker touch may make it fit.
+    // A score that's too long isn't refused yet, since a quicker touch may make it fit.
     var own_fault: Failure? = none
-    _ = draft.frame_count() catch mistake { own_fault = mistake_in(file, mistake) }
-    complete_with(draft, added_file) catch e { fail own_fault else e }
+    _ = score.frame_count() catch mistake { own_fault = mistake_in(file, mistake) }
+    complete_with(score, added_file) catch e { fail own_fault else e }
   } else {
-    draft.finish() catch mistake { fail mistake_in(file, mistake) }
+    score.finish() catch mistake { fail mistake_in(file, mistake) }
   }
 }
 
-fn complete_with(take draft: Draft, added: cli.File) -> Performance {
+fn complete_with(take score: Score, added: cli.File) -> Performance {
   text = as_text(added, read_bytes(added))
-  draft.with_lines(text).finish() catch mistake { fail mistake_in(added, mistake) }
+  score.with_lines(text).finish() catch mistake { fail mistake_in(added, mistake) }
 }
 
 // How long a slow disk has to finish what it's doing after a signal. A second Ctrl-C doesn't wait.
@@ -173,8 +173,8 @@ fn play(
 ) {
   // Tuning can take seconds, so the files are read first.
   plan = load_design(design_file)
-  (draft, tally) = load_draft(performance_file)
-  piece = complete(draft, performance_file, added)
+  (score, tally) = load_score(performance_file)
+  piece = complete(score, performance_file, added)
   tuning = Tuning(plan)
   if too_high(tuning) is some(pitch) {
     wheel = "{scale.name(pitch)} would sound at {tuning.hertz(pitch).to_fixed(0)} Hz"

@@ -33,7 +33,7 @@ type Pace = seconds | per_minute(Int) | mapped(TempoMap)
 type Reader { pace: Pace = :seconds, events: Builder }
 
 // A performance that can still be added to, and may be too long to record.
-pub type Draft {
+pub type Score {
   pace: Pace,
   timeline: Timeline,
   song_end: i128 = 0,  // the frame of a MIDI file's latest event, even if that isn't played
@@ -42,7 +42,7 @@ pub type Draft {
 // About the least text that a note takes, with its share of its line.
 const bytes_per_note = 8
 
-pub fn parse(text: Str) -> Draft {
+pub fn parse(text: Str) -> Score {
   parse_pieces(text.size, read_piece => read_piece(lines.without_marks(text)))
 }
 
@@ -51,21 +51,21 @@ pub fn parse(text: Str) -> Draft {
 pub fn parse_pieces<E>(
   text_size: Size,
   source: fn(fn(Str) fails Mistake) fails E | Mistake,
-) -> Draft {
+) -> Score {
   var reader = Reader { events: Builder(text_size / bytes_per_note) }
   source(piece => lines.each_line(piece, words => reader.read_line(words)))
   reader.finish()
 }
 
-pub fn from_midi(song: Song) -> (Draft, Tally) {
+pub fn from_midi(song: Song) -> (Score, Tally) {
   map = TempoMap(song.ticks_per_quarter, song.tempo_changes)
   (timeline, tally) = arrange(song, map) catch _ { fail Mistake { line: none, message: too_long } }
   song_end = map.frame_at(song.last_tick)
-  (Draft { pace: :mapped(map), timeline, song_end }, tally)
+  (Score { pace: :mapped(map), timeline, song_end }, tally)
 }
 
 // Adds lines as if they came at the end, except that they can't set the tempo.
-pub fn Draft.with_lines(take self, text: Str) -> Draft {
+pub fn Score.with_lines(take self, text: Str) -> Score {
   var reader = Reader { pace: take @pace, events: (take @timeline).reopen() }
   lines.each_line(lines.without_marks(text), words => {
     if words[0] == "tempo" {
@@ -75,10 +75,10 @@ pub fn Draft.with_lines(take self, text: Str) -> Draft {
     reader.read_line(words)
   })
 
-  Draft { ..reader.finish(), song_end: @song_end }
+  Score { ..reader.finish(), song_end: @song_end }
 }
 
-pub fn Draft.finish(take self, tail_frames: Size = default_tail_frames) -> Performance {
+pub fn Score.finish(take self, tail_frames: Size = default_tail_frames) -> Performance {
   frame_count = @frame_count(tail_frames)
   lift = @last_lift() else return Performance { frame_count, timeline: take @timeline }
   var events = (take @timeline).reopen()
@@ -87,12 +87,12 @@ pub fn Draft.finish(take self, tail_frames: Size = default_tail_frames) -> Perfo
 }
 
 // Where a pedal that's left down comes up, or none if it's left up.
-fn Draft.last_lift(self) -> FrameCount? {
+fn Score.last_lift(self) -> FrameCount? {
   if not @timeline.leaves_pedal_down() { return none }
   within_file(max(@song_end, i128(@timeline.last_frame())))
 }
 
-pub fn Draft.frame_count(self, tail_frames: Size = default_tail_frames) -> FrameCount {
+pub fn Score.frame_count(self, tail_frames: Size = default_tail_frames) -> FrameCount {
   var end = 0, stagger = default_stagger, cursor = Cursor()
   @timeline.read_until(wav.max_frames + 1, edit cursor, event => {
     if event.action is :touch(changed) { stagger = changed }
@@ -114,8 +114,8 @@ fn within_file(frame: i128) -> FrameCount {
   Int(frame)
 }
 
-fn Reader.finish(take self) -> Draft {
-  Draft { pace: take @pace, timeline: (take @events).finish() }
+fn Reader.finish(take self) -> Score {
+  Score { pace: take @pace, timeline: (take @events).finish() }
 }
 
 fn Reader.read_line(edit self, words: [Str]) {

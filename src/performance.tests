@@ -60,21 +60,21 @@ test "a pedal that's left down comes up at the last event, whatever that is" {
   expect parse(text).frame_count() == parse("{text}\n2 pedal up").frame_count()
 }
 
-fn midi_draft(tracks: [Str]) -> Draft { from_midi(midi.parse(file_of(tracks))).0 }
+fn midi_score(tracks: [Str]) -> Score { from_midi(midi.parse(file_of(tracks))).0 }
 
 test "in a MIDI file, it waits for the latest event of any kind, in any track" {
   later = each("60ff2f00", "30992440 302400", "60b00700", "60903c40 003c00", "60b94000", "60b14000")
   tap = "00b0407f 00903c40 183c00"
-  expect midi_draft([tap, later, "00ff2f00"]).finish()
+  expect midi_score([tap, later, "00ff2f00"]).finish()
     == parse("0 pedal down\n0 play 0.125 C4\n0.5 pedal up").finish()
-  expect midi_draft(["{tap} {later}"]).finish()
+  expect midi_score(["{tap} {later}"]).finish()
     == parse("0 pedal down\n0 play 0.125 C4\n0.625 pedal up").finish()
 }
 
 test "a pedal that added lines leave down waits for the MIDI file's end, or for a later line" {
   (added, lift) = each(("1 touch 50", 4), ("5 touch 50", 5), ("3 play 3 E4", 6))
-  draft = midi_draft(["00903c40 183c00 8268ff2f00"]).with_lines("0 pedal down\n{added}")
-  expect draft.finish()
+  score = midi_score(["00903c40 183c00 8268ff2f00"]).with_lines("0 pedal down\n{added}")
+  expect score.finish()
     == parse("tempo 120\n0 play 0.25 C4\n0 pedal down\n{added}\n{lift} pedal up").finish()
 }
 
@@ -155,8 +155,8 @@ test "added lines act as if they came at the end" {
     "0 touch 2",
   ]
   cut = each(1..=all.size)
-  draft = parse(all[..cut].join("\n")).with_lines("\u{feff}" + all[cut..].join("\r"))
-  expect draft.finish() == parse(all.join("\n")).finish()
+  score = parse(all[..cut].join("\n")).with_lines("\u{feff}" + all[cut..].join("\r"))
+  expect score.finish() == parse(all.join("\n")).finish()
 }
 
 test "so do added pedal moves, and a pedal that's left down waits for the added lines" {
@@ -166,8 +166,8 @@ test "so do added pedal moves, and a pedal that's left down waits for the added 
   ]
   end = each(1..=all.size)
   cut = each(0..=end)
-  draft = parse(all[..cut].join("\n")).with_lines(all[cut..end].join("\n"))
-  expect draft.finish() == parse(all[..end].join("\n")).finish()
+  score = parse(all[..cut].join("\n")).with_lines(all[cut..end].join("\n"))
+  expect score.finish() == parse(all[..end].join("\n")).finish()
 }
 
 test "an added tempo is a mistake, even if nothing comes before it" {
