@@ -5,6 +5,7 @@
 //
 // A key is held while a finger is on it, and down while it's held or the pedal sustains it. Its
 // contacts go by whether it's down, and the attack only by which keys are held.
+import ./frames
 import ./mixer { Mixer }
 import ./wheels { Tone }
 
@@ -17,6 +18,10 @@ pub type Contact = Int where 0 <= it < contact_count
 
 // The frames from one contact's move to the next one's.
 pub type Stagger = Size where it >= 1
+
+// The stagger of a key that takes one millisecond from its first contact to its last.
+pub const stagger_per_ms = frames.per_second / 1000 / (contact_count - 1)
+pub const default_stagger = 6 * stagger_per_ms
 
 pub data Move { frame: Size, contact: Contact, closes: Bool }
 

@@ -4,10 +4,9 @@
 // silence very quickly, so a copy of it can be handed to another core at any point of a
 // performance.
 import ./frames { Offset, block_size }
-import ./keyboard { Key, Keyboard, Stagger }
+import ./keyboard { Key, Keyboard, Stagger, default_stagger }
 import ./mixer { Mixer }
 import ./percussion { Percussion }
-import ./performance { default_stagger }
 import ./rotor { Rotors, Sweep }
 import ./sound { Change, Sound }
 import ./timeline { Event }

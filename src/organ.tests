@@ -4,6 +4,7 @@ import math { tau }
 import ./design
 import ./keyboard { Key, Pedal }
 import ./percussion { Harmonic }
+import ./performance
 import ./plain { events_in }
 import ./sliders { Sliders }
 import ./speaker { Speaker, Stereo }

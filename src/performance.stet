@@ -1,7 +1,7 @@
 // Reads a performance, and puts its events in order. README.md has the format.
 import ./arrangement { Tally, arrange }
 import ./frames
-import ./keyboard { Key, Pedal, Stagger, contact_count }
+import ./keyboard { Key, Pedal, Stagger, contact_count, default_stagger, stagger_per_ms }
 import ./lines { Mistake, Problem, expected }
 import ./midi { Song }
 import ./percussion { Harmonic }
@@ -13,10 +13,6 @@ import ./wav { FrameCount }
 
 // Each release follows a press of its own.
 pub type Performance { pub readonly timeline: Timeline, pub readonly frame_count: FrameCount }
-
-// The stagger of a key that takes one millisecond from its first contact to its last.
-const stagger_per_ms = frames.per_second / 1000 / (contact_count - 1)
-pub const default_stagger = 6 * stagger_per_ms
 
 // How long the recording runs on once the keys have come up.
 const default_tail_frames = frames.per_second / 4
