@@ -11,9 +11,6 @@ pub fn Tally.report(self) -> Text {
   "notes: {@played} played, {@moved} moved, {@unended} unended, {@left_out} left out\n"
 }
 
-// A note or a pedal move that's to be played goes past the end of the longest WAV file.
-pub data TooLong {}
-
 // The notes keep the file's order, as a text's do, since the order of a chord's attacks decides how
 // their sum is rounded.
 pub fn arrange(song: Song, map: TempoMap) -> (Timeline, Tally) {
@@ -97,8 +94,8 @@ fn held_frames(note: Note, last_tick: Tick, map: TempoMap) -> (FrameCount, Frame
   if note.channel == drum_channel { return none }
   (down, up) = (map.frame_at(note.down), map.frame_at(note.up else last_tick))
   if up == down { return none }
-  if up > wav.max_frames { fail TooLong {} }
-  (Int(down), Int(up))
+  released = wav.within_limit(up)
+  (Int(down), released)
 }
 
 // When the pedal moves, or none if the move is skipped. `previous` is its own channel's last move.
@@ -116,9 +113,7 @@ fn pedal_frame(move: PedalMove, previous: Pedal, map: TempoMap) -> FrameCount? {
 
   if move.channel == drum_channel { return none }
   if move.pedal is :up and previous is :up { return none }
-  frame = map.frame_at(move.tick)
-  if frame > wav.max_frames { fail TooLong {} }
-  Int(frame)
+  wav.within_limit(map.frame_at(move.tick))
 }
 
 // The numbers of the keyboard's ends.

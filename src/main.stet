@@ -61,7 +61,7 @@ fn read_bytes(file: cli.File) -> List<u8> {
   io.read(file.path(), max_input_bytes) catch e {
     if e.reason is not :too_large { fail Failure.read_failed("{e}") }
     limit = max_input_bytes.with_commas()
-    fail Failure.bad_input("{file.text()}: too large, at more than {limit} bytes")
+    fail refusal_of(file, "too large, at more than {limit} bytes")
   }
 }
 
@@ -75,9 +75,11 @@ fn load_design(file: cli.File) -> Design {
 }
 
 fn mistake_in(file: cli.File, mistake: Mistake) -> Failure {
-  place = if mistake.line is some(line) { "{file.text()}:{line}" } else { "{file.text()}" }
-  :bad_input("{place}: {mistake.message}")
+  line = mistake.line else return refusal_of(file, mistake.message)
+  :bad_input("{file.text()}:{line}: {mistake.message}")
 }
+
+fn refusal_of(file: cli.File, message: Str) -> Failure { :bad_input("{file.text()}: {message}") }
 
 const piece_size = 16 * 1024
 
@@ -125,8 +127,8 @@ fn load_score(file: cli.File) -> (Score, Tally?) {
 }
 
 fn parse_midi(file: cli.File, bytes: [u8]) -> (Score, Tally) {
-  song = midi.parse(bytes) catch e { fail Failure.bad_input("{file.text()}: {e.message()}") }
-  performance.from_midi(song) catch mistake { fail mistake_in(file, mistake) }
+  song = midi.parse(bytes) catch e { fail refusal_of(file, e.message()) }
+  performance.from_midi(song) catch e { fail refusal_of(file, e.message()) }
 }
 
 // Completes the score that came from `file`, with the lines of `added`.
@@ -134,16 +136,17 @@ fn complete(take score: Score, file: cli.File, added: cli.File?) -> Performance 
   if added is some(added_file) {
     // A score that's too long isn't refused yet, since a quicker touch may make it fit.
     var own_fault: Failure? = none
-    _ = score.frame_count() catch mistake { own_fault = mistake_in(file, mistake) }
+    _ = score.frame_count() catch e { own_fault = refusal_of(file, e.message()) }
     complete_with(score, added_file) catch e { fail own_fault else e }
   } else {
-    score.finish() catch mistake { fail mistake_in(file, mistake) }
+    score.finish() catch e { fail refusal_of(file, e.message()) }
   }
 }
 
 fn complete_with(take score: Score, added: cli.File) -> Performance {
   text = as_text(added, read_bytes(added))
-  score.with_lines(text).finish() catch mistake { fail mistake_in(added, mistake) }
+  whole = score.with_lines(text) catch mistake { fail mistake_in(added, mistake) }
+  whole.finish() catch e { fail refusal_of(added, e.message()) }
 }
 
 // How long a slow disk has to finish what it's doing after a signal. A second Ctrl-C doesn't wait.
@@ -178,7 +181,7 @@ fn play(
   tuning = Tuning(plan)
   if too_high(tuning) is some(pitch) {
     wheel = "{scale.name(pitch)} would sound at {tuning.hertz(pitch).to_fixed(0)} Hz"
-    fail Failure.bad_input("{design_file.text()}: {wheel}, which is too high to record")
+    fail refusal_of(design_file, "{wheel}, which is too high to record")
   }
 
   report = tuning.report() + (tally?.report() else "")

@@ -17,8 +17,6 @@ pub type Performance { pub readonly timeline: Timeline, pub readonly frame_count
 // How long the recording runs on once the keys have come up.
 const default_tail_frames = frames.per_second / 4
 
-const too_long = "the sound would be too long for a WAV file, which holds about 6 hours 12 minutes"
-
 type Beats = Decimal(6)
 
 // How long the beats take.
@@ -55,7 +53,7 @@ pub fn parse_pieces<E>(
 
 pub fn from_midi(song: Song) -> (Score, Tally) {
   map = TempoMap(song.ticks_per_quarter, song.tempo_changes)
-  (timeline, tally) = arrange(song, map) catch _ { fail Mistake { line: none, message: too_long } }
+  (timeline, tally) = arrange(song, map)
   song_end = map.frame_at(song.last_tick)
   (Score { pace: :mapped(map), timeline, song_end }, tally)
 }
@@ -85,7 +83,7 @@ pub fn Score.finish(take self, tail_frames: Size = default_tail_frames) -> Perfo
 // Where a pedal that's left down comes up, or none if it's left up.
 fn Score.last_lift(self) -> FrameCount? {
   if not @timeline.leaves_pedal_down() { return none }
-  within_file(max(@song_end, i128(@timeline.last_frame())))
+  wav.within_limit(max(@song_end, i128(@timeline.last_frame())))
 }
 
 pub fn Score.frame_count(self, tail_frames: Size = default_tail_frames) -> FrameCount {
@@ -102,12 +100,7 @@ pub fn Score.frame_count(self, tail_frames: Size = default_tail_frames) -> Frame
   })
 
   if @last_lift() is some(lift) { end = max(end, lift + stagger * (contact_count - 1)) }
-  within_file(end + tail_frames)
-}
-
-fn within_file(frame: i128) -> FrameCount {
-  if frame > wav.max_frames { fail Mistake { line: none, message: too_long } }
-  Int(frame)
+  wav.within_limit(end + tail_frames)
 }
 
 fn Reader.finish(take self) -> Score {
@@ -164,8 +157,7 @@ fn Reader.frame_at(self, beats: i128) -> FrameCount {
     :mapped(map) => map.frame_at_beats(beats)
   }
 
-  if frame > wav.max_frames { fail Problem { message: too_long } }
-  Int(frame)
+  wav.within_limit(frame) catch e { fail Problem { message: e.message() } }
 }
 
 fn steady_frame_at(beats: i128, beats_per_minute: Int) -> i128 {

@@ -113,8 +113,8 @@ test "a bad tempo is refused" {
 
 test "the tail has to fit in the file too" {
   expect parse("22369 play 0.3 C4").finish().frame_count == 1_073_738_688
-  expect parse("22369 play 0.5 C4").finish() fails Mistake { line: none, .. }
-  expect parse("0 pedal down\n22369 touch 500").finish() fails Mistake { line: none, .. }
+  expect parse("22369 play 0.5 C4").finish() fails wav.TooLong {}
+  expect parse("0 pedal down\n22369 touch 500").finish() fails wav.TooLong {}
 }
 
 test "a damaged performance is refused, or is still in order" (position: u8, byte: u8) {

@@ -11,6 +11,18 @@ pub const max_frames = (0xffff_ffff - counted_header_size) / bytes_per_frame
 
 pub type FrameCount = Int where 0 <= it <= max_frames
 
+pub data TooLong {}
+
+pub fn TooLong.message(self) -> Text {
+  "the sound would be too long for a WAV file, which holds about 6 hours 12 minutes"
+}
+
+// Every time in a performance is checked against the limit here.
+pub inline fn within_limit(frame: i128) -> FrameCount {
+  if frame > max_frames { fail TooLong {} }
+  Int(frame)
+}
+
 pub fn header(frame_count: FrameCount) -> List<u8> {
   data_size = frame_count * bytes_per_frame
   var out = List<u8>()
