@@ -7,7 +7,7 @@ import ./midi { Song }
 import ./percussion { Harmonic }
 import ./rotor { Switch }
 import ./sliders { Sliders }
-import ./tempo { TempoMap }
+import ./tempo { Pace, TempoMap }
 import ./timeline { Action, Builder, Cursor, Timeline }
 import ./wav { FrameCount }
 
@@ -17,14 +17,13 @@ pub type Performance { pub readonly timeline: Timeline, pub readonly frame_count
 // How long the recording runs on once the keys have come up.
 const default_tail_frames = frames.per_second / 4
 
-type Beats = Decimal(6)
-
-// How long the beats take.
-type Pace = seconds | per_minute(Int) | mapped(TempoMap)
-
 // Beats are counted in millionths, so a note that's written to end where another starts does
 // exactly that.
-type Reader { pace: Pace = :seconds, events: Builder }
+type Beats = Decimal(6)
+
+const a_beat_a_second: Pace = :per_minute(60_000_000)
+
+type Reader { pace: Pace, events: Builder }
 
 // A performance that can still be added to, and may be too long to record.
 pub type Score {
@@ -46,8 +45,20 @@ pub fn parse_pieces<E>(
   text_size: Size,
   source: fn(fn(Str) fails Mistake) fails E | Mistake,
 ) -> Score {
-  var reader = Reader { events: Builder(text_size / bytes_per_note) }
-  source(piece => lines.each_line(piece, words => reader.read_line(words)))
+  var reader = Reader { pace: a_beat_a_second, events: Builder(text_size / bytes_per_note) }
+  var is_first_line = true
+  source(piece => lines.each_line(piece, words => {
+    match words {
+      ["tempo", word] if is_first_line => reader.pace = parse_tempo(word)
+      ["tempo", _] => fail Problem {
+        message: "the tempo can only be given once, before anything else",
+      }
+      else => reader.read_line(words)
+    }
+
+    is_first_line = false
+  }))
+
   reader.finish()
 }
 
@@ -109,7 +120,6 @@ fn Reader.finish(take self) -> Score {
 
 fn Reader.read_line(edit self, words: [Str]) {
   match words {
-    ["tempo", word] => @set_tempo(word)
     [beat, "play", length, _, ..] => @add_notes(beat, length, words[3..])
     [beat, "pedal", word] => @add_pedal_move(beat, parse_pedal(word))
     [beat, "sliders", word] => @add(beat, :sliders(parse_sliders(word)))
@@ -119,16 +129,6 @@ fn Reader.read_line(edit self, words: [Str]) {
     else =>
       fail expected("tempo BPM, BEAT play LENGTH NOTE... or BEAT SETTING VALUE", words.join(" "))
   }
-}
-
-fn Reader.set_tempo(edit self, word: Str) {
-  if @pace is not :seconds or not @events.is_empty() {
-    fail Problem { message: "the tempo can only be given once, before anything else" }
-  }
-
-  beats = parse_beats(word)
-  if beats == 0 { fail expected("a tempo above 0", word) }
-  @pace = :per_minute(beats)
 }
 
 fn Reader.add(edit self, beat: Str, action: Action) {
@@ -151,20 +151,13 @@ fn Reader.add_notes(edit self, beat: Str, length: Str, notes: [Str]) {
 
 // The frame in which a time falls.
 fn Reader.frame_at(self, beats: i128) -> FrameCount {
-  frame = match @pace {
-    :seconds => steady_frame_at(beats, 60_000_000)
-    :per_minute(beats_per_minute) => steady_frame_at(beats, beats_per_minute)
-    :mapped(map) => map.frame_at_beats(beats)
-  }
-
-  wav.within_limit(frame) catch e { fail Problem { message: e.message() } }
+  wav.within_limit(@pace.frame_at(beats)) catch e { fail Problem { message: e.message() } }
 }
 
-fn steady_frame_at(beats: i128, beats_per_minute: Int) -> i128 {
-  (over, under) = (beats * 60 * frames.per_second, beats_per_minute)
-
-  // Dividing is much quicker in 64 bits.
-  if Int.of(over) is some(small) { i128(small / under) } else { over / under }
+fn parse_tempo(word: Str) -> Pace {
+  beats = parse_beats(word)
+  if beats == 0 { fail expected("a tempo above 0", word) }
+  :per_minute(beats)
 }
 
 fn parse_beats(word: Str) -> Int {

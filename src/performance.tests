@@ -108,7 +108,7 @@ test "a bad line is refused by its number" {
 
 test "a bad tempo is refused" {
   expect parse(each("tempo 0", "tempo -3", "tempo x", "tempo 9\ntempo 9")) fails Mistake { .. }
-  expect parse("0 pedal up\ntempo 9") fails Mistake { line: some(2), .. }
+  expect parse("{each("0 pedal up", "tempo 60")}\ntempo 9") fails Mistake { line: some(2), .. }
 }
 
 test "the tail has to fit in the file too" {

@@ -1,4 +1,5 @@
-// Turns a place in a MIDI file into a frame. Time is added up exactly, and only rounded at the end.
+// Turns a MIDI file's tick, or a text's beat, into a frame. Time is added up exactly, and only
+// rounded at the end.
 import ./frames
 
 part proofs/tempo
@@ -89,4 +90,22 @@ pub fn TempoMap.frame_at_beats(self, beats: i128) -> i128 {
 
   ticks = beats * @ticks_per_quarter
   @frame_at(Int(ticks / million), Int(ticks % million))
+}
+
+// How long a text's beats take. A steady tempo is in millionths of a beat to the minute.
+pub type Pace = per_minute(Int) | mapped(TempoMap)
+
+// The frame in which a time falls. `beats` is in millionths.
+pub inline fn Pace.frame_at(self, beats: i128) -> i128 {
+  match self {
+    :per_minute(beats_per_minute) => steady_frame_at(beats, beats_per_minute)
+    :mapped(map) => map.frame_at_beats(beats)
+  }
+}
+
+fn steady_frame_at(beats: i128, beats_per_minute: Int) -> i128 {
+  (over, under) = (beats * 60 * frames.per_second, beats_per_minute)
+
+  // Dividing is much quicker in 64 bits.
+  if Int.of(over) is some(small) { i128(small / under) } else { over / under }
 }

@@ -45,8 +45,6 @@ pub fn Builder.new(likely_notes: Size) -> Builder {
   builder
 }
 
-pub fn Builder.is_empty(self) -> Bool { @settings.is_empty() and @strokes.is_empty() }
-
 pub fn Builder.add_setting(edit self, frame: FrameCount, action: Action) {
   @settings.push(Event { frame, action })
 }
