@@ -2,7 +2,7 @@
 import ./keyboard { Key, Pedal }
 import ./midi { DataByte, Note, PedalMove, Song }
 import ./tempo { TempoMap, Tick }
-import ./timeline { Builder, Timeline }
+import ./timeline { Builder }
 import ./wav { FrameCount }
 
 pub data Tally { played: Size = 0, moved: Size = 0, unended: Size = 0, left_out: Size = 0 }
@@ -13,7 +13,7 @@ pub fn Tally.report(self) -> Text {
 
 // The notes keep the file's order, as a text's do, since the order of a chord's attacks decides how
 // their sum is rounded.
-pub fn arrange(song: Song, map: TempoMap) -> (Timeline, Tally) {
+pub fn arrange(song: Song, map: TempoMap) -> (Builder, Tally) {
   proved require map.changes == song.tempo_changes
     and map.ticks_per_quarter == song.ticks_per_quarter
 
@@ -69,7 +69,7 @@ pub fn arrange(song: Song, map: TempoMap) -> (Timeline, Tally) {
     if pedal_frame(move, previous, map) is some(frame) { events.add_pedal_move(frame, move.pedal) }
   }
 
-  (events.finish(), tally)
+  (events, tally)
 }
 
 spec fn presses_pedal(song: Song, channel: Int) -> Bool {

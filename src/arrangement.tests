@@ -1,9 +1,10 @@
 import ./midi_files { file_of }
-import ./timeline { Action, Cursor }
+import ./timeline { Action, Cursor, Timeline }
 
 fn arranged(tracks: [Str]) -> (Timeline, Tally) {
   song = midi.parse(file_of(tracks))
-  arrange(song, TempoMap(song.ticks_per_quarter, song.tempo_changes))
+  (events, tally) = arrange(song, TempoMap(song.ticks_per_quarter, song.tempo_changes))
+  (events.finish(), tally)
 }
 
 fn events_of(tracks: [Str]) -> List<(Int, Action)> {

@@ -1,14 +1,15 @@
 // Reads a performance, and puts its events in order. README.md has the format.
 import ./arrangement { Tally, arrange }
+import ./ending { Ending }
 import ./frames
-import ./keyboard { Key, Pedal, Stagger, contact_count, default_stagger, stagger_per_ms }
+import ./keyboard { Key, Pedal, Stagger, contact_count, stagger_per_ms }
 import ./lines { Mistake, Problem, expected }
 import ./midi { Song }
 import ./percussion { Harmonic }
 import ./rotor { Switch }
 import ./sliders { Sliders }
 import ./tempo { Pace, TempoMap }
-import ./timeline { Action, Builder, Cursor, Timeline }
+import ./timeline { Action, Builder, Timeline }
 import ./wav { FrameCount }
 
 // Each release follows a press of its own.
@@ -23,12 +24,10 @@ type Beats = Decimal(6)
 
 const a_beat_a_second: Pace = :per_minute(60_000_000)
 
-type Reader { pace: Pace, events: Builder }
-
 // A performance that can still be added to, and may be too long to record.
 pub type Score {
   pace: Pace,
-  timeline: Timeline,
+  events: Builder,
   song_end: i128 = 0,  // the frame of a MIDI file's latest event, even if that isn't played
 }
 
@@ -45,80 +44,55 @@ pub fn parse_pieces<E>(
   text_size: Size,
   source: fn(fn(Str) fails Mistake) fails E | Mistake,
 ) -> Score {
-  var reader = Reader { pace: a_beat_a_second, events: Builder(text_size / bytes_per_note) }
+  var score = Score { pace: a_beat_a_second, events: Builder(text_size / bytes_per_note) }
   var is_first_line = true
   source(piece => lines.each_line(piece, words => {
     match words {
-      ["tempo", word] if is_first_line => reader.pace = parse_tempo(word)
+      ["tempo", word] if is_first_line => score.pace = parse_tempo(word)
       ["tempo", _] => fail Problem {
         message: "the tempo can only be given once, before anything else",
       }
-      else => reader.read_line(words)
+      else => score.read_line(words)
     }
 
     is_first_line = false
   }))
 
-  reader.finish()
+  score
 }
 
 pub fn from_midi(song: Song) -> (Score, Tally) {
   map = TempoMap(song.ticks_per_quarter, song.tempo_changes)
-  (timeline, tally) = arrange(song, map)
+  (events, tally) = arrange(song, map)
   song_end = map.frame_at(song.last_tick)
-  (Score { pace: :mapped(map), timeline, song_end }, tally)
+  (Score { pace: :mapped(map), events, song_end }, tally)
 }
 
 // Adds lines as if they came at the end, except that they can't set the tempo.
 pub fn Score.with_lines(take self, text: Str) -> Score {
-  var reader = Reader { pace: take @pace, events: (take @timeline).reopen() }
   lines.each_line(lines.without_marks(text), words => {
     if words[0] == "tempo" {
       fail Problem { message: "only the performance can give the tempo" }
     }
 
-    reader.read_line(words)
+    @read_line(words)
   })
 
-  Score { ..reader.finish(), song_end: @song_end }
+  self
 }
 
 pub fn Score.finish(take self, tail_frames: Size = default_tail_frames) -> Performance {
-  frame_count = @frame_count(tail_frames)
-  lift = @last_lift() else return Performance { frame_count, timeline: take @timeline }
-  var events = (take @timeline).reopen()
-  events.add_pedal_move(lift, :up)
-  Performance { frame_count, timeline: events.finish() }
+  ending = Ending(@events.so_far(), @song_end, tail_frames)
+  if ending.pedal_lift is some(lift) { @events.add_pedal_move(lift, :up) }
+  Performance { timeline: (take @events).finish(), frame_count: ending.frame_count }
 }
 
-// Where a pedal that's left down comes up, or none if it's left up.
-fn Score.last_lift(self) -> FrameCount? {
-  if not @timeline.leaves_pedal_down() { return none }
-  wav.within_limit(max(@song_end, i128(@timeline.last_frame())))
+// How long it would be if it were finished now.
+pub fn Score.frame_count(edit self) -> FrameCount {
+  Ending(@events.so_far(), @song_end, default_tail_frames).frame_count
 }
 
-pub fn Score.frame_count(self, tail_frames: Size = default_tail_frames) -> FrameCount {
-  var end = 0, stagger = default_stagger, cursor = Cursor()
-  @timeline.read_until(wav.max_frames + 1, edit cursor, event => {
-    if event.action is :touch(changed) { stagger = changed }
-    travel = if event.action is :release(_) | :pedal(:up) {
-      stagger * (contact_count - 1)
-    } else {
-      0
-    }
-
-    end = max(end, event.frame + travel)
-  })
-
-  if @last_lift() is some(lift) { end = max(end, lift + stagger * (contact_count - 1)) }
-  wav.within_limit(end + tail_frames)
-}
-
-fn Reader.finish(take self) -> Score {
-  Score { pace: take @pace, timeline: (take @events).finish() }
-}
-
-fn Reader.read_line(edit self, words: [Str]) {
+fn Score.read_line(edit self, words: [Str]) {
   match words {
     [beat, "play", length, _, ..] => @add_notes(beat, length, words[3..])
     [beat, "pedal", word] => @add_pedal_move(beat, parse_pedal(word))
@@ -131,15 +105,15 @@ fn Reader.read_line(edit self, words: [Str]) {
   }
 }
 
-fn Reader.add(edit self, beat: Str, action: Action) {
+fn Score.add(edit self, beat: Str, action: Action) {
   @events.add_setting(@frame_at(parse_beats(beat)), action)
 }
 
-fn Reader.add_pedal_move(edit self, beat: Str, pedal: Pedal) {
+fn Score.add_pedal_move(edit self, beat: Str, pedal: Pedal) {
   @events.add_pedal_move(@frame_at(parse_beats(beat)), pedal)
 }
 
-fn Reader.add_notes(edit self, beat: Str, length: Str, notes: [Str]) {
+fn Score.add_notes(edit self, beat: Str, length: Str, notes: [Str]) {
   start = i128(parse_beats(beat))
   (down, up) = (@frame_at(start), @frame_at(start + parse_beats(length)))
   if up == down { fail expected("a length of at least one sample", length) }
@@ -150,7 +124,7 @@ fn Reader.add_notes(edit self, beat: Str, length: Str, notes: [Str]) {
 }
 
 // The frame in which a time falls.
-fn Reader.frame_at(self, beats: i128) -> FrameCount {
+fn Score.frame_at(self, beats: i128) -> FrameCount {
   wav.within_limit(@pace.frame_at(beats)) catch e { fail Problem { message: e.message() } }
 }
 

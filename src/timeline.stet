@@ -35,18 +35,26 @@ fn Stroke.action(self) -> Action {
   if @code < first_press_code { :pedal(Pedal.all[which]) } else { :press(which) }
 }
 
-// Takes events in any order.
-pub type Builder { settings: List<Event> = [], strokes: List<Stroke> = [], is_sorted: Bool = true }
+pub type Timeline { settings: List<Event> = [], strokes: List<Stroke> = [] }
 
-// A list that grows leaves its smaller selves in memory, while room that's never used takes none.
-pub fn Builder.new(likely_notes: Size) -> Builder {
+// Takes events in any order, and only gives them out once they're sorted.
+pub type Builder {
+  added: Timeline = Timeline {},
+  are_settings_sorted: Bool = true,
+  are_strokes_sorted: Bool = true,
+}
+
+// Makes room for two strokes each, though a pedal move needs only one. A list that grows leaves its
+// smaller selves in memory, while room that's never used takes none.
+pub fn Builder.new(likely_notes_and_pedal_moves: Size) -> Builder {
   var builder = Builder {}
-  builder.strokes.reserve(2 * likely_notes)
+  builder.added.strokes.reserve(2 * likely_notes_and_pedal_moves)
   builder
 }
 
 pub fn Builder.add_setting(edit self, frame: FrameCount, action: Action) {
-  @settings.push(Event { frame, action })
+  @added.settings.push(Event { frame, action })
+  @are_settings_sorted = false
 }
 
 pub fn Builder.add_note(edit self, key: Key, down: FrameCount, up: FrameCount) {
@@ -59,31 +67,38 @@ pub fn Builder.add_pedal_move(edit self, frame: FrameCount, pedal: Pedal) {
 }
 
 // Music is mostly written in order, so a stroke usually belongs within a few places of the end.
-// Once one doesn't, they're all left to be sorted at the finish.
+// Once one doesn't, they're all left for `sort`.
 const max_places_back = 128
 
 inline fn Builder.add_stroke(edit self, stroke: Stroke) {
-  var at = @strokes.size
-  @strokes.push(stroke)
-  while @is_sorted and at > 0 and @strokes[at - 1].place() > stroke.place() {
-    @strokes[at] = @strokes[at - 1]
+  edit strokes = @added.strokes
+  var at = strokes.size
+  strokes.push(stroke)
+  while @are_strokes_sorted and at > 0 and strokes[at - 1].place() > stroke.place() {
+    strokes[at] = strokes[at - 1]
     at -= 1
-    if @strokes.size - at > max_places_back { @is_sorted = false }
+    if strokes.size - at > max_places_back { @are_strokes_sorted = false }
   }
 
-  @strokes[at] = stroke
+  strokes[at] = stroke
 }
 
-pub type Timeline { settings: List<Event>, strokes: List<Stroke> }
+fn Builder.sort(edit self) {
+  if not @are_strokes_sorted { @added.strokes.sort_with((a, b) => a.place() < b.place()) }
+  if not @are_settings_sorted { @added.settings.sort_with((a, b) => a.frame < b.frame) }
+  @are_strokes_sorted = true
+  @are_settings_sorted = true
+}
+
+// The events so far. More can be added afterward.
+pub fn Builder.so_far(edit self) -> edit Timeline {
+  @sort()
+  @added
+}
 
 pub fn Builder.finish(take self) -> Timeline {
-  if not @is_sorted { @strokes.sort_with((a, b) => a.place() < b.place()) }
-  @settings.sort_with((a, b) => a.frame < b.frame)
-  Timeline { settings: take @settings, strokes: take @strokes }
-}
-
-pub fn Timeline.reopen(take self) -> Builder {
-  Builder { settings: take @settings, strokes: take @strokes }
+  @sort()
+  take @added
 }
 
 pub fn Timeline.leaves_pedal_down(self) -> Bool {

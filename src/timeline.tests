@@ -13,7 +13,7 @@ test "events come out as a plain stable sort leaves them, however far out of ord
   count: u8,
 ) {
   var builder = Builder(0), added = List<Event>()
-  scatter = sim.one_of([1, 5, 1000])
+  (scatter, look_at) = (sim.one_of([1, 5, 1000]), Sim.below(512))
   for i in 0..2 * Int(count) {
     frame = i / 4 + Sim.below(scatter)
     if Sim.below(4) == 0 {
@@ -27,6 +27,11 @@ test "events come out as a plain stable sort leaves them, however far out of ord
       (key, up) = (Sim.below(61), frame + 1 + Sim.below(3))
       builder.add_note(key, frame, up)
       added += [Event { frame, action: :press(key) }, Event { frame: up, action: :release(key) }]
+    }
+
+    // Looking at them part of the way through changes nothing.
+    if i == look_at {
+      expect builder.so_far().last_frame() == added.map(event => event.frame).max()
     }
   }
 
