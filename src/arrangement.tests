@@ -1,5 +1,6 @@
+import ./fixtures { timed_actions }
 import ./midi_files { file_of }
-import ./timeline { Action, Cursor, Timeline }
+import ./timeline { Action, Timeline }
 
 fn arranged(tracks: [Str]) -> (Timeline, Tally) {
   song = midi.parse(file_of(tracks))
@@ -7,12 +8,7 @@ fn arranged(tracks: [Str]) -> (Timeline, Tally) {
   (events.finish(), tally)
 }
 
-fn events_of(tracks: [Str]) -> List<(Int, Action)> {
-  var events = List<(Int, Action)>(), cursor = Cursor()
-  arranged(tracks).0
-    .read_until(1 << 40, edit cursor, event => events.push((event.frame, event.action)))
-  events
-}
+fn events_of(tracks: [Str]) -> List<(Int, Action)> { timed_actions(arranged(tracks).0) }
 
 test "a note outside the keyboard is moved in by the fewest octaves" {
   expect [0, 35, 36, 60, 96, 97, 108, 127].map(number => Int(key_for(u8(number))))

@@ -3,9 +3,9 @@ import server/scenarios {
   CommandResult, check_all_or_nothing, check_concurrent, read_file, read_file_bytes, run_command,
   write_file,
 }
+import ./fixtures { parlor }
 import ./midi_files { chunk, file_of, hex, patched, triplets }
 
-const parlor: Str = embed "../examples/parlor.design"
 const six = "gears 46 64 71 85 88 104\nwheels 2 4 8 16 32 64 128 256\n"
 const too_long = "the sound would be too long for a WAV file, which holds about 6 hours 12 minutes"
 

@@ -1,19 +1,14 @@
 // Compares the organ with a plain one, which works out every contact of every key in every frame.
 // The sound is taken before the speaker, which has a plain version of its own.
 import math { tau }
-import ./design
+import ./fixtures { events_in, parlor_tuning }
 import ./keyboard { Key, Pedal }
 import ./percussion { Harmonic }
 import ./performance
-import ./plain { events_in }
 import ./sliders { Sliders }
 import ./speaker { Speaker, Stereo }
 import ./timeline { Action }
-import ./tuning { Tuning }
 import ./wheels { Tables }
-
-const parlor: Str = embed "../examples/parlor.design"
-const parlor_tuning: tuning.Tuning = tuning.Tuning(design.parse(parlor))
 
 type PlainKey {
   fingers: Int = 0,
@@ -137,6 +132,8 @@ fn events_of(steps: [(u8?, Step)]) -> List<Event> {
   events
 }
 
+fn written(text: Str) -> List<Event> { events_in(performance.parse(text).finish().timeline) }
+
 fn in_block(events: [Event], block: Int) -> List<Event> {
   events.filter(event => event.frame / block_size == block)
 }
@@ -178,10 +175,7 @@ test "any playing sounds the same as on the plain organ" (
 }
 
 test "so does an attack that's held until it has died away" {
-  events = events_in(
-    performance.parse("0 sliders 000000000\n0 percussion third\n0 play 3.2 C4\n3.2 play 1 C4")
-      .finish()
-  )
+  events = written("0 sliders 000000000\n0 percussion third\n0 play 3.2 C4\n3.2 play 1 C4")
   expect largest_error(events, 155) < tolerance
 }
 
@@ -203,10 +197,7 @@ test "once a key is down, it sounds the same whenever it was pressed" (frame: u8
 
 // With the sliders in, only the attack is heard.
 fn attacks(notes: Str) -> List<F32> {
-  play(
-    events_in(performance.parse("0 sliders 000000000\n0 percussion second\n{notes}").finish()),
-    10,
-  )
+  play(written("0 sliders 000000000\n0 percussion second\n{notes}"), 10)
 }
 
 test "a key that overlaps an earlier one adds nothing of an attack" {
@@ -223,7 +214,7 @@ test "the pedal changes nothing about the attacks" {
 }
 
 fn through_speaker(text: Str, block_count: Int) -> List<Stereo> {
-  events = events_in(performance.parse(text).finish())
+  events = written(text)
   var organ = Organ(), wheels = tables.wheels_at(0), sound = Sound(), speaker = Speaker()
   var blocks = List.filled(block_count, Stereo {})
   for block, edit out in blocks {

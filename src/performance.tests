@@ -1,9 +1,7 @@
+import ./fixtures { events_in, timed_actions }
 import ./midi_files { file_of }
-import ./plain { events_in }
 
-fn timeline(text: Str) -> List<(Int, Action)> {
-  events_in(parse(text).finish()).map(event => (Int(event.frame), event.action))
-}
+fn timeline(text: Str) -> List<(Int, Action)> { timed_actions(parse(text).finish().timeline) }
 
 test "a beat is a second, unless there's a tempo" {
   expect timeline("1 play 0.5 A4") == [(48_000, :press(33)), (72_000, :release(33))]
@@ -122,8 +120,8 @@ test "a damaged performance is refused, or is still in order" (position: u8, byt
     copy "tempo 90\n2 play 1.5 F#4 Bb3 # a\n0 touch 5\n1 sliders 888000000\n3 speaker fast".bytes
   text[Int(position) % text.size] = byte
   piece = parse(text.utf8_lossy()).finish() catch Mistake(_) { return }
-  expect events_in(piece).map(event => event.frame).is_sorted()
-  expect events_in(piece).all(event => event.frame < piece.frame_count)
+  expect events_in(piece.timeline).map(event => event.frame).is_sorted()
+  expect events_in(piece.timeline).all(event => event.frame < piece.frame_count)
 }
 
 type Symbol = zero | seven | nine | point | e

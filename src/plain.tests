@@ -2,17 +2,10 @@
 // shares no code with the fast one, but rounds in the same order, so their files have to be equal.
 import math { pi, tau }
 import ./percussion { Harmonic }
-import ./performance { Performance }
 import ./rotor { Switch }
 import ./sliders { Sliders }
-import ./timeline { Cursor, Event }
+import ./timeline { Event }
 import ./tuning { Tuning }
-
-pub fn events_in(piece: Performance) -> List<Event> {
-  var events = List<Event>(), cursor = Cursor()
-  piece.timeline.read_until(1 << 40, edit cursor, event => events.push(event))
-  events
-}
 
 // The samples of a WAV file.
 pub fn record(tuning: Tuning, events: [Event], frame_count: Int) -> List<u8> {

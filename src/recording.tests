@@ -1,18 +1,12 @@
 import sim
-import ./design
+import ./fixtures { events_in, parlor_tuning, wav_of }
 import ./keyboard { Pedal }
 import ./performance
 import ./plain
 import ./scale
 
-const parlor: Str = embed "../examples/parlor.design"
-const parlor_tuning: Tuning = Tuning(design.parse(parlor))
-
-fn file_of(text: Str, blocks_per_part: PartSize) -> List<u8> {
-  var file = List<u8>()
-  Recording(parlor_tuning, performance.parse(text).finish(), blocks_per_part)
-    .record(bytes => file.extend(bytes))
-  file
+fn recorded(text: Str, blocks_per_part: PartSize) -> List<u8> {
+  wav_of(Recording(parlor_tuning, performance.parse(text).finish(), blocks_per_part))
 }
 
 type Beat = Int where 0 <= it <= 8
@@ -31,16 +25,16 @@ test "no note sticks, in whatever order the lines come" (
 
   for (beat, pedal) in moves { text.add("{2 * beat} pedal {pedal.name}\n") }
 
-  samples = copy file_of(text, 3)[wav.header_size..]
+  samples = copy recorded(text, 3)[wav.header_size..]
   expect samples.any(byte => byte != 0) == (notes.size > 0)
   expect samples.last_items(4 * 11_000).all(byte => byte == 0)
 }
 
 fn is_same_as_plain(text: Str, blocks_per_part: PartSize) -> Bool {
   piece = performance.parse(text).finish()
-  file_of(text, blocks_per_part)
+  recorded(text, blocks_per_part)
     == wav.header(piece.frame_count)
-      + plain.record(parlor_tuning, plain.events_in(piece), piece.frame_count)
+      + plain.record(parlor_tuning, events_in(piece.timeline), piece.frame_count)
 }
 
 const grace: Str = embed "../examples/grace.performance"

@@ -1,12 +1,8 @@
 import file_details
 import sim
 import system { FakeDisk }
-import ./design
+import ./fixtures { parlor_tuning, wav_of }
 import ./performance
-import ./tuning { Tuning }
-
-const parlor: Str = embed "../examples/parlor.design"
-const parlor_tuning: Tuning = Tuning(design.parse(parlor))
 
 with Fs, Disk, FileInfo, FileControl = FakeDisk.new()
 
@@ -14,17 +10,11 @@ fn in_five_parts() -> Recording {
   Recording(parlor_tuning, performance.parse("0 play 0.1 C4 E4").finish(), 4)
 }
 
-fn in_order(recording: Recording) -> List<u8> {
-  var file = List<u8>()
-  recording.record(bytes => file.extend(bytes))
-  file
-}
-
 // With no tail and a block to a part, a run is quick enough for every fault to be tried.
 const tiny: Recording =
   Recording(parlor_tuning, performance.parse("0 play 0.08 C4 E4").finish(tail_frames: 0), 1)
 
-const tiny_file: List<u8> = in_order(tiny)
+const tiny_file: List<u8> = wav_of(tiny)
 
 test "the cores' parts make up the whole file, which survives a power cut" {
   expect tiny_file.size.ceil_div(4096) == 5
@@ -44,7 +34,7 @@ test "the cores' parts make up the whole file, which survives a power cut" {
 test "a link stays a link" {
   file_details.make_symlink("real.wav", "a.wav")
   save("a.wav", in_five_parts())
-  expect io.read("real.wav") == in_order(in_five_parts())
+  expect io.read("real.wav") == wav_of(in_five_parts())
 }
 
 test "a full disk leaves the old file, and no draft" {
