@@ -1,6 +1,7 @@
 // Fits a MIDI file's notes and pedal moves to the one keyboard, and counts what that took.
 import ./keyboard { Key, Pedal }
 import ./midi { DataByte, Note, PedalMove, Song }
+import ./performance { Score }
 import ./tempo { TempoMap, Tick }
 import ./timeline { Builder }
 import ./wav { FrameCount }
@@ -11,9 +12,16 @@ pub fn Tally.report(self) -> Text {
   "notes: {@played} played, {@moved} moved, {@unended} unended, {@left_out} left out\n"
 }
 
+pub fn score_of(song: Song) -> (Score, Tally) {
+  map = TempoMap(song.ticks_per_quarter, song.tempo_changes)
+  (events, tally) = arrange(song, map)
+  song_end = map.frame_at(song.last_tick)
+  (Score { pace: :mapped(map), events, song_end }, tally)
+}
+
 // The notes keep the file's order, as a text's do, since the order of a chord's attacks decides how
 // their sum is rounded.
-pub fn arrange(song: Song, map: TempoMap) -> (Builder, Tally) {
+fn arrange(song: Song, map: TempoMap) -> (Builder, Tally) {
   proved require map.changes == song.tempo_changes
     and map.ticks_per_quarter == song.ticks_per_quarter
 

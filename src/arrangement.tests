@@ -3,9 +3,8 @@ import ./midi_files { file_of }
 import ./timeline { Action, Timeline }
 
 fn arranged(tracks: [Str]) -> (Timeline, Tally) {
-  song = midi.parse(file_of(tracks))
-  (events, tally) = arrange(song, TempoMap(song.ticks_per_quarter, song.tempo_changes))
-  (events.finish(), tally)
+  (score, tally) = score_of(midi.parse(file_of(tracks)))
+  (score.events.finish(), tally)
 }
 
 fn events_of(tracks: [Str]) -> List<(Int, Action)> { timed_actions(arranged(tracks).0) }

@@ -35,7 +35,7 @@ claim before io.read(_, max_bytes) { max_bytes == 250_000_000 }
 claim before io.File.read_at(_, at, _) { at <= 250_000_000 }
 
 // A MIDI file is only played once all of it has been read without fault.
-claim before performance.from_midi(song) { last midi.parse returned whole and song == whole }
+claim before arrangement.score_of(song) { last midi.parse returned whole and song == whole }
 
 // Builds and plays an electric organ whose tone wheels are geared to one shaft.
 data Options { command: Command }
@@ -128,7 +128,7 @@ fn load_score(file: cli.File) -> (Score, Tally?) {
 
 fn parse_midi(file: cli.File, bytes: [u8]) -> (Score, Tally) {
   song = midi.parse(bytes) catch e { fail refusal_of(file, e.message()) }
-  performance.from_midi(song) catch e { fail refusal_of(file, e.message()) }
+  arrangement.score_of(song) catch e { fail refusal_of(file, e.message()) }
 }
 
 // Completes the score that came from `file`, with the lines of `added`.

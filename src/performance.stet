@@ -1,14 +1,12 @@
 // Reads a performance, and puts its events in order. README.md has the format.
-import ./arrangement { Tally, arrange }
 import ./ending { Ending }
 import ./frames
 import ./keyboard { Key, Pedal, Stagger, contact_count, stagger_per_ms }
 import ./lines { Mistake, Problem, expected }
-import ./midi { Song }
 import ./percussion { Harmonic }
 import ./rotor { Switch }
 import ./sliders { Sliders }
-import ./tempo { Pace, TempoMap }
+import ./tempo { Pace }
 import ./timeline { Action, Builder, Timeline }
 import ./wav { FrameCount }
 
@@ -25,7 +23,7 @@ type Beats = Decimal(6)
 const a_beat_a_second: Pace = :per_minute(60_000_000)
 
 // A performance that can still be added to, and may be too long to record.
-pub type Score {
+pub data Score {
   pace: Pace,
   events: Builder,
   song_end: i128 = 0,  // the frame of a MIDI file's latest event, even if that isn't played
@@ -59,13 +57,6 @@ pub fn parse_pieces<E>(
   }))
 
   score
-}
-
-pub fn from_midi(song: Song) -> (Score, Tally) {
-  map = TempoMap(song.ticks_per_quarter, song.tempo_changes)
-  (events, tally) = arrange(song, map)
-  song_end = map.frame_at(song.last_tick)
-  (Score { pace: :mapped(map), events, song_end }, tally)
 }
 
 // Adds lines as if they came at the end, except that they can't set the tempo.

@@ -1,4 +1,6 @@
+import ./arrangement
 import ./fixtures { events_in, timed_actions }
+import ./midi
 import ./midi_files { file_of }
 
 fn timeline(text: Str) -> List<(Int, Action)> { timed_actions(parse(text).finish().timeline) }
@@ -58,7 +60,7 @@ test "a pedal that's left down comes up at the last event, whatever that is" {
   expect parse(text).frame_count() == parse("{text}\n2 pedal up").frame_count()
 }
 
-fn midi_score(tracks: [Str]) -> Score { from_midi(midi.parse(file_of(tracks))).0 }
+fn midi_score(tracks: [Str]) -> Score { arrangement.score_of(midi.parse(file_of(tracks))).0 }
 
 test "in a MIDI file, it waits for the latest event of any kind, in any track" {
   later = each("60ff2f00", "30992440 302400", "60b00700", "60903c40 003c00", "60b94000", "60b14000")
