@@ -1,5 +1,5 @@
 import ./design
-import ./performance
+import ./notation
 
 // The last five end a line in some other programs, and must not here.
 table Symbol          | spelling: Str {
@@ -135,8 +135,8 @@ test "whichever word of a line is bad, and however long, 80 characters are quote
     "0 percussion off",
     "0 speaker fast",
   ] {
-    expect_short_quotes(line, word, text => { _ = performance.parse(text) })
+    expect_short_quotes(line, word, text => { _ = notation.parse(text) })
     if line.starts_with("tempo") { continue }
-    expect_short_quotes(line, word, text => { _ = performance.parse("").with_lines(text) })
+    expect_short_quotes(line, word, text => { _ = notation.with_lines(notation.parse(""), text) })
   }
 }

@@ -9,6 +9,7 @@ import ./arrangement { Tally }
 import ./design { Design }
 import ./lines { Mistake }
 import ./midi
+import ./notation
 import ./organ { Organ }
 import ./performance { Score, Performance }
 import ./recording { PartSize, Recording, max_blocks_per_part, too_high }
@@ -27,9 +28,9 @@ claim never uses Sound.strike except [Organ.play_block]
 
 // No input of more than 250,000,000 bytes is parsed, and reading stops once it has passed that.
 claim before design.parse(text) { text.size <= 250_000_000 }
-claim before performance.parse(text: text) { text.size <= 250_000_000 }
-claim before performance.parse_pieces(text_size: size) { size <= 250_000_000 }
-claim before Score.with_lines(text: text) { text.size <= 250_000_000 }
+claim before notation.parse(text: text) { text.size <= 250_000_000 }
+claim before notation.parse_pieces(text_size: size) { size <= 250_000_000 }
+claim before notation.with_lines(text: text) { text.size <= 250_000_000 }
 claim before midi.parse(file) { file.size <= 250_000_000 }
 claim before io.read(_, max_bytes) { max_bytes == 250_000_000 }
 claim before io.File.read_at(_, at, _) { at <= 250_000_000 }
@@ -95,7 +96,7 @@ fn next_chunk(file: io.File, edit at: Int) -> List<u8>? {
 fn parse_in_pieces(file: io.File) -> Score {
   size = file.size()
   if size > max_input_bytes { fail file.error(:too_large) }
-  performance.parse_pieces(size, read_piece => {
+  notation.parse_pieces(size, read_piece => {
     var at = 0
     lines.each_piece(
       () => next_chunk(file, edit at),
@@ -123,7 +124,7 @@ fn load_score(file: cli.File) -> (Score, Tally?) {
   bytes = read_bytes(file)
   if bytes.starts_with(midi.signature) { return parse_midi(file, bytes) }
   text = as_text(file, bytes)
-  (performance.parse(text) catch mistake { fail mistake_in(file, mistake) }, none)
+  (notation.parse(text) catch mistake { fail mistake_in(file, mistake) }, none)
 }
 
 fn parse_midi(file: cli.File, bytes: [u8]) -> (Score, Tally) {
@@ -145,7 +146,7 @@ fn complete(take score: Score, file: cli.File, added: cli.File?) -> Performance 
 
 fn complete_with(take score: Score, added: cli.File) -> Performance {
   text = as_text(added, read_bytes(added))
-  whole = score.with_lines(text) catch mistake { fail mistake_in(added, mistake) }
+  whole = notation.with_lines(score, text) catch mistake { fail mistake_in(added, mistake) }
   whole.finish() catch e { fail refusal_of(added, e.message()) }
 }
 

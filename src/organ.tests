@@ -3,8 +3,8 @@
 import math { tau }
 import ./fixtures { events_in, parlor_tuning }
 import ./keyboard { Key, Pedal }
+import ./notation
 import ./percussion { Harmonic }
-import ./performance
 import ./sliders { Sliders }
 import ./speaker { Speaker, Stereo }
 import ./timeline { Action }
@@ -132,7 +132,7 @@ fn events_of(steps: [(u8?, Step)]) -> List<Event> {
   events
 }
 
-fn written(text: Str) -> List<Event> { events_in(performance.parse(text).finish().timeline) }
+fn written(text: Str) -> List<Event> { events_in(notation.parse(text).finish().timeline) }
 
 fn in_block(events: [Event], block: Int) -> List<Event> {
   events.filter(event => event.frame / block_size == block)

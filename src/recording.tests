@@ -1,12 +1,12 @@
 import sim
 import ./fixtures { events_in, parlor_tuning, wav_of }
 import ./keyboard { Pedal }
-import ./performance
+import ./notation
 import ./plain
 import ./scale
 
 fn recorded(text: Str, blocks_per_part: PartSize) -> List<u8> {
-  wav_of(Recording(parlor_tuning, performance.parse(text).finish(), blocks_per_part))
+  wav_of(Recording(parlor_tuning, notation.parse(text).finish(), blocks_per_part))
 }
 
 type Beat = Int where 0 <= it <= 8
@@ -31,7 +31,7 @@ test "no note sticks, in whatever order the lines come" (
 }
 
 fn is_same_as_plain(text: Str, blocks_per_part: PartSize) -> Bool {
-  piece = performance.parse(text).finish()
+  piece = notation.parse(text).finish()
   recorded(text, blocks_per_part)
     == wav.header(piece.frame_count)
       + plain.record(parlor_tuning, events_in(piece.timeline), piece.frame_count)

@@ -2,17 +2,17 @@ import file_details
 import sim
 import system { FakeDisk }
 import ./fixtures { parlor_tuning, wav_of }
-import ./performance
+import ./notation
 
 with Fs, Disk, FileInfo, FileControl = FakeDisk.new()
 
 fn in_five_parts() -> Recording {
-  Recording(parlor_tuning, performance.parse("0 play 0.1 C4 E4").finish(), 4)
+  Recording(parlor_tuning, notation.parse("0 play 0.1 C4 E4").finish(), 4)
 }
 
 // With no tail and a block to a part, a run is quick enough for every fault to be tried.
 const tiny: Recording =
-  Recording(parlor_tuning, performance.parse("0 play 0.08 C4 E4").finish(tail_frames: 0), 1)
+  Recording(parlor_tuning, notation.parse("0 play 0.08 C4 E4").finish(tail_frames: 0), 1)
 
 const tiny_file: List<u8> = wav_of(tiny)
 
