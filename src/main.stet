@@ -1,22 +1,22 @@
-// The command: it reads the files, and writes the report and the sound. Only this module and
-// saving use ports.
+// The command: it loads the files, and writes the report and the sound. Only this module, loading
+// and saving use ports.
 import cli
 import io
-import sockets
 import system
-import tasks
-import ./arrangement { Tally }
-import ./design { Design }
-import ./lines { Mistake }
+import ./arrangement
+import ./design
+import ./failure { Failure, refusal_of }
+import ./loading { load_design, load_performance }
 import ./midi
 import ./notation
 import ./organ { Organ }
-import ./performance { Score, Performance }
 import ./recording { PartSize, Recording, max_blocks_per_part, too_high }
-import ./saving
+import ./saving { save_until_signal }
 import ./scale
 import ./sound { Sound }
 import ./tuning { Tuning }
+
+// These claims cover all that `main` calls, in any module, so they have to stay in this file.
 
 // The gears that are recorded and reported are the ones that were chosen.
 claim before Recording.new(tuning: used) { last Tuning.new returned chosen and used == chosen }
@@ -53,121 +53,6 @@ data Play {
 Options is cli.Cli { command as "COMMAND" }
 Play is cli.Cli { added as "--with FILE", out as "-o --out FILE" }
 
-// Why the command stopped. Each case holds the message for the user.
-type Failure = bad_input(Text) | read_failed(Text) | write_failed(Text)
-
-const max_input_bytes = 250_000_000
-
-fn read_bytes(file: cli.File) -> List<u8> {
-  io.read(file.path(), max_input_bytes) catch e {
-    if e.reason is not :too_large { fail Failure.read_failed("{e}") }
-    limit = max_input_bytes.with_commas()
-    fail refusal_of(file, "too large, at more than {limit} bytes")
-  }
-}
-
-fn as_text(file: cli.File, take bytes: List<u8>) -> Text {
-  bytes.into_text() else fail Failure.read_failed("{io.error(file.path(), :not_utf8)}")
-}
-
-fn load_design(file: cli.File) -> Design {
-  text = as_text(file, read_bytes(file))
-  design.parse(text) catch mistake { fail mistake_in(file, mistake) }
-}
-
-fn mistake_in(file: cli.File, mistake: Mistake) -> Failure {
-  line = mistake.line else return refusal_of(file, mistake.message)
-  :bad_input("{file.text()}:{line}: {mistake.message}")
-}
-
-fn refusal_of(file: cli.File, message: Str) -> Failure { :bad_input("{file.text()}: {message}") }
-
-const piece_size = 16 * 1024
-
-fn next_chunk(file: io.File, edit at: Int) -> List<u8>? {
-  // A file may grow while it's read.
-  if at > max_input_bytes { fail file.error(:too_large) }
-  var chunk = List.filled(piece_size, u8(0))
-  chunk.truncate(file.read_at(at, edit chunk))
-  at += chunk.size
-  if chunk.is_empty() { none } else { chunk }
-}
-
-fn parse_in_pieces(file: io.File) -> Score {
-  size = file.size()
-  if size > max_input_bytes { fail file.error(:too_large) }
-  notation.parse_pieces(size, read_piece => {
-    var at = 0
-    lines.each_piece(
-      () => next_chunk(file, edit at),
-      piece => read_piece(piece.utf8() else fail file.error(:not_utf8)),
-    )
-  })
-}
-
-// Reads a performance without holding all of its text. It returns none for anything but a regular
-// text file with nothing wrong, and `load_score` then reads that whole, or says what's wrong.
-fn load_in_pieces(path: Path) -> Score? {
-  {
-    if io.stat(path)?.kind != :file { return none }
-    file = io.open(path)
-    if file.read_exact(0, midi.signature.size) == midi.signature.bytes { return none }
-    file.fail_if_changed(() => parse_in_pieces(file))
-  } catch _ {
-    none
-  }
-}
-
-// Only a MIDI file has a tally.
-fn load_score(file: cli.File) -> (Score, Tally?) {
-  if load_in_pieces(file.path()) is some(score) { return (score, none) }
-  bytes = read_bytes(file)
-  if bytes.starts_with(midi.signature) { return parse_midi(file, bytes) }
-  text = as_text(file, bytes)
-  (notation.parse(text) catch mistake { fail mistake_in(file, mistake) }, none)
-}
-
-fn parse_midi(file: cli.File, bytes: [u8]) -> (Score, Tally) {
-  song = midi.parse(bytes) catch e { fail refusal_of(file, e.message()) }
-  arrangement.score_of(song) catch e { fail refusal_of(file, e.message()) }
-}
-
-// Completes the score that came from `file`, with the lines of `added`.
-fn complete(take score: Score, file: cli.File, added: cli.File?) -> Performance {
-  if added is some(added_file) {
-    // A score that's too long isn't refused yet, since a quicker touch may make it fit.
-    var own_fault: Failure? = none
-    _ = score.frame_count() catch e { own_fault = refusal_of(file, e.message()) }
-    complete_with(score, added_file) catch e { fail own_fault else e }
-  } else {
-    score.finish() catch e { fail refusal_of(file, e.message()) }
-  }
-}
-
-fn complete_with(take score: Score, added: cli.File) -> Performance {
-  text = as_text(added, read_bytes(added))
-  whole = notation.with_lines(score, text) catch mistake { fail mistake_in(added, mistake) }
-  whole.finish() catch e { fail refusal_of(added, e.message()) }
-}
-
-// How long a slow disk has to finish what it's doing after a signal. A second Ctrl-C doesn't wait.
-const grace = 30s
-
-// A signal that ended the program at once would leave the unfinished file, hidden and at full size.
-fn save_until_signal(path: Path, recording: Recording) {
-  (failure, received) = sockets.until_signal([:int, :term, :hup], grace, () => {
-    saving.save(path, recording) catch e { return some(e) }
-    none
-  })
-
-  if received is some(signal) {
-    Signals.exit_with_signal(signal)
-    tasks.quit(signal.exit_code())
-  }
-
-  if failure is some(e) { fail e }
-}
-
 fn play(
   design_file: cli.File,
   performance_file: cli.File,
@@ -177,8 +62,7 @@ fn play(
 ) {
   // Tuning can take seconds, so the files are read first.
   plan = load_design(design_file)
-  (score, tally) = load_score(performance_file)
-  piece = complete(score, performance_file, added)
+  (piece, tally) = load_performance(performance_file, added)
   tuning = Tuning(plan)
   if too_high(tuning) is some(pitch) {
     wheel = "{scale.name(pitch)} would sound at {tuning.hertz(pitch).to_fixed(0)} Hz"

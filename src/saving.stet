@@ -3,11 +3,30 @@
 // being recorded. If it's canceled, it stops between parts and leaves nothing behind.
 import cores
 import io
+import sockets
 import system { Disk, FsError, OpenFile }
 import tasks
 import ./recording { Part, Recording }
 
-pub fn save(path: Path, recording: Recording) {
+// How long a slow disk has to finish what it's doing after a signal. A second Ctrl-C doesn't wait.
+const grace = 30s
+
+// A signal that ended the program at once would leave the unfinished file, hidden and at full size.
+pub fn save_until_signal(path: Path, recording: Recording) {
+  (failure, received) = sockets.until_signal([:int, :term, :hup], grace, () => {
+    save(path, recording) catch e { return some(e) }
+    none
+  })
+
+  if received is some(signal) {
+    Signals.exit_with_signal(signal)
+    tasks.quit(signal.exit_code())
+  }
+
+  if failure is some(e) { fail e }
+}
+
+fn save(path: Path, recording: Recording) {
   if start_draft(path) is some(draft) {
     finish(draft.file, recording) catch reason {
       _ = tasks.uncanceled(forever, () => Disk.unlink(draft.file))

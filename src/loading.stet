@@ -1,0 +1,102 @@
+// Reads the input files, within the limit on their size, and decides which is to blame for a fault.
+import cli
+import io
+import ./arrangement { Tally }
+import ./design { Design }
+import ./failure { Failure, mistake_in, refusal_of }
+import ./lines
+import ./midi
+import ./notation
+import ./performance { Performance, Score }
+
+pub fn load_design(file: cli.File) -> Design {
+  text = as_text(file, read_bytes(file))
+  design.parse(text) catch mistake { fail mistake_in(file, mistake) }
+}
+
+// Only a MIDI file has a tally.
+pub fn load_performance(file: cli.File, added: cli.File?) -> (Performance, Tally?) {
+  (score, tally) = load_score(file)
+  (complete(score, file, added), tally)
+}
+
+fn load_score(file: cli.File) -> (Score, Tally?) {
+  if load_in_pieces(file.path()) is some(score) { return (score, none) }
+  bytes = read_bytes(file)
+  if bytes.starts_with(midi.signature) { return parse_midi(file, bytes) }
+  text = as_text(file, bytes)
+  (notation.parse(text) catch mistake { fail mistake_in(file, mistake) }, none)
+}
+
+fn parse_midi(file: cli.File, bytes: [u8]) -> (Score, Tally) {
+  song = midi.parse(bytes) catch e { fail refusal_of(file, e.message()) }
+  arrangement.score_of(song) catch e { fail refusal_of(file, e.message()) }
+}
+
+// Completes the score that came from `file`, with the lines of `added`.
+fn complete(take score: Score, file: cli.File, added: cli.File?) -> Performance {
+  if added is some(added_file) {
+    // A score that's too long isn't refused yet, since a quicker touch may make it fit.
+    var own_fault: Failure? = none
+    _ = score.frame_count() catch e { own_fault = refusal_of(file, e.message()) }
+    complete_with(score, added_file) catch e { fail own_fault else e }
+  } else {
+    score.finish() catch e { fail refusal_of(file, e.message()) }
+  }
+}
+
+fn complete_with(take score: Score, added: cli.File) -> Performance {
+  text = as_text(added, read_bytes(added))
+  whole = notation.with_lines(score, text) catch mistake { fail mistake_in(added, mistake) }
+  whole.finish() catch e { fail refusal_of(added, e.message()) }
+}
+
+const max_input_bytes = 250_000_000
+
+fn read_bytes(file: cli.File) -> List<u8> {
+  io.read(file.path(), max_input_bytes) catch e {
+    if e.reason is not :too_large { fail Failure.read_failed("{e}") }
+    limit = max_input_bytes.with_commas()
+    fail refusal_of(file, "too large, at more than {limit} bytes")
+  }
+}
+
+fn as_text(file: cli.File, take bytes: List<u8>) -> Text {
+  bytes.into_text() else fail Failure.read_failed("{io.error(file.path(), :not_utf8)}")
+}
+
+const piece_size = 16 * 1024
+
+fn next_chunk(file: io.File, edit at: Int) -> List<u8>? {
+  // A file may grow while it's read.
+  if at > max_input_bytes { fail file.error(:too_large) }
+  var chunk = List.filled(piece_size, u8(0))
+  chunk.truncate(file.read_at(at, edit chunk))
+  at += chunk.size
+  if chunk.is_empty() { none } else { chunk }
+}
+
+fn parse_in_pieces(file: io.File) -> Score {
+  size = file.size()
+  if size > max_input_bytes { fail file.error(:too_large) }
+  notation.parse_pieces(size, read_piece => {
+    var at = 0
+    lines.each_piece(
+      () => next_chunk(file, edit at),
+      piece => read_piece(piece.utf8() else fail file.error(:not_utf8)),
+    )
+  })
+}
+
+// Reads a performance without holding all of its text. It returns none for anything but a regular
+// text file with nothing wrong, and `load_score` then reads that whole, or says what's wrong.
+fn load_in_pieces(path: Path) -> Score? {
+  {
+    if io.stat(path)?.kind != :file { return none }
+    file = io.open(path)
+    if file.read_exact(0, midi.signature.size) == midi.signature.bytes { return none }
+    file.fail_if_changed(() => parse_in_pieces(file))
+  } catch _ {
+    none
+  }
+}
