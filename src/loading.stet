@@ -8,6 +8,7 @@ import ./lines
 import ./midi
 import ./notation
 import ./performance { Performance, Score }
+import ./wav { TooLong }
 
 pub fn load_design(file: cli.File) -> Design {
   text = as_text(file, read_bytes(file))
@@ -16,8 +17,28 @@ pub fn load_design(file: cli.File) -> Design {
 
 // Only a MIDI file has a tally.
 pub fn load_performance(file: cli.File, added: cli.File?) -> (Performance, Tally?) {
-  (score, tally) = load_score(file)
-  (complete(score, file, added), tally)
+  var (score, tally) = load_score(file)
+  added_file = added else return (finish(score, file), tally)
+
+  // A performance that's too long isn't refused yet, since an added touch may make it fit. But if
+  // anything then fails, its own fault came first, so it gets the blame.
+  fits_alone = score.fits()
+  whole = finish(add_lines(score, added_file), added_file) catch added_fault {
+    fail if fits_alone { added_fault } else { too_long(file) }
+  }
+
+  (whole, tally)
+}
+
+fn finish(take score: Score, blamed: cli.File) -> Performance {
+  score.finish() catch TooLong(_) { fail too_long(blamed) }
+}
+
+fn too_long(file: cli.File) -> Failure { refusal_of(file, wav.too_long_message) }
+
+fn add_lines(take score: Score, file: cli.File) -> Score {
+  text = as_text(file, read_bytes(file))
+  notation.with_lines(score, text) catch mistake { fail mistake_in(file, mistake) }
 }
 
 fn load_score(file: cli.File) -> (Score, Tally?) {
@@ -30,25 +51,7 @@ fn load_score(file: cli.File) -> (Score, Tally?) {
 
 fn parse_midi(file: cli.File, bytes: [u8]) -> (Score, Tally) {
   song = midi.parse(bytes) catch e { fail refusal_of(file, e.message()) }
-  arrangement.score_of(song) catch e { fail refusal_of(file, e.message()) }
-}
-
-// Completes the score that came from `file`, with the lines of `added`.
-fn complete(take score: Score, file: cli.File, added: cli.File?) -> Performance {
-  if added is some(added_file) {
-    // A score that's too long isn't refused yet, since a quicker touch may make it fit.
-    var own_fault: Failure? = none
-    _ = score.frame_count() catch e { own_fault = refusal_of(file, e.message()) }
-    complete_with(score, added_file) catch e { fail own_fault else e }
-  } else {
-    score.finish() catch e { fail refusal_of(file, e.message()) }
-  }
-}
-
-fn complete_with(take score: Score, added: cli.File) -> Performance {
-  text = as_text(added, read_bytes(added))
-  whole = notation.with_lines(score, text) catch mistake { fail mistake_in(added, mistake) }
-  whole.finish() catch e { fail refusal_of(added, e.message()) }
+  arrangement.score_of(song) catch TooLong(_) { fail too_long(file) }
 }
 
 const max_input_bytes = 250_000_000

@@ -7,7 +7,7 @@ import ./rotor { Switch }
 import ./sliders { Sliders }
 import ./tempo { Pace }
 import ./timeline { Action, Builder }
-import ./wav { FrameCount }
+import ./wav { FrameCount, TooLong }
 
 // Beats are counted in millionths, so a note that's written to end where another starts does
 // exactly that.
@@ -93,7 +93,9 @@ fn add_notes(edit score: Score, beat: Str, length: Str, notes: [Str]) {
 
 // The frame in which a time falls.
 fn frame_at(pace: Pace, beats: i128) -> FrameCount {
-  wav.within_limit(pace.frame_at(beats)) catch e { fail Problem { message: e.message() } }
+  wav.within_limit(pace.frame_at(beats)) catch TooLong(_) {
+    fail Problem { message: wav.too_long_message }
+  }
 }
 
 fn parse_tempo(word: Str) -> Pace {

@@ -4,7 +4,7 @@ import ./ending { Ending }
 import ./frames
 import ./tempo { Pace }
 import ./timeline { Builder, Timeline }
-import ./wav { FrameCount }
+import ./wav { FrameCount, TooLong }
 
 // Each release follows a press of its own.
 pub type Performance { pub readonly timeline: Timeline, pub readonly frame_count: FrameCount }
@@ -25,7 +25,8 @@ pub fn Score.finish(take self, tail_frames: Size = default_tail_frames) -> Perfo
   Performance { timeline: (take @events).finish(), frame_count: ending.frame_count }
 }
 
-// How long it would be if it were finished now.
-pub fn Score.frame_count(edit self) -> FrameCount {
-  Ending(@events.so_far(), @song_end, default_tail_frames).frame_count
+// Whether it would fit in a WAV file if it were finished now. It only edits to sort the events.
+pub fn Score.fits(edit self) -> Bool {
+  _ = Ending(@events.so_far(), @song_end, default_tail_frames) catch TooLong(_) { return false }
+  true
 }

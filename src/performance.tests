@@ -19,15 +19,16 @@ test "toward the length, an up counts like a release, and a down like a setting"
 
 test "the tail has to fit in the file too" {
   expect parse("22369 play 0.3 C4").finish().frame_count == 1_073_738_688
-  expect parse("22369 play 0.5 C4").finish() fails wav.TooLong {}
-  expect parse("0 pedal down\n22369 touch 500").finish() fails wav.TooLong {}
+  expect parse("22369 play 0.5 C4").finish() fails TooLong {}
+  expect parse("0 pedal down\n22369 touch 500").finish() fails TooLong {}
+  expect parse("22369 play 0.3 C4").fits()
+  expect not parse(each("22369 play 0.5 C4", "0 pedal down\n22369 touch 500")).fits()
 }
 
 test "a pedal that's left down comes up at the last event, whatever that is" {
   last = each("1 play 1 C4", "2 touch 40", "2 pedal down", "2 pedal up\n2 pedal down")
   text = "{last}\n0.5 pedal down\n0 pedal up\n0 play 1 E4\n1.5 speaker fast"
   expect parse(text).finish() == parse("{text}\n2 pedal up").finish()
-  expect parse(text).frame_count() == parse("{text}\n2 pedal up").frame_count()
 }
 
 fn midi_score(tracks: [Str]) -> Score { arrangement.score_of(midi.parse(file_of(tracks))).0 }

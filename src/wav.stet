@@ -13,9 +13,8 @@ pub type FrameCount = Int where 0 <= it <= max_frames
 
 pub data TooLong {}
 
-pub fn TooLong.message(self) -> Text {
+pub const too_long_message =
   "the sound would be too long for a WAV file, which holds about 6 hours 12 minutes"
-}
 
 // Every time in a performance is checked against the limit here.
 pub inline fn within_limit(frame: i128) -> FrameCount {
