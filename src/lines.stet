@@ -6,7 +6,9 @@ pub data Problem { message: Text }
 // A problem in a file. It has no line if it's about something that the file lacks.
 pub data Mistake { line: Int?, message: Text }
 
-// Drops up to two byte order marks from the start of a file.
+// Drops the byte order mark that some editors put at the start of a file. It drops a second only so
+// that files which have always been accepted still are: the first version dropped one, and then
+// called `Str.lines`, which drops another.
 pub fn without_marks(text: Str) -> Str { text.trim_prefix("\u{feff}").trim_prefix("\u{feff}") }
 
 const line_ends = ascii_set("\r\n")

@@ -4,7 +4,7 @@ import io
 import ./arrangement { Tally }
 import ./design { Design }
 import ./failure { Failure, mistake_in, refusal_of }
-import ./lines
+import ./lines { Mistake }
 import ./midi
 import ./notation
 import ./performance { Performance, Score }
@@ -68,15 +68,23 @@ fn as_text(file: cli.File, take bytes: List<u8>) -> Text {
   bytes.into_text() else fail Failure.read_failed("{io.error(file.path(), :not_utf8)}")
 }
 
-const piece_size = 16 * 1024
-
-fn next_chunk(file: io.File, edit at: Int) -> List<u8>? {
-  // A file may grow while it's read.
-  if at > max_input_bytes { fail file.error(:too_large) }
-  var chunk = List.filled(piece_size, u8(0))
-  chunk.truncate(file.read_at(at, edit chunk))
-  at += chunk.size
-  if chunk.is_empty() { none } else { chunk }
+// Reads a performance without holding all of its text. It returns none if the file has to be read
+// whole, and never refuses one itself, so that the way a file is read can't change the answer.
+fn load_in_pieces(path: Path) -> Score? {
+  {
+    // A pipe couldn't be read again after a fault.
+    if io.stat(path)?.kind != :file { return none }
+    file = io.open(path)
+    if file.read_exact(0, midi.signature.size) == midi.signature.bytes { return none }
+    file.fail_if_changed(() => parse_in_pieces(file))
+  } catch fault {
+    match fault {
+      // Only the whole text gives the line's number, and a later byte that isn't UTF-8 comes first.
+      Mistake(_) => none
+      // Reading it whole reports the same error, or gets past it if the file was only changing.
+      io.Error(_) => none
+    }
+  }
 }
 
 fn parse_in_pieces(file: io.File) -> Score {
@@ -91,15 +99,13 @@ fn parse_in_pieces(file: io.File) -> Score {
   })
 }
 
-// Reads a performance without holding all of its text. It returns none for anything but a regular
-// text file with nothing wrong, and `load_score` then reads that whole, or says what's wrong.
-fn load_in_pieces(path: Path) -> Score? {
-  {
-    if io.stat(path)?.kind != :file { return none }
-    file = io.open(path)
-    if file.read_exact(0, midi.signature.size) == midi.signature.bytes { return none }
-    file.fail_if_changed(() => parse_in_pieces(file))
-  } catch _ {
-    none
-  }
+const piece_size = 16 * 1024
+
+fn next_chunk(file: io.File, edit at: Int) -> List<u8>? {
+  // A file may grow while it's read.
+  if at > max_input_bytes { fail file.error(:too_large) }
+  var chunk = List.filled(piece_size, u8(0))
+  chunk.truncate(file.read_at(at, edit chunk))
+  at += chunk.size
+  if chunk.is_empty() { none } else { chunk }
 }

@@ -131,6 +131,12 @@ test "a performance that's read in pieces is the same as one that's read whole" 
     expect run_command("play parlor marked -o b.wav").exit_code == 0
     expect read_file_bytes("a.wav") == read_file_bytes("b.wav")
 
+    // A --with file is always read whole.
+    write_file("fast", "tempo 600000")
+    write_file("notes", notes)
+    expect run_command("play parlor fast --with notes -o c.wav").exit_code == 0
+    expect read_file_bytes("a.wav") == read_file_bytes("c.wav")
+
     write_file("bad", "{notes}tempo 5")
     expect run_command("play parlor bad -o a.wav")
       == refusal(1, "bad:2001: the tempo can only be given once, before anything else")

@@ -18,9 +18,7 @@ const a_beat_a_second: Pace = :per_minute(60_000_000)
 // About the least text that a note takes, with its share of its line.
 const bytes_per_note = 8
 
-pub fn parse(text: Str) -> Score {
-  parse_pieces(text.size, read_piece => read_piece(lines.without_marks(text)))
-}
+pub fn parse(text: Str) -> Score { parse_pieces(text.size, read_piece => read_piece(text)) }
 
 // `source` passes on the text in pieces of whole lines. A mistake's line is counted within its
 // piece.
@@ -29,23 +27,25 @@ pub fn parse_pieces<E>(
   source: fn(fn(Str) fails Mistake) fails E | Mistake,
 ) -> Score {
   var score = Score { pace: a_beat_a_second, events: Builder(text_size / bytes_per_note) }
-  var is_first_line = true
-  source(piece => lines.each_line(piece, words => {
-    if words is ["tempo", word] {
-      if not is_first_line {
-        fail Problem { message: "the tempo can only be given once, before anything else" }
+  var is_first_piece = true, is_first_line = true
+  source(piece => {
+    text = if is_first_piece { lines.without_marks(piece) } else { piece }
+    is_first_piece = false
+    lines.each_line(text, words => {
+      match words {
+        ["tempo", word] if is_first_line => score.pace = parse_tempo(word)
+        ["tempo", _] => fail Problem { message: late_tempo }
+        else => add_line(edit score, words)
       }
 
-      score.pace = parse_tempo(word)
-    } else {
-      add_line(edit score, words)
-    }
-
-    is_first_line = false
-  }))
+      is_first_line = false
+    })
+  })
 
   score
 }
+
+const late_tempo = "the tempo can only be given once, before anything else"
 
 // Adds lines as if they came at the end, except that they can't set the tempo.
 pub fn with_lines(take score: Score, text: Str) -> Score {
