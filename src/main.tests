@@ -31,6 +31,8 @@ test "tune prints a row for each pitch" with scenarios {
     expect rows[1] == "C1        85     104      2     32.703     32.692  -0.576"
     expect rows[46] == "A4        88      64     16    440.000    440.000   0.000"
     expect rows[97] == "worst error -0.707 cents at G#1, mean 0.293"
+    expect run_command("tune six").stdout.lines().last()
+      == "worst error -40.528 cents at C#8, mean 11.560"
   })
 }
 
@@ -165,12 +167,7 @@ test "a design's comment ends at a lone CR" with scenarios {
 test "a performance with CR endings is played in full" with scenarios {
   with_tool(() => {
     write_file("cr", "0 play 1 C4 # first\r1 play 1 D4\r2 play 1 E4\r")
-    write_file("lf", "0 play 1 C4 # first\n1 play 1 D4\n2 play 1 E4\n")
-    ran = run_command("play six cr -o cr.wav")
-    expect ran.stdout.lines().last() == "worst error -40.528 cents at C#8, mean 11.560"
-    expect ran.exit_code == 0 and ran == run_command("play six lf -o lf.wav")
-    expect read_file_bytes("cr.wav")?.size == 625_196
-    expect read_file_bytes("cr.wav") == read_file_bytes("lf.wav")
+    expect_like_text("cr", "0 play 1 C4 # first\n1 play 1 D4\n2 play 1 E4\n", 625_196)
   })
 }
 
@@ -211,11 +208,7 @@ test "--with gives the sound of the two texts joined" with scenarios {
     settings = "0 sliders 008800000\n3 play 1.5 E4\n"
     write_file("piece", piece)
     write_file("settings", settings)
-    write_file("joined", piece + settings)
-    expect run_command("play six piece --with settings -o a.wav") == run_command("tune six")
-    expect run_command("play six joined -o b.wav").exit_code == 0
-    expect read_file_bytes("a.wav")?.size == 625_196
-    expect read_file_bytes("a.wav") == read_file_bytes("b.wav")
+    expect_like_text("piece --with settings", piece + settings, 625_196)
   })
 }
 
@@ -297,11 +290,11 @@ test "--with is used when it's given once" with scenarios {
 
 // Plays the inputs, and expects the very file that the text gives.
 fn expect_like_text(inputs: Str, text: Str, size: Int, tally: Str? = none) {
-  var report = run_command("tune six").stdout
-  if tally is some(counts) { report += "notes: {counts}\n" }
+  tuned = run_command("tune six").stdout
+  report = if tally is some(counts) { "{tuned}notes: {counts}\n" } else { tuned }
   expect run_command("play six {inputs} -o a.wav") == CommandResult { stdout: report }
   write_file("text", text)
-  expect run_command("play six text -o b.wav").exit_code == 0
+  expect run_command("play six text -o b.wav") == CommandResult { stdout: tuned }
   expect read_file_bytes("a.wav")?.size == size
   expect read_file_bytes("a.wav") == read_file_bytes("b.wav")
 }
