@@ -22,6 +22,19 @@ fn refusal(exit_code: u8, message: Str) -> CommandResult {
   CommandResult { exit_code, stderr: "organ: {message}\n" }
 }
 
+// Plays the inputs, and expects the very file that the text gives.
+fn expect_like_text(inputs: Str, text: Str, size: Int, tally: Str? = none) {
+  tuned = run_command("tune six").stdout
+  report = if tally is some(counts) { "{tuned}notes: {counts}\n" } else { tuned }
+  expect run_command("play six {inputs} -o a.wav") == CommandResult { stdout: report }
+  write_file("text", text)
+  expect run_command("play six text -o b.wav") == CommandResult { stdout: tuned }
+  expect read_file_bytes("a.wav")?.size == size
+  expect read_file_bytes("a.wav") == read_file_bytes("b.wav")
+}
+
+// ---- Tuning ----
+
 test "tune prints a row for each pitch" with scenarios {
   with_tool(() => {
     ran = run_command("tune parlor")
@@ -71,6 +84,8 @@ test "a design that can't be used" with scenarios {
   })
 }
 
+// ---- Playing and saving ----
+
 test "play writes the sound, and prints the tuning errors" with scenarios {
   with_tool(() => {
     expect run_command("play parlor note -o a.wav") == run_command("tune parlor")
@@ -107,10 +122,6 @@ test "whatever fails, the file is the old one or the whole new one" with scenari
   })
 }
 
-test "two runs that write one file act as if one came after the other" with scenarios {
-  with_tool(() => check_concurrent("play parlor note -o a.wav", "play parlor rest -o a.wav"))
-}
-
 test "a file of several parts is the old one or the whole new one too" with scenarios {
   // The sound is 13 blocks, in two parts. That's quick enough for every fault to be tried.
   scenarios.run(
@@ -123,6 +134,12 @@ test "a file of several parts is the old one or the whole new one too" with scen
     },
   )
 }
+
+test "two runs that write one file act as if one came after the other" with scenarios {
+  with_tool(() => check_concurrent("play parlor note -o a.wav", "play parlor rest -o a.wav"))
+}
+
+// ---- Reading text ----
 
 test "a performance that's read in pieces is the same as one that's read whole" with scenarios {
   with_tool(() => {
@@ -144,6 +161,14 @@ test "a performance that's read in pieces is the same as one that's read whole" 
       == refusal(1, "bad:2001: the tempo can only be given once, before anything else")
     write_file("bad", concat(["wobble\n", notes, [0xff]]))
     expect run_command("play parlor bad -o a.wav").exit_code == 2
+  })
+}
+
+test "the performance and the --with file may each begin with a byte order mark" with scenarios {
+  with_tool(() => {
+    write_file("piece", "\u{feff}tempo 120\n0 play 2 C4\n")
+    write_file("settings", "\u{feff}2 play 1 E4\n")
+    expect_like_text("piece --with settings", "tempo 120\n0 play 2 C4\n2 play 1 E4", 337_196)
   })
 }
 
@@ -202,6 +227,16 @@ test "a refusal quotes only the first 80 characters of what it found" with scena
   })
 }
 
+// ---- Adding lines by --with ----
+
+test "--with is used when it's given once" with scenarios {
+  with_tool(() => {
+    write_file("piece", "0 play 1 C4\n")
+    write_file("a", "0 sliders 008000000\n")
+    expect_like_text("piece --with a", "0 play 1 C4\n0 sliders 008000000", 241_196)
+  })
+}
+
 test "--with gives the sound of the two texts joined" with scenarios {
   with_tool(() => {
     piece = "tempo 90\n0 sliders 800000000\n0 play 3 C4\n"
@@ -212,23 +247,25 @@ test "--with gives the sound of the two texts joined" with scenarios {
   })
 }
 
-test "the performance and the --with file may each begin with a byte order mark" with scenarios {
+test "an option that's given twice is refused, and no file is written" with scenarios {
+  (options, name) = each(
+    ("--with a --with b -o a", "--with"),
+    ("--with a --with b -o new", "--with"),
+    ("--with=a -o - --with a", "--with"),
+    ("-o a -o new", "--out"),
+    ("-o new -onew", "--out"),
+    ("--out new -o -", "--out"),
+    ("-o new --out new", "--out"),
+    ("--out=a --out=new", "--out"),
+  )
   with_tool(() => {
-    write_file("piece", "\u{feff}tempo 120\n0 play 2 C4\n")
-    write_file("settings", "\u{feff}2 play 1 E4\n")
-    expect_like_text("piece --with settings", "tempo 120\n0 play 2 C4\n2 play 1 E4", 337_196)
-  })
-}
-
-test "a performance that's too long gets the blame, unless --with makes it fit" with scenarios {
-  with_tool(() => {
-    write_file("slow", "0 touch 30000000\n0 play 1 C4\n")
-    write_file("bad", "0 touch quick\n")
-    expect run_command("play six slow --with bad -o a.wav") == refusal(1, "slow: {too_long}")
-    expect read_file_bytes("a.wav") is none
-
-    write_file("quick", "0 touch 6\n")
-    expect_like_text("slow --with quick", "0 play 1 C4", 241_196)
+    write_file("piece", "0 play 1 C4\n")
+    write_file("a", "0 sliders 008000000\n")
+    write_file("b", "1 play 1 E4\n")
+    ran = run_command("play six piece {options}")
+    expect ran.exit_code == 2 and ran.stdout == ""
+    expect ran.stderr.contains("{name} was given twice")
+    expect read_file("a") == "0 sliders 008000000\n" and read_file_bytes("new") is none
   })
 }
 
@@ -258,46 +295,19 @@ test "a --with file is refused by its own name, if the other two have no fault" 
   })
 }
 
-test "an option that's given twice is refused, and no file is written" with scenarios {
-  (options, name) = each(
-    ("--with a --with b -o a", "--with"),
-    ("--with a --with b -o new", "--with"),
-    ("--with=a -o - --with a", "--with"),
-    ("-o a -o new", "--out"),
-    ("-o new -onew", "--out"),
-    ("--out new -o -", "--out"),
-    ("-o new --out new", "--out"),
-    ("--out=a --out=new", "--out"),
-  )
+test "a performance that's too long gets the blame, unless --with makes it fit" with scenarios {
   with_tool(() => {
-    write_file("piece", "0 play 1 C4\n")
-    write_file("a", "0 sliders 008000000\n")
-    write_file("b", "1 play 1 E4\n")
-    ran = run_command("play six piece {options}")
-    expect ran.exit_code == 2 and ran.stdout == ""
-    expect ran.stderr.contains("{name} was given twice")
-    expect read_file("a") == "0 sliders 008000000\n" and read_file_bytes("new") is none
+    write_file("slow", "0 touch 30000000\n0 play 1 C4\n")
+    write_file("bad", "0 touch quick\n")
+    expect run_command("play six slow --with bad -o a.wav") == refusal(1, "slow: {too_long}")
+    expect read_file_bytes("a.wav") is none
+
+    write_file("quick", "0 touch 6\n")
+    expect_like_text("slow --with quick", "0 play 1 C4", 241_196)
   })
 }
 
-test "--with is used when it's given once" with scenarios {
-  with_tool(() => {
-    write_file("piece", "0 play 1 C4\n")
-    write_file("a", "0 sliders 008000000\n")
-    expect_like_text("piece --with a", "0 play 1 C4\n0 sliders 008000000", 241_196)
-  })
-}
-
-// Plays the inputs, and expects the very file that the text gives.
-fn expect_like_text(inputs: Str, text: Str, size: Int, tally: Str? = none) {
-  tuned = run_command("tune six").stdout
-  report = if tally is some(counts) { "{tuned}notes: {counts}\n" } else { tuned }
-  expect run_command("play six {inputs} -o a.wav") == CommandResult { stdout: report }
-  write_file("text", text)
-  expect run_command("play six text -o b.wav") == CommandResult { stdout: tuned }
-  expect read_file_bytes("a.wav")?.size == size
-  expect read_file_bytes("a.wav") == read_file_bytes("b.wav")
-}
+// ---- MIDI files ----
 
 // A beat is a sample here.
 const triplets_text = """
@@ -358,6 +368,8 @@ test "an untidy MIDI file" with scenarios {
   })
 }
 
+// ---- MIDI files that are refused ----
+
 test "a MIDI file that's refused leaves the output as it was" with scenarios {
   (song, message) = each(
     (
@@ -381,6 +393,26 @@ test "a MIDI file that's refused leaves the output as it was" with scenarios {
     expect read_file("a.wav") == "old"
   })
 }
+
+const joy: [u8] = embed "../examples/joy.mid"
+
+test "a MIDI file that understates its tracks, or the last one's length, is damaged"
+    with scenarios {
+  song = each(
+    patched(joy, 10, hex("0002")),       // the number of tracks
+    patched(joy, 652, hex("00000000")),  // the last track's length
+    hex("4d546864 00000006 0001 0000 0060 00 4d54726b 00000000"),
+    hex("4d546864 00000006 0000 0001 0060 4d54726b 00000000 00"),
+  )
+  with_tool(() => {
+    write_file("song", song)
+    ran = run_command("play six song -o a.wav")
+    expect ran.exit_code == 1 and ran.stdout == "" and read_file_bytes("a.wav") is none
+    expect ran.stderr.starts_with("organ: song: damaged MIDI file: ")
+  })
+}
+
+// ---- The pedal ----
 
 test "pedaled notes sound like longer ones" with scenarios {
   (piece, text, size) = each(
@@ -453,24 +485,6 @@ test "the pedal moves of --with come after a MIDI file's" with scenarios {
     tally = "2 played, 0 moved, 0 unended, 0 left out"
     text = "0 play 0.125 C3\n0.5 play 0.125 E4\n1 pedal up"
     expect_like_text("song --with settings", text, 241_196, tally)
-  })
-}
-
-const joy: [u8] = embed "../examples/joy.mid"
-
-test "a MIDI file that understates its tracks, or the last one's length, is damaged"
-    with scenarios {
-  song = each(
-    patched(joy, 10, hex("0002")),       // the number of tracks
-    patched(joy, 652, hex("00000000")),  // the last track's length
-    hex("4d546864 00000006 0001 0000 0060 00 4d54726b 00000000"),
-    hex("4d546864 00000006 0000 0001 0060 4d54726b 00000000 00"),
-  )
-  with_tool(() => {
-    write_file("song", song)
-    ran = run_command("play six song -o a.wav")
-    expect ran.exit_code == 1 and ran.stdout == "" and read_file_bytes("a.wav") is none
-    expect ran.stderr.starts_with("organ: song: damaged MIDI file: ")
   })
 }
 
