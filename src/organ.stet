@@ -210,19 +210,3 @@ fn Organ.move_contacts(edit self, until: Size, on_change: fn(Change, Offset)) {
     on_change(:level(tone), frames.offset(move.frame))
   })
 }
-
-// A part of the file starts from an organ that skipped all that came before. This says that nobody
-// could tell, and is only here to be proved.
-pub fn skipping_is_playing(
-  organ: Organ,
-  events: [Event],
-  edit wheels: Wheels,
-  edit sound: Sound,
-) -> ProofOnly<Bool> {
-  claim result
-
-  var played = copy organ, skipped = copy organ
-  _ = played.play_block(events, edit wheels, edit sound)
-  skipped.skip_block(events)
-  proof_only(played == skipped)
-}

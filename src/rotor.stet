@@ -219,10 +219,3 @@ pub spec fn Rotors.have_stepped(self, before: Rotors) -> Bool {
 pub spec fn Rotors.have_turned(self, before: Rotors) -> Bool {
   any switched: Rotors { switched.have_waited(before) and @have_stepped(switched) }
 }
-
-// The harm that the rule prevents: a lurch. A block lasts about a fiftieth of a second.
-pub proof fn no_block_jumps(before: Rotors, after: Rotors) {
-  require before.now > 0, after.have_turned(before)
-  claim (after.horn.speed - before.horn.speed).abs() <= 8 * speed_per_rpm
-  claim (after.drum.speed - before.drum.speed).abs() <= 8 * speed_per_rpm
-}

@@ -8,9 +8,8 @@ import subprocess
 import zlib
 from pathlib import Path
 
-DESIGN = Path(__file__).parent.parent / "examples" / "parlor.design"
-NAMES = "C C# D D# E F F# G G# A A# B".split()
-KEYS = [f"{NAMES[key % 12]}{key // 12 + 2}" for key in range(61)]
+from common import DESIGN, KEYS
+
 CHORDS = [(0, 4, 7, 11, 14), (0, 3, 7, 10, 14), (0, 5, 9, 12, 16)]
 seed = 1
 

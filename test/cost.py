@@ -6,9 +6,8 @@ import resource
 import subprocess
 from pathlib import Path
 
-DESIGN = Path(__file__).parent.parent / "examples" / "parlor.design"
-NAMES = "C C# D D# E F F# G G# A A# B".split()
-KEYS = [f"{NAMES[key % 12]}{key // 12 + 2}" for key in range(61)]
+from common import DESIGN, KEYS
+
 SECONDS = 1500
 
 

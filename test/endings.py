@@ -6,7 +6,7 @@ import os
 import subprocess
 from pathlib import Path
 
-EXAMPLES = Path(__file__).parent.parent / "examples"
+from common import EXAMPLES
 
 # In the mix, no CR comes just before an LF, which would make one ending of a blank line's two.
 ENDINGS = [[b"\r\n"], [b"\r"], [b"\n", b"\r", b"\r\n"]]

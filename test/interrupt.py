@@ -8,9 +8,9 @@ import tempfile
 import time
 from pathlib import Path
 
-DESIGN = Path(__file__).parent.parent / "examples" / "parlor.design"
-NAMES = "C C# D D# E F F# G G# A A# B".split()
-CHORD = " ".join(f"{NAMES[key % 12]}{key // 12 + 2}" for key in range(61))
+from common import DESIGN, KEYS
+
+CHORD = " ".join(KEYS)
 SIGNALS = [signal.SIGINT, signal.SIGTERM, signal.SIGHUP]
 
 # This makes a small file that takes seconds of a processor's time to record.

@@ -3,9 +3,9 @@
 open notes on one key, or of pedal moves, which may have to be merged from two tracks."""
 import os
 import subprocess
-from pathlib import Path
 
-DESIGN = Path(__file__).parent.parent / "examples" / "parlor.design"
+from common import DESIGN
+
 NOTE_ON_AND_TEMPO = bytes.fromhex("00903c40 01ff510307a120")
 NOTE_OFF = bytes.fromhex("003c00")
 COUNT = (250_000_000 - 22) // len(NOTE_ON_AND_TEMPO + NOTE_OFF)

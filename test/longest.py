@@ -11,7 +11,8 @@ import wave
 from fractions import Fraction
 from pathlib import Path
 
-DESIGN = Path(__file__).parent.parent / "examples" / "parlor.design"
+from common import DESIGN
+
 RATE = 48_000
 HERTZ = Fraction(20 * 71 * 32, 82)  # C#5 has gears of 71 and 82 teeth, and a wheel of 32.
 LAST_SECOND = 22_368

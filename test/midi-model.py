@@ -8,8 +8,8 @@ import subprocess
 from fractions import Fraction
 from pathlib import Path
 
-DESIGN = Path(__file__).parent.parent / "examples" / "parlor.design"
-NAMES = "C C# D D# E F F# G G# A A# B".split()
+from common import DESIGN, NAMES
+
 TEMPO = b"\xff\x51\x03"
 END_OF_TRACK = b"\xff\x2f\x00"
 SKIPPED = [b"\xb0\x7b\x00", b"\xc0\x3c", b"\xe1\x00\x40", b"\xf0\x02\x7e\xf7", b"\xff\x01\x01\n"]

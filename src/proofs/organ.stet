@@ -88,3 +88,19 @@ proof fn events_end_one_way(before: Organ, events: [Event], a: Organ, b: Organ) 
     }
   }
 }
+
+// A part of the file starts from an organ that skipped all that came before. This says that nobody
+// could tell, and is only here to be proved.
+pub fn skipping_is_playing(
+  organ: Organ,
+  events: [Event],
+  edit wheels: Wheels,
+  edit sound: Sound,
+) -> ProofOnly<Bool> {
+  claim result
+
+  var played = copy organ, skipped = copy organ
+  _ = played.play_block(events, edit wheels, edit sound)
+  skipped.skip_block(events)
+  proof_only(played == skipped)
+}
