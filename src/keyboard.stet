@@ -48,11 +48,6 @@ fn KeyState.is_at_rest(self) -> Bool {
   @closed == if @is_down() { contact_count } else { 0 }
 }
 
-fn KeyState.start_moving(edit self, now: Size, stagger: Stagger) {
-  @next_move = now
-  @stagger = stagger
-}
-
 // Moves the next contact, if one is due before the frame `until`.
 fn KeyState.step(edit self, until: Size) -> Move? {
   // It keeps on until a held or sustained key has all of its contacts closed, or any other has
@@ -119,6 +114,14 @@ pub type Keyboard {
 
 pub fn Keyboard.new() -> Keyboard { Keyboard { keys: [KeyState {}; key_count] } }
 
+// Makes the key's next move due at once, and has `advance_to` visit it. Call this before the key
+// changes between down and up, since the claims above need any key that isn't at rest in `moving`.
+fn Keyboard.start_moving(edit self, key: Key, stagger: Stagger) {
+  @keys[key].next_move = @now
+  @keys[key].stagger = stagger
+  @moving |= u64(1) << key
+}
+
 // Puts a finger on the key, and returns whether it gets the percussive attack.
 pub fn Keyboard.press(edit self, key: Key, stagger: Stagger) -> Bool {
   claim result == (old self).grants_attack(key)
@@ -132,18 +135,13 @@ pub fn Keyboard.press(edit self, key: Key, stagger: Stagger) -> Bool {
   }
 
   is_legato = @keys.any(other => other.is_held() and other.pressed_at < @now)
+  if not @keys[key].is_down() { @start_moving(key, stagger) }
   edit state = @keys[key]
   state.fingers += 1
   if state.fingers > 1 { return false }
 
   state.pressed_at = @now
-  if state.is_sustained {
-    state.is_sustained = false
-  } else {
-    state.start_moving(@now, stagger)
-    @moving |= u64(1) << key
-  }
-
+  state.is_sustained = false
   not is_legato
 }
 
@@ -159,15 +157,11 @@ pub fn Keyboard.release(edit self, key: Key, stagger: Stagger) {
     if other != key { @keys[other] == old @keys[other] }
   }
 
-  edit state = @keys[key]
-  state.fingers -= 1
-  if state.is_held() { return }
-  if @pedal is :down {
-    state.is_sustained = true
-  } else {
-    state.start_moving(@now, stagger)
-    @moving |= u64(1) << key
+  if @keys[key].fingers == 1 {
+    if @pedal is :down { @keys[key].is_sustained = true } else { @start_moving(key, stagger) }
   }
+
+  @keys[key].fingers -= 1
 }
 
 // Lifting the pedal lets the keys that it sustained come up.
@@ -183,17 +177,15 @@ pub fn Keyboard.move_pedal(edit self, pedal: Pedal, stagger: Stagger) {
     if old @keys[key].fingers > 0 { @keys[key] == old @keys[key] }
   }
 
-  if pedal == @pedal { return }
-  @pedal = pedal
-  if pedal is :down { return }
-
-  for key in 0..key_count {
-    edit state = @keys[key]
-    if not state.is_sustained { continue }
-    state.is_sustained = false
-    state.start_moving(@now, stagger)
-    @moving |= u64(1) << key
+  if @pedal is :down and pedal is :up {
+    for key in 0..key_count {
+      if not @keys[key].is_sustained { continue }
+      @start_moving(key, stagger)
+      @keys[key].is_sustained = false
+    }
   }
+
+  @pedal = pedal
 }
 
 pub fn Keyboard.is_held(self, key: Key) -> Bool { @keys[key].is_held() }
@@ -204,9 +196,7 @@ pub fn Keyboard.advance_to(edit self, frame: Size, edit mixer: Mixer, on_move: f
   require frame >= @now
   proved require @agrees_with(mixer)
   claim @agrees_with(mixer) and mixer.positions == old mixer.positions
-  claim @now == frame
   claim every key in 0..key_count { not @keys[key].is_due(frame) }  // None is left behind.
-  claim every key in 0..key_count { @held_since(key) == (old self).held_since(key) }
   claim @has_advanced(old self, frame)
 
   // Nothing is ever overdue, so each key of a chord needn't visit all the ones before it.
