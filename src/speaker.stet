@@ -84,12 +84,10 @@ simd fn Speaker.listen(self, facings: [F32], edit out: Block) {
   from_horn = Route.from_horn.glide(facings[..edge_count])
   off_back_wall = Route.off_back_wall.glide(facings[..edge_count])
   from_drum = Route.from_drum.glide(facings[edge_count..])
-  var row = 0
-  while row < rows_per_block {
+  for row in 0..rows_per_block {
     direct = @treble.heard(from_horn, row)
     echo = @treble.heard(off_back_wall, row)
     deep = @bass.heard(from_drum, row)
     for k in 0..row_size { out[row * row_size + k] = direct[k] + echo[k] + deep[k] }
-    row += 1
   }
 }

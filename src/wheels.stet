@@ -140,8 +140,7 @@ simd fn Wheels.add_batch(
   require starts.size == tones.size
 
   for i, tone in tones { @find_rows(tone, edit starts[i]) }
-  var top = 0
-  while top < rows_per_block {
+  for top in 0..rows_per_block by rows_per_tile {
     edit tile = block[top * row_size..][..rows_per_tile * row_size]
     var sums = [[F32(0); row_size]; rows_per_tile]
     for row in 0..rows_per_tile {
@@ -163,8 +162,6 @@ simd fn Wheels.add_batch(
     for row in 0..rows_per_tile {
       for k in 0..row_size { tile[row * row_size + k] = sums[row][k] }
     }
-
-    top += rows_per_tile
   }
 }
 
