@@ -46,13 +46,17 @@ pub fn Mixer.list_tones(self, edit tones: List<Tone>) {
   // However many keys are held, there are at most half again as many as with none.
   claim 64 <= tones.size <= 96
 
+  // Every wheel is written to the next free place, and one that isn't counted is then overwritten.
+  // Unlike an `if` and a `push`, or `or` in place of `|`, that needs no branch on which wheels are
+  // silent, which changes with every chord and so is hard for the processor to predict.
   tones.grow_to(pitch_count, Tone { pitch: 0, gain: 0.0 })
   var count = 0
   for pitch, gain in @levels() {
     invariant pitch - max_left_out <= count <= pitch
 
     tones[count] = Tone { pitch, gain }
-    count += Int((gain != 0.0) | (pitch - count == max_left_out))
+    left_out = pitch - count
+    count += Int((gain != 0.0) | (left_out == max_left_out))
   }
 
   tones.truncate(count)

@@ -50,6 +50,9 @@ type Draft { file: OpenFile, folder: OpenFile }
 fn start_draft(path: Path) -> Draft? {
   name = try path.name()
   text = path.display()
+
+  // A draft would be renamed over a device such as /dev/null. But /dev/shm is a folder of ordinary
+  // files that are kept in memory, so it's saved like any other, as it is by `io.save`.
   is_device = text.starts_with("/dev/") and not text.starts_with("/dev/shm/")
   if is_device or not text.ends_with(name.bytes) or Disk.save_target(path) is not :same {
     return none

@@ -39,6 +39,10 @@ pub fn Sound.start(edit self, wheels: Wheels, mixer: Mixer, percussion: Percussi
   wheels.add_all(@ringing, edit @scratch, edit @attack)
 }
 
+// Clears the attack, and starts its envelope at the share of the level that's `left`.
+//
+// The spare `row` is for speed. The compiler makes an AVX-512 version of a function that works on
+// rows, while plain loops over the block would only get vectors of half that width.
 simd fn Sound.start_attack(edit self, left: F32) {
   @has_attack = true
   for start in 0..block_size by row_size {
@@ -66,6 +70,7 @@ pub fn Sound.strike(edit self, wheels: Wheels, tone: Tone, from: Offset) {
   @envelope[from..].copy_from(decay_curve[..block_size - from])
 }
 
+// Adds the attack to the block. The spare `row` gets it wider vectors, as in `start_attack`.
 pub simd fn Sound.finish(edit self) {
   if not @has_attack { return }
   for start in 0..block_size by row_size {
