@@ -86,7 +86,7 @@ spec fn presses_pedal(song: Song, channel: Int) -> Bool {
 
 const drum_channel = 10
 
-// When the note's key goes down and comes up, or none if it's left out.
+// When the note's key is pressed and released, or none if it's left out.
 fn held_frames(note: Note, last_tick: Tick, map: TempoMap) -> (FrameCount, FrameCount)? {
   claim {
     (start, end) = (map.exact_frame(note.down, 0), map.exact_frame(note.up else last_tick, 0))

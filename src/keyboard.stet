@@ -100,7 +100,7 @@ type KeySet = u64
 // It has its own clock, which only runs forward. Keys are pressed and released at the frame `now`.
 pub type Keyboard {
   keys: [KeyState; key_count],
-  moving: KeySet = 0,
+  moving: KeySet = 0,  // the keys that `advance_to` has to visit
   pub readonly pedal: Pedal = :up,
   pub readonly now: Size = 0,
 }

@@ -1,4 +1,5 @@
-// What the two input formats share: lines of words, comments, and mistakes that name their line.
+// What a design and a text performance share: lines of words, comments, and mistakes that name
+// their line.
 
 // What's wrong with a line, in words for whoever wrote it.
 pub data Problem { message: Text }

@@ -1,4 +1,4 @@
-// Reads a Standard MIDI File's notes, pedal moves and tempos, as they're written.
+// Reads a Standard MIDI File's notes, pedal moves and tempos, with their times still in ticks.
 import cursor { Cursor }
 import ./keyboard { Pedal }
 import ./tempo { Change, Tempo, Tick, TicksPerQuarter }

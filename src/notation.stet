@@ -15,7 +15,7 @@ type Beats = Decimal(6)
 
 const a_beat_a_second: Pace = :per_minute(60_000_000)
 
-// About the least text that a note takes, with its share of its line.
+// About the least text that a note takes, with its share of its line. A pedal move takes more.
 const bytes_per_note = 8
 
 pub fn parse(text: Str) -> Score { parse_pieces(text.size, read_piece => read_piece(text)) }

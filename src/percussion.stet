@@ -78,7 +78,8 @@ pub fn Percussion.strike(edit self, key: Key, now: Size) -> Tone? {
   Tone { pitch, gain: level }
 }
 
-// Silences a key that has come up. If it was ringing, returns the tone that cancels its own.
+// Stops the attack of a key that's been released, even if the pedal keeps it down. If it was
+// ringing, returns the tone that cancels its own.
 pub fn Percussion.damp(edit self, key: Key) -> Tone? {
   claim not @is_ringing(key) and (result is not none) == (old self).is_ringing(key)
   claim every other: Key {

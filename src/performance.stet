@@ -9,7 +9,7 @@ import ./wav { FrameCount, TooLong }
 // Each release follows a press of its own.
 pub type Performance { pub readonly timeline: Timeline, pub readonly frame_count: FrameCount }
 
-// How long the recording runs on once the keys have come up.
+// How long the recording runs on after the last event, once the contacts have had time to open.
 const default_tail_frames = frames.per_second / 4
 
 // A performance that can still be added to, and may be too long to record.

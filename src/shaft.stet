@@ -1,5 +1,5 @@
-// The one shaft that turns every wheel. A wheel has no position of its own: it's worked out from
-// the shaft's, in whole numbers, so it can't drift.
+// The one shaft that turns every wheel. Each wheel's position follows from the shaft's, in whole
+// numbers, so it can't drift.
 import math { tau }
 import ./frames { block_size }
 import ./gearing { Gearing, Rpm }

@@ -1,7 +1,7 @@
 #!/usr/bin/env python3
 """At the end of the longest recording, a wheel is just where its gears say that it should be.
 
-This needs an optimized build, on which it takes about 2 seconds.
+This needs the optimized build of `stet test --thorough --scripts`, on which it takes a few seconds.
 """
 import cmath
 import os
