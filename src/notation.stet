@@ -91,8 +91,8 @@ fn add_notes(edit score: Score, beat: Str, length: Str, notes: [Str]) {
   }
 }
 
-// The frame in which a time falls.
-fn frame_at(pace: Pace, beats: i128) -> FrameCount {
+// The frame in which a time falls. Every line needs it, so it's inlined.
+inline fn frame_at(pace: Pace, beats: i128) -> FrameCount {
   wav.within_limit(pace.frame_at(beats)) catch TooLong(_) {
     fail Problem { message: wav.too_long_message }
   }
